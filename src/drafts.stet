@@ -1,0 +1,21 @@
+// A master is never written in place. Its next version is a draft, which is renamed once it's
+// whole. Callers hold the collection's lock.
+import io
+import ./names { Name }
+
+// Calls `fill_and_rename` with an empty draft that has the master's permissions, and removes the
+// draft if that fails.
+pub fn with_draft<E>(
+  collection: io.Folder,
+  name: Name,
+  fill_and_rename: fn(io.File) fails E | io.Error,
+) {
+  draft_name = names.draft(name)
+  if collection.exists(draft_name) { collection.remove(draft_name) }
+  draft = collection.create_new(draft_name, replacing: name)
+  fill_and_rename(draft) catch failure {
+    // The first failure is the one to report, and the next writer removes a draft that stays.
+    collection.remove(draft_name) catch _ {}
+    fail failure
+  }
+}

@@ -1,0 +1,47 @@
+// recaption FOLDER COMMAND
+import cli
+import io
+import unix { Terminal }
+import ./master
+import ./names { Name }
+import ./packing
+import ./report { Outcome, Refusal }
+
+// Edits the captions in a folder of master scans, and keeps their checksum records in step.
+data Options { folder: cli.File, command: Command }
+
+type Command =
+  | pack(name: Name, picture: cli.File, caption: Text)  // make a new master from a picture
+  | show(name: Name)                                    // print a master's caption
+
+Options is cli.Cli { folder as "FOLDER", command as "COMMAND" }
+
+fn show(collection: io.Folder, name: Name) -> Outcome {
+  file = collection.open(name)
+  header = master.read_header(file) else return report.refusal(name, :damaged)
+  caption = master.read_caption(file, header) else return report.refusal(name, :damaged)
+  if Terminal.is_terminal(:output) {
+    Console.print(report.for_terminal(caption.text))
+  } else {
+    io.write_stdout(concat([caption.text, "\n"]))
+  }
+
+  :fine
+}
+
+fn run(options: Options) -> Outcome {
+  folder = options.folder.path()
+  match options.command {
+    :pack(name, picture, caption) => {
+      packing.pack(io.Folder.open_to_edit(folder), name, io.open(picture.path()), caption)
+      :fine
+    }
+    :show(name) => show(io.Folder.open_to_read(folder), name)
+  }
+}
+
+fn main() -> u8 {
+  options = cli.read<Options>("recaption") catch e { return cli.report(e) }
+  outcome = run(options) catch e { return io.report(Outcome.failed.exit_code, "recaption: {e}") }
+  outcome.exit_code
+}

@@ -1,0 +1,44 @@
+import server/scenarios { read_file_bytes, write_file }
+import ./museum {
+  complained, contents, decay, make_folder, master_bytes, picture, printed, recaption,
+}
+
+fn with_empty_collection(scene: fn()) {
+  scenarios.run(main, autostart: false, files: [("picture", picture)], () => {
+    make_folder("c")
+    scene()
+  })
+}
+
+test "pack wraps a picture, and show prints its caption" with scenarios {
+  with_empty_collection(() => {
+    expect recaption("pack a.scan picture 'Café in Delft'") == printed(0, [])
+    expect contents("c/a.scan") == master_bytes(picture, 1, "Café in Delft")
+    expect recaption("show a.scan") == printed(0, ["Café in Delft"])
+  })
+}
+
+test "pack never replaces a master, and leaves no draft" with scenarios {
+  with_empty_collection(() => {
+    write_file("c/a.scan", "precious")
+    expect recaption("pack a.scan picture Delft") == complained(2, `"c/a.scan": it already exists`)
+    expect contents("c/a.scan") == "precious".bytes
+    expect recaption("pack b.scan c Delft").exit_code == 2
+    expect read_file_bytes("c/.recaption-draft") is none
+  })
+}
+
+test "show refuses a damaged header or caption" with scenarios {
+  with_empty_collection(() => {
+    write_file("c/a.scan", master_bytes(picture, 1, "Delft"))
+    decay("c/a.scan", each(0, 8, 15, 20, 62, 70, 77, 78, -1))
+    expect recaption("show a.scan") == complained(1, "a.scan: it's damaged, so run repair first")
+  })
+}
+
+test "a name can't leave the collection" with scenarios {
+  with_empty_collection(() => {
+    result = recaption("pack ../a.scan picture Delft")
+    expect result.exit_code == 2 and result.stderr.contains("be inside the folder")
+  })
+}

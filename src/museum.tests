@@ -1,0 +1,34 @@
+// Helpers for the tests that run the real main on a simulated machine. The collection is the
+// folder `c`.
+import sha256
+import server/scenarios { CommandResult, main_host, read_file_bytes, run_command, write_file }
+
+pub const picture = "AAAABBBBCCCCDD"
+
+// Builds a master as another program would, from README.md and without this one's code.
+pub fn master_bytes(pixels: Str, revision: u64, caption: [u8]) -> List<u8> {
+  header = concat(["MASTER1\n", u64(pixels.size).be_bytes(), sha256.sha256(pixels)])
+  fields = concat([revision.be_bytes(), u64(caption.size).be_bytes(), caption])
+  concat([header, pixels, fields, sha256.sha256(header + fields)])
+}
+
+pub fn make_folder(path: Str) { main_host().edit_disk(disk => disk.folders[path] = true) }
+
+pub fn contents(path: Str) -> List<u8> { read_file_bytes(path) else panic("no file {path}") }
+
+// Flips a bit in the byte at this offset, which counts from the end if it's negative.
+pub fn decay(path: Str, offset: Int) {
+  var bytes = contents(path)
+  bytes[offset.floor_mod(bytes.size)] ^= 1
+  write_file(path, bytes)
+}
+
+pub fn recaption(arguments: Str) -> CommandResult { run_command("c {arguments}") }
+
+pub fn printed(exit_code: Int, lines: [Str]) -> CommandResult {
+  CommandResult { exit_code, stdout: lines.map(line => "{line}\n").join("") }
+}
+
+pub fn complained(exit_code: Int, message: Str) -> CommandResult {
+  CommandResult { exit_code, stderr: "recaption: {message}\n" }
+}

@@ -1,0 +1,27 @@
+// Where a collection keeps things. Every name is relative to the collection's folder.
+
+const master_suffix = ".scan"
+
+// The name of a master, such as maps/delft.scan.
+pub type Name = Text where is_master(it), "has to end in .scan, and be inside the folder"
+
+fn is_master(name: Str) -> Bool {
+  name.ends_with(master_suffix) and name.split('/').all(part => part is not ("" | "." | ".."))
+}
+
+// Returns the folder that holds this name, which is "" for the collection's own.
+pub fn parent(name: Str) -> Str {
+  (folder, file) = name.cut_last('/')
+  if file is none { "" } else { folder }
+}
+
+// A new version is written beside its master, so that both are on one disk. Writers take turns,
+// so each folder needs only one draft.
+pub fn draft(name: Name) -> Text {
+  folder = parent(name)
+  if folder.is_empty() { ".recaption-draft" } else { "{folder}/.recaption-draft" }
+}
+
+expect draft("a.scan") == ".recaption-draft"
+expect draft("maps/old/a.scan") == "maps/old/.recaption-draft"
+expect Name.of(each("a.txt", "/a.scan", "../a.scan", "./a.scan", "maps//a.scan")) is none

@@ -1,0 +1,28 @@
+// What the commands tell their user, and how they end.
+import printf
+import system
+import ./names { Name }
+
+// From best to worst. A command that handles many masters ends with the worst of their outcomes.
+pub table Outcome | exit_code: u8 {
+  fine            | 0
+  needs_attention | 1
+  failed          | 2
+}
+
+// Why a command left a master alone.
+pub table Refusal | message: Str {
+  damaged         | "it's damaged, so run repair first"
+}
+
+pub fn refusal(name: Name, reason: Refusal) -> Outcome {
+  Log.line("recaption: {system.unquoted_line(name)}: {system.unquoted_line(reason.message)}")
+  :needs_attention
+}
+
+// Another program may have written the caption, so a terminal isn't given its control characters.
+pub fn for_terminal(text: [u8]) -> Text {
+  text.utf8_lossy().split('\n').map(line => printf.replace_control_chars(line)).join("\n")
+}
+
+expect for_terminal("Delft\n\u{1b}[2J") == "Delft\n\u{fffd}[2J"

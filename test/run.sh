@@ -1,0 +1,9 @@
+#!/bin/sh
+# Runs each command of the built program on a real disk.
+set -eu
+
+mkdir -p c/maps
+head -c 3000000 /dev/urandom > picture
+"$PROGRAM" c pack maps/a.scan picture 'Delft'
+test "$("$PROGRAM" c show maps/a.scan)" = 'Delft'
+tail -c +49 c/maps/a.scan | head -c 3000000 | cmp - picture
