@@ -34,6 +34,10 @@ pub fn decode_header(bytes: [u8]) -> Header? {
 
 pub fn Header.caption_offset(self) -> Int { header_size + @picture_size }
 
+pub fn Header.file_size(self, caption: Caption) -> Int {
+  @caption_offset() + caption_prefix_size + caption.text.size + digest_size
+}
+
 // The checksum covers the header too, so a caption is valid only beside its own picture.
 fn Header.caption_checksum(self, covered: [u8]) -> Digest { sha256.sha256(@encode() + covered) }
 

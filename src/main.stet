@@ -2,9 +2,12 @@
 import cli
 import io
 import unix { Terminal }
+import ./enrolling
+import ./listing
 import ./master
 import ./names { Name }
 import ./packing
+import ./record { BlockSize }
 import ./report { Outcome, Refusal }
 
 // Edits the captions in a folder of master scans, and keeps their checksum records in step.
@@ -12,7 +15,12 @@ data Options { folder: cli.File, command: Command }
 
 type Command =
   | pack(name: Name, picture: cli.File, caption: Text)  // make a new master from a picture
-  | show(name: Name)                                    // print a master's caption
+  | enroll(masters: List<Name>, Enroll)  // record the checksums of masters that have none
+  | show(name: Name)  // print a master's caption
+
+data Enroll {
+  block_size: BlockSize = record.default_block_size,  // how many bytes each checksum covers
+}
 
 Options is cli.Cli { folder as "FOLDER", command as "COMMAND" }
 
@@ -36,12 +44,18 @@ fn run(options: Options) -> Outcome {
       packing.pack(io.Folder.open_to_edit(folder), name, io.open(picture.path()), caption)
       :fine
     }
+    :enroll(chosen, enroll) => {
+      collection = io.Folder.open_to_edit(folder)
+      listing.for_each_master(collection, chosen, name => {
+        enrolling.enroll(collection, name, enroll.block_size)
+      })
+    }
     :show(name) => show(io.Folder.open_to_read(folder), name)
   }
 }
 
-fn main() -> u8 {
+pub fn main() -> u8 {
   options = cli.read<Options>("recaption") catch e { return cli.report(e) }
-  outcome = run(options) catch e { return io.report(Outcome.failed.exit_code, "recaption: {e}") }
+  outcome = run(options) catch e { report.failure(e) }
   outcome.exit_code
 }

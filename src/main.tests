@@ -1,13 +1,7 @@
 import server/scenarios { read_file_bytes, write_file }
 import ./museum {
   complained, contents, decay, make_folder, master_bytes, picture, printed, recaption,
-}
-
-fn with_empty_collection(scene: fn()) {
-  scenarios.run(main, autostart: false, files: [("picture", picture)], () => {
-    make_folder("c")
-    scene()
-  })
+  with_empty_collection,
 }
 
 test "pack wraps a picture, and show prints its caption" with scenarios {

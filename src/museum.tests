@@ -2,6 +2,7 @@
 // folder `c`.
 import sha256
 import server/scenarios { CommandResult, main_host, read_file_bytes, run_command, write_file }
+import ./main
 
 pub const picture = "AAAABBBBCCCCDD"
 
@@ -31,4 +32,12 @@ pub fn printed(exit_code: Int, lines: [Str]) -> CommandResult {
 
 pub fn complained(exit_code: Int, message: Str) -> CommandResult {
   CommandResult { exit_code, stderr: "recaption: {message}\n" }
+}
+
+// Runs a test on a machine whose collection is empty.
+pub fn with_empty_collection(scene: fn()) {
+  scenarios.run(main.main, autostart: false, files: [("picture", picture)], () => {
+    make_folder("c")
+    scene()
+  })
 }

@@ -2,12 +2,23 @@
 
 const master_suffix = ".scan"
 
+// Each record has its master's name, below this folder.
+pub const records_folder = ".recaption"
+
 // The name of a master, such as maps/delft.scan.
 pub type Name = Text where is_master(it), "has to end in .scan, and be inside the folder"
 
 fn is_master(name: Str) -> Bool {
-  name.ends_with(master_suffix) and name.split('/').all(part => part is not ("" | "." | ".."))
+  name.ends_with(master_suffix)
+    and name.split('/').all(part => part is not ("" | "." | ".."))
+    and may_hold_masters(name)
 }
+
+pub fn may_hold_masters(folder: Str) -> Bool {
+  folder.split('/').all(part => part != records_folder and part != "lost+found")
+}
+
+pub fn record(name: Name) -> Text { "{records_folder}/{name}" }
 
 // Returns the folder that holds this name, which is "" for the collection's own.
 pub fn parent(name: Str) -> Str {
@@ -25,3 +36,4 @@ pub fn draft(name: Name) -> Text {
 expect draft("a.scan") == ".recaption-draft"
 expect draft("maps/old/a.scan") == "maps/old/.recaption-draft"
 expect Name.of(each("a.txt", "/a.scan", "../a.scan", "./a.scan", "maps//a.scan")) is none
+expect Name.of(each(".recaption/a.scan", "maps/.recaption/a.scan")) is none

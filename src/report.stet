@@ -1,4 +1,5 @@
 // What the commands tell their user, and how they end.
+import io
 import printf
 import system
 import ./names { Name }
@@ -8,6 +9,19 @@ pub table Outcome | exit_code: u8 {
   fine            | 0
   needs_attention | 1
   failed          | 2
+}
+
+pub fn Outcome.or_worse(self, other: Outcome) -> Outcome {
+  if other.exit_code > @exit_code { other } else { self }
+}
+
+pub fn line(name: Name, text: Str) {
+  Console.print(printf.replace_control_chars("{name}: {text}"))
+}
+
+pub fn failure(error: io.Error) -> Outcome {
+  Log.line("recaption: {error}")
+  :failed
 }
 
 // Why a command left a master alone.
@@ -22,7 +36,7 @@ pub fn refusal(name: Name, reason: Refusal) -> Outcome {
 
 // Another program may have written the caption, so a terminal isn't given its control characters.
 pub fn for_terminal(text: [u8]) -> Text {
-  text.utf8_lossy().split('\n').map(line => printf.replace_control_chars(line)).join("\n")
+  text.utf8_lossy().split('\n').map(part => printf.replace_control_chars(part)).join("\n")
 }
 
 expect for_terminal("Delft\n\u{1b}[2J") == "Delft\n\u{fffd}[2J"

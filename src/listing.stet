@@ -1,0 +1,47 @@
+// Finds the masters in a collection, and goes through them.
+import file_trees
+import io
+import ./names { Name }
+import ./report { Outcome }
+
+// Calls `handle` for each of the chosen masters, or for all if none is chosen. A failure is
+// reported, and doesn't stop the rest. Returns the worst outcome.
+pub fn for_each_master(
+  collection: io.Folder,
+  chosen: [Name],
+  handle: fn(Name) -> Outcome fails io.Error,
+) -> Outcome {
+  var worst = Outcome.fine, masters = copy chosen
+  if chosen.is_empty() {
+    // A master that has vanished is known only by its record.
+    masters = masters_below(collection, "", edit worst)
+    if collection.exists(names.records_folder) {
+      masters.append(masters_below(collection, names.records_folder, edit worst))
+    }
+  }
+
+  masters.sort()
+  masters.dedup()
+  for name in masters {
+    worst = worst.or_worse(handle(name) catch e { report.failure(e) })
+  }
+
+  worst
+}
+
+fn masters_below(collection: io.Folder, folder: Str, edit worst: Outcome) -> List<Name> {
+  entries = collection.walk(
+    folder,
+    enter: below => names.may_hold_masters(below),
+    on_failure: (_, failure) => worst = worst.or_worse(report.failure(failure)),
+  )
+
+  entries
+    .filter(entry => entry.stat.kind != :folder and not is_unfinished_save(entry.name))
+    .filter_map(entry => Name.of(entry.name))
+}
+
+fn is_unfinished_save(path: Str) -> Bool {
+  (folder, file) = path.cut_last('/')
+  file_trees.is_unfinished(file else folder)
+}
