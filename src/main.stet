@@ -2,6 +2,7 @@
 import cli
 import io
 import unix { Terminal }
+import ./auditing
 import ./enrolling
 import ./listing
 import ./master
@@ -17,6 +18,7 @@ type Command =
   | pack(name: Name, picture: cli.File, caption: Text)  // make a new master from a picture
   | enroll(masters: List<Name>, Enroll)  // record the checksums of masters that have none
   | show(name: Name)  // print a master's caption
+  | audit(masters: List<Name>)  // compare masters with their records, and change nothing
 
 data Enroll {
   block_size: BlockSize = record.default_block_size,  // how many bytes each checksum covers
@@ -51,6 +53,7 @@ fn run(options: Options) -> Outcome {
       })
     }
     :show(name) => show(io.Folder.open_to_read(folder), name)
+    :audit(chosen) => auditing.audit(io.Folder.open_to_read(folder), chosen)
   }
 }
 

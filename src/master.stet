@@ -2,10 +2,22 @@
 import io
 import sha256 { Sha256 }
 import ./container { Caption, Digest, Header }
+import ./evidence { Fault, Observation }
+import ./names { Name }
 import ./record { BlockSize, Checksums }
 
+pub fn open_if_present(collection: io.Folder, name: Name) -> io.File? {
+  collection.open(name) catch io.Error { reason: :missing, .. } { none }
+}
+
+// A decayed sector often gives an I/O error in place of wrong bytes. This returns none for that,
+// as it does past the end of the file. It's only for bytes that a record can vouch for.
+fn read_unless_lost(file: io.File, at: Int, size: Int) -> List<u8>? {
+  file.read_exact(at, size) catch io.Error { reason: :other, .. } { none }
+}
+
 pub fn read_header(file: io.File) -> Header? {
-  container.decode_header(try file.read_exact(0, container.header_size))
+  container.decode_header(try read_unless_lost(file, 0, container.header_size))
 }
 
 // Returns the file's caption, if it has a valid one for the picture that `header` describes.
@@ -18,6 +30,50 @@ pub fn read_caption(file: io.File, header: Header) -> Caption? {
   // A damaged size mustn't decide how much memory is used.
   if size > room { return none }
   header.decode_caption(try file.read_exact(at, size))
+}
+
+// Returns a block of the picture, but only if it matches its checksum.
+pub fn read_block(file: io.File, picture: Checksums, index: Size) -> List<u8>? {
+  start = index * picture.block_size
+  size = min(picture.block_size, picture.header.picture_size - start)
+  block = try read_unless_lost(file, container.header_size + start, size)
+  if sha256.sha256(block) == picture.blocks[index] { block } else { none }
+}
+
+// Reads the whole master. Fails with `changed` if another program writes to it meanwhile, since
+// what's half written would look like damage.
+pub fn observe(file: io.File?, picture: Checksums) -> Observation {
+  some(present) = file else return Observation { faults: [:missing], caption: none }
+  present.fail_if_changed(() => {
+    var seen = observe_around_picture(present, picture.header)
+    if seen.faults.has(:other_picture) { return seen }
+
+    var damaged = List<Size>()
+    for index in 0..picture.blocks.size {
+      if read_block(present, picture, index) is none { damaged.push(index) }
+    }
+
+    if not damaged.is_empty() { seen.faults.push(:blocks(damaged)) }
+    seen
+  })
+}
+
+// Looks at everything but the picture. The parts are found by the recorded header, so the caption
+// is found even if the file's own header has decayed.
+pub fn observe_around_picture(file: io.File, recorded: Header) -> Observation {
+  header = read_header(file)
+  if header is some(own) and own != recorded and read_caption(file, own) is not none {
+    return Observation { faults: [:other_picture], caption: none }
+  }
+
+  caption = read_caption(file, recorded)
+  var faults = List<Fault>()
+  if header != recorded { faults.push(:header) }
+  if caption is some(valid) and file.size() > recorded.file_size(valid) {
+    faults.push(:extra_bytes)
+  }
+
+  Observation { faults, caption }
 }
 
 // The only source of new checksums. Returns none unless the very bytes that they were taken from

@@ -2,7 +2,9 @@
 // folder `c`.
 import sha256
 import server/scenarios { CommandResult, main_host, read_file_bytes, run_command, write_file }
+import ./container { Caption }
 import ./main
+import ./record { Record }
 
 pub const picture = "AAAABBBBCCCCDD"
 
@@ -40,4 +42,32 @@ pub fn with_empty_collection(scene: fn()) {
     make_folder("c")
     scene()
   })
+}
+
+// Runs a test on a collection with one enrolled master, a.scan. Its picture has four blocks, and
+// its caption is "Delft" at revision 2.
+pub fn with_master(scene: fn()) {
+  with_empty_collection(() => {
+    put_master(2, "Delft")
+    expect recaption("enroll --block-size 4").exit_code == 0
+    scene()
+  })
+}
+
+pub fn put_master(revision: u64, caption: Str) {
+  write_file("c/a.scan", master_bytes(picture, revision, caption))
+}
+
+// Returns the offset in the file of a block's first byte.
+pub fn block(index: Int) -> Int { 48 + 4 * index }
+
+// Leaves the record of a.scan as an edit does if it's stopped before it finishes.
+pub fn leave_intention(revision: u64, caption: Str) {
+  saved = record.decode(contents("c/.recaption/a.scan"))
+  intended = Caption { revision, text: caption.bytes }
+  write_file("c/.recaption/a.scan", Record { ..saved, intended }.encode())
+}
+
+pub fn is_sound() -> Bool {
+  recaption("audit") == printed(0, ["1 master checked, 1 sound"])
 }

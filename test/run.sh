@@ -7,3 +7,6 @@ head -c 3000000 /dev/urandom > picture
 "$PROGRAM" c pack maps/a.scan picture 'Delft'
 test "$("$PROGRAM" c show maps/a.scan)" = 'Delft'
 tail -c +49 c/maps/a.scan | head -c 3000000 | cmp - picture
+
+"$PROGRAM" c enroll
+test "$("$PROGRAM" c audit)" = '1 master checked, 1 sound'

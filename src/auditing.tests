@@ -1,0 +1,98 @@
+import system { FakeDisk }
+import server/scenarios { CommandResult, remove_file, write_file }
+import ./museum {
+  block, complained, contents, decay, is_sound, leave_intention, master_bytes, picture, printed,
+  put_master, recaption, with_master,
+}
+
+fn found(lines: [Str]) -> CommandResult {
+  stdout = lines.map(line => "a.scan: {line}\n").join("") + "1 master checked, 0 sound\n"
+  CommandResult { exit_code: 1, stdout }
+}
+
+test "decay in any one byte is damage, and is located" with scenarios {
+  with_master(() => {
+    expect is_sound()
+    at = each(0..contents("c/a.scan").size)
+    decay("c/a.scan", at)
+    place = match at {
+      0..=47 => "the header has changed"
+      48..=61 => "picture block {(at - 48) / 4}"
+      else => "the caption fails its checksum"
+    }
+
+    expect recaption("audit") == found(["damage: {place}"])
+  })
+}
+
+test "a master that's cut short, has grown, was swapped or is gone is damaged" with scenarios {
+  with_master(() => {
+    bytes = contents("c/a.scan")
+    write_file("c/a.scan", bytes[..block(1) + 1])
+    expect recaption("audit")
+      == found(["damage: picture blocks 1-3", "damage: the caption fails its checksum"])
+
+    write_file("c/a.scan", bytes + [0])
+    expect recaption("audit") == found(["damage: there are bytes after the caption"])
+    write_file("c/a.scan", master_bytes("AAAABBBBCCCCDX", 2, "Delft"))
+    expect recaption("audit") == found(["damage: the file holds a different picture"])
+    remove_file("c/a.scan")
+    expect recaption("audit") == found(["damage: the file is missing"])
+  })
+}
+
+test "a valid caption that this tool didn't write is an outside change" with scenarios {
+  with_master(() => {
+    put_master(3, "Leiden\n")
+    change = `outside caption change: from "Delft" (revision 2) to "Leiden\n" (revision 3)`
+    expect recaption("audit") == found([change])
+    decay("c/a.scan", block(2))
+    expect recaption("audit") == found(["damage: picture block 2", change])
+  })
+}
+
+test "an interrupted edit is told from damage and from an outside change" with scenarios {
+  with_master(() => {
+    leave_intention(3, "Gouda")
+    pending = `interrupted edit: to "Gouda" (revision 3), and the file`
+    expect recaption("audit") == found(["{pending} is as it was before"])
+    put_master(3, "Gouda")
+    expect recaption("audit") == found(["{pending} already has it"])
+
+    neither = "{pending} matches neither its before nor its after state"
+    decay("c/a.scan", block(0))
+    expect recaption("audit") == found(["damage: picture block 0", neither])
+    put_master(3, "Leiden")
+    change = `outside caption change: from "Delft" (revision 2) to "Leiden" (revision 3)`
+    expect recaption("audit") == found([change, neither])
+  })
+}
+
+test "a decayed or a lost record is reported" with scenarios {
+  with_master(() => {
+    decay("c/.recaption/a.scan", -1)
+    expect recaption("audit") == found(["damage: its record fails its own checksum"])
+    remove_file("c/.recaption/a.scan")
+    expect recaption("audit") == found(["unrecorded: it has no record"])
+  })
+}
+
+test "a master that can't be checked fails the audit, which goes on" with scenarios {
+  with_master(() => {
+    expect recaption("audit 0.scan a.scan") == CommandResult {
+      ..complained(2, `"c/0.scan": no such file or folder`),
+      stdout: "1 master checked, 1 sound\n",
+    }
+  })
+}
+
+test "a block that the disk can't read is damage"
+    with Fs, Disk, FileInfo, FileControl = FakeDisk.new() {
+  Fs.files["a.scan"] = master_bytes(picture, 1, "Delft")
+  file = io.open("a.scan")
+  header = master.read_header(file) else panic("no header")
+  checksums = master.take_checksums(file, header, 4) else panic("no checksums")
+  Disk.read_at.answer_next(:failed(:other))
+  expect master.read_block(file, checksums, 0) is none
+  expect master.read_block(file, checksums, 0) == "AAAA".bytes
+}

@@ -1,0 +1,59 @@
+// Decides what a difference between a master and its record means. It uses no ports.
+import ./container { Caption }
+import ./record { Record }
+
+// What can be wrong with a master, apart from its caption.
+pub type Fault =
+  | missing
+  | other_picture  // a well-formed master, but not of the recorded picture
+  | header
+  | blocks(List<Size>)  // these fail their checksums or can't be read, in order
+  | extra_bytes         // the file goes on after its caption
+
+// What was found in a master. `caption` is none unless it's valid for the recorded picture.
+pub data Observation { faults: List<Fault>, caption: Caption? }
+
+// Which of an interrupted edit's two states the file matches.
+pub type Stage = before | after | neither
+
+// A master can have several mismatches at once, and each is named for itself.
+pub data Verdict { is_damaged: Bool, outside_caption: Caption?, interrupted_edit: Stage? }
+
+pub fn Verdict.is_sound(self) -> Bool {
+  not @is_damaged and @outside_caption is none and @interrupted_edit is none
+}
+
+spec fn holds_exactly(seen: Observation, caption: Caption?) -> Bool {
+  seen.faults.is_empty() and caption is not none and seen.caption == caption
+}
+
+pub fn judge(expected: Record, seen: Observation) -> Verdict {
+  claim result.is_sound() == (expected.intended is none and holds_exactly(seen, expected.caption))
+  claim (result.interrupted_edit == :before)
+    == (expected.intended is not none and holds_exactly(seen, expected.caption))
+  claim (result.interrupted_edit == :after) == holds_exactly(seen, expected.intended)
+
+  // Neither state that an interruption can leave is blamed on decay or on another program.
+  claim if holds_exactly(seen, expected.caption) or holds_exactly(seen, expected.intended) {
+    not result.is_damaged and result.outside_caption is none
+  }
+
+  // An unfinished edit never hides damage.
+  claim result.is_damaged == (seen.faults.size > 0 or seen.caption is none)
+
+  is_damaged = not seen.faults.is_empty() or seen.caption is none
+  is_ours = seen.caption == expected.caption or seen.caption == expected.intended
+  stage: Stage = if is_damaged or not is_ours {
+    :neither
+  } else if seen.caption == expected.caption {
+    :before
+  } else {
+    :after
+  }
+
+  Verdict {
+    is_damaged,
+    outside_caption: if is_ours { none } else { seen.caption },
+    interrupted_edit: if expected.intended is none { none } else { stage },
+  }
+}
