@@ -12,7 +12,7 @@ pub fn enroll(collection: io.Folder, name: Name, block_size: BlockSize) -> Outco
   if collection.exists(names.record(name)) { return :fine }
 
   first = first_record(collection.open(name), block_size) else return report.refusal(name, :damaged)
-  records.save_as_found(collection, name, first)
+  records.save(collection, name, first)
   report.line(name, "enrolled")
   :fine
 }

@@ -1,5 +1,4 @@
 // Finds the masters in a collection, and goes through them.
-import file_trees
 import io
 import ./names { Name }
 import ./report { Outcome }
@@ -36,12 +35,5 @@ fn masters_below(collection: io.Folder, folder: Str, edit worst: Outcome) -> Lis
     on_failure: (_, failure) => worst = worst.or_worse(report.failure(failure)),
   )
 
-  entries
-    .filter(entry => entry.stat.kind != :folder and not is_unfinished_save(entry.name))
-    .filter_map(entry => Name.of(entry.name))
-}
-
-fn is_unfinished_save(path: Str) -> Bool {
-  (folder, file) = path.cut_last('/')
-  file_trees.is_unfinished(file else folder)
+  entries.filter(entry => entry.stat.kind != :folder).filter_map(entry => Name.of(entry.name))
 }

@@ -3,6 +3,7 @@ import cli
 import io
 import unix { Terminal }
 import ./auditing
+import ./editing
 import ./enrolling
 import ./listing
 import ./master
@@ -18,12 +19,14 @@ type Command =
   | pack(name: Name, picture: cli.File, caption: Text)  // make a new master from a picture
   | enroll(masters: List<Name>, Enroll)  // record the checksums of masters that have none
   | show(name: Name)  // print a master's caption
+  | change(name: Name, caption: Text)  // replace a master's caption
   | audit(masters: List<Name>)  // compare masters with their records, and change nothing
 
 data Enroll {
   block_size: BlockSize = record.default_block_size,  // how many bytes each checksum covers
 }
 
+Command is cli.Cli { change as "edit" }
 Options is cli.Cli { folder as "FOLDER", command as "COMMAND" }
 
 fn show(collection: io.Folder, name: Name) -> Outcome {
@@ -53,6 +56,13 @@ fn run(options: Options) -> Outcome {
       })
     }
     :show(name) => show(io.Folder.open_to_read(folder), name)
+    :change(name, caption) => {
+      editing.edit_caption(io.Folder.open_to_edit(folder), name, caption) catch Refusal(reason) {
+        return report.refusal(name, reason)
+      }
+
+      :fine
+    }
     :audit(chosen) => auditing.audit(io.Folder.open_to_read(folder), chosen)
   }
 }

@@ -42,7 +42,7 @@ pub fn read_block(file: io.File, picture: Checksums, index: Size) -> List<u8>? {
 
 // Reads the whole master. Fails with `changed` if another program writes to it meanwhile, since
 // what's half written would look like damage.
-pub fn observe(file: io.File?, picture: Checksums) -> Observation {
+pub fn observe(file: read io.File?, picture: Checksums) -> Observation {
   some(present) = file else return Observation { faults: [:missing], caption: none }
   present.fail_if_changed(() => {
     var seen = observe_around_picture(present, picture.header)

@@ -18,16 +18,13 @@ pub fn load(collection: io.Folder, name: Name) -> Stored {
   :valid(decoded)
 }
 
+// The master is synced first. Whoever last wrote or renamed it may not have done that, and a power
+// cut mustn't take it back to a state that the new record doesn't explain.
 pub fn save(collection: io.Folder, name: Name, next: Record) {
+  collection.sync(name)
+  collection.sync(names.parent(name))
+
   path = names.record(name)
   collection.make_folders(names.parent(path))
   collection.save(path, next.encode())
-}
-
-// Saves a record that was taken from what the master holds now. Whoever wrote the master may not
-// have synced it, and a power cut mustn't leave the record ahead of the file.
-pub fn save_as_found(collection: io.Folder, name: Name, next: Record) {
-  collection.sync(name)
-  collection.sync(names.parent(name))
-  save(collection, name, next)
 }

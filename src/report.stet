@@ -27,6 +27,9 @@ pub fn failure(error: io.Error) -> Outcome {
 // Why a command left a master alone.
 pub table Refusal | message: Str {
   damaged         | "it's damaged, so run repair first"
+  unrecorded      | "it has no record, so run enroll first"
+  changed_outside | "another program changed its caption, so run repair first"
+  last_revision   | "its caption's revision can't go any higher"
 }
 
 pub fn refusal(name: Name, reason: Refusal) -> Outcome {

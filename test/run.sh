@@ -10,3 +10,10 @@ tail -c +49 c/maps/a.scan | head -c 3000000 | cmp - picture
 
 "$PROGRAM" c enroll
 test "$("$PROGRAM" c audit)" = '1 master checked, 1 sound'
+
+chmod 440 c/maps/a.scan
+"$PROGRAM" c edit maps/a.scan 'Gezicht op Delft'
+test "$("$PROGRAM" c show maps/a.scan)" = 'Gezicht op Delft'
+test "$(stat -c %a c/maps/a.scan)" = 440
+tail -c +49 c/maps/a.scan | head -c 3000000 | cmp - picture
+"$PROGRAM" c audit > /dev/null

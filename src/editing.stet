@@ -1,0 +1,69 @@
+// Changes a master's caption.
+import io
+import ./container { Caption }
+import ./evidence
+import ./master
+import ./names { Name }
+import ./record { Record }
+import ./records
+import ./replacing { NoGoodCopy, Stamp }
+import ./report { Refusal }
+
+// An interrupted edit doesn't stand in the way, if the file is in one of its two states. The new
+// edit starts from that state.
+pub fn edit_caption(collection: io.Folder, name: Name, text: Str) {
+  _lock = collection.lock()
+  was = replacing.stamp(collection, name)
+  check_and_edit(collection, name, was, text) catch Refusal(reason) {
+    // A file that another program is writing can look damaged.
+    replacing.check_untouched(collection, name, was)
+    fail reason
+  }
+}
+
+fn check_and_edit(collection: io.Folder, name: Name, was: Stamp?, text: Str) {
+  sources = [collection.open(name)]
+  expected = match records.load(collection, name) {
+    :valid(saved) => saved
+    :absent => fail Refusal.unrecorded
+    :decayed => fail Refusal.damaged
+  }
+
+  // The picture is checked as it's copied, so that it's read only once.
+  picture = expected.picture
+  seen = master.observe_around_picture(sources[0], picture.header)
+  verdict = evidence.judge(expected, seen)
+  current = seen.caption else fail Refusal.damaged
+  if verdict.is_damaged { fail Refusal.damaged }
+  if verdict.outside_caption is not none { fail Refusal.changed_outside }
+
+  if current.text == text.bytes {
+    // There's nothing to copy, but success still means that the picture is sound.
+    if master.observe(sources[0], picture) != seen { fail Refusal.damaged }
+    return records.save(collection, name, Record { picture, caption: current })
+  }
+
+  revision = current.revision.checked_add(1) else fail Refusal.last_revision
+  intended = Caption { revision, text: text.bytes }
+  carry_out(collection, name, was, sources, expected, current, intended) catch NoGoodCopy(_) {
+    fail Refusal.damaged
+  }
+}
+
+// Takes a master from the caption `current` to `intended`. The picture's checksums are carried
+// over from `expected`, and are never taken again.
+pub fn carry_out(
+  collection: io.Folder,
+  name: Name,
+  was: Stamp?,
+  sources: [io.File],
+  expected: Record,
+  current: Caption,
+  intended: Caption,
+) {
+  require intended.revision > current.revision
+
+  announced = Record { picture: expected.picture, caption: current, intended }
+  replacing.replace_master(collection, name, was, sources, announced, intended)
+  records.save(collection, name, Record { picture: expected.picture, caption: intended })
+}

@@ -1,0 +1,75 @@
+// The one way in which an existing master changes. Callers hold the collection's lock.
+import file_details
+import io
+import system { FileTime }
+import ./container { Caption }
+import ./drafts
+import ./master
+import ./names { Name }
+import ./record { Checksums, Record }
+import ./records
+
+// None of the sources has this block as it was recorded.
+pub data NoGoodCopy { block: Size }
+
+// Tells whether a file was touched. `changed` catches a writer that puts the modified time back.
+pub data Stamp { device: Int, inode: Int, size: Int, modified: FileTime, changed: FileTime }
+
+// Returns none if the master is missing. Take the stamp before opening the master.
+pub fn stamp(collection: io.Folder, name: Name) -> Stamp? {
+  found = try file_details.metadata_in(collection, name)
+  Stamp {
+    device: found.device,
+    inode: found.inode,
+    size: found.size,
+    modified: found.modified,
+    changed: found.changed,
+  }
+}
+
+// Replaces the master with one that has the recorded picture and `caption`. Each block comes from
+// the first of `sources` that has it intact. `announced` becomes the record before the master
+// changes, so a crash at any point leaves a file that the record explains.
+pub fn replace_master(
+  collection: io.Folder,
+  name: Name,
+  was: Stamp?,
+  sources: [io.File],
+  announced: Record,
+  caption: Caption,
+) {
+  drafts.with_draft(collection, name, draft => {
+    write_master(draft, sources, announced.picture, caption)
+    draft.sync()
+
+    // The first check leaves no intention behind if it fails. The second covers the time that
+    // saving the record takes.
+    check_untouched(collection, name, was)
+    records.save(collection, name, announced)
+    check_untouched(collection, name, was)
+    collection.rename(names.draft(name), name, durable: false)
+  })
+
+  // A durable rename would put a sync between the last check and the rename.
+  collection.sync(names.parent(name))
+}
+
+fn write_master(draft: io.File, sources: [io.File], picture: Checksums, caption: Caption) {
+  draft.add(picture.header.encode())
+  for index in 0..picture.blocks.size { draft.add(good_block(sources, picture, index)) }
+  draft.add(picture.header.encode_caption(caption))
+}
+
+fn good_block(sources: [io.File], picture: Checksums, index: Size) -> List<u8> {
+  for source in sources {
+    if master.read_block(source, picture, index) is some(block) { return block }
+  }
+
+  fail NoGoodCopy { block: index }
+}
+
+// Other programs may not take the lock, and a rename would throw their work away.
+pub fn check_untouched(collection: io.Folder, name: Name, was: Stamp?) {
+  if collection.is_open_for_writing(name) == true { fail collection.error(name, :busy) }
+  if stamp(collection, name) != was { fail collection.error(name, :changed) }
+}
