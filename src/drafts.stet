@@ -1,10 +1,10 @@
 // A master is never written in place. Its next version is a draft, which is renamed once it's
-// whole. Callers hold the collection's lock.
+// whole.
 import io
 import ./names { Name }
 
 // Calls `fill_and_rename` with an empty draft that has the master's permissions, and removes the
-// draft if that fails.
+// draft if that fails. The caller holds the collection's lock.
 pub fn with_draft<E>(
   collection: io.Folder,
   name: Name,
@@ -18,4 +18,11 @@ pub fn with_draft<E>(
     collection.remove(draft_name) catch _ {}
     fail failure
   }
+}
+
+// Removes a draft that a crash has left beside this master. It may be as large as a scan.
+pub fn remove_abandoned(collection: io.Folder, name: Name) {
+  if not collection.exists(names.draft(name)) { return }
+  _lock = collection.lock()
+  collection.remove(names.draft(name))
 }

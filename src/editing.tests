@@ -87,12 +87,14 @@ test "whatever stops an edit, the audit sees at most an interrupted edit" with s
   })
 }
 
-test "edits and audits at the same time act as if they took turns" with scenarios {
+test "edits, audits and repairs at the same time act as if they took turns" with scenarios {
   with_master(() => {
     (first, second) = each(
       ("c edit a.scan Gouda", "c edit a.scan Leiden"),
       ("c edit a.scan Gouda", "c audit"),
       ("c audit", "c edit a.scan Gouda"),
+      ("c edit a.scan Gouda", "c repair"),
+      ("c repair", "c edit a.scan Gouda"),
     )
 
     check_concurrent(first, second)

@@ -57,3 +57,25 @@ pub fn judge(expected: Record, seen: Observation) -> Verdict {
     interrupted_edit: if expected.intended is none { none } else { stage },
   }
 }
+
+// Returns the valid caption with the highest revision. At a tie the file's wins, so that a program
+// that doesn't raise the revision still keeps its change, and then the record's.
+pub fn newest_caption(in_file: Caption?, recorded: Caption) -> Caption {
+  if in_file is some(caption) and caption.revision >= recorded.revision {
+    caption
+  } else {
+    recorded
+  }
+}
+
+// Returns the record for a master that's being mended, and will then have the caption `kept`. An
+// interrupted edit stays open only if the file shows how far it got.
+pub fn mended_record(expected: Record, seen: Observation, kept: Caption) -> Record {
+  claim result.picture == expected.picture
+
+  if seen.caption == kept and (kept == expected.caption or kept == expected.intended) {
+    expected
+  } else {
+    Record { picture: expected.picture, caption: kept }
+  }
+}

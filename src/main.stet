@@ -10,6 +10,7 @@ import ./master
 import ./names { Name }
 import ./packing
 import ./record { BlockSize }
+import ./repairing
 import ./report { Outcome, Refusal }
 
 // Edits the captions in a folder of master scans, and keeps their checksum records in step.
@@ -21,6 +22,7 @@ type Command =
   | show(name: Name)  // print a master's caption
   | change(name: Name, caption: Text)  // replace a master's caption
   | audit(masters: List<Name>)  // compare masters with their records, and change nothing
+  | repair(masters: List<Name>)  // audit, and repair what the evidence supports
 
 data Enroll {
   block_size: BlockSize = record.default_block_size,  // how many bytes each checksum covers
@@ -64,6 +66,7 @@ fn run(options: Options) -> Outcome {
       :fine
     }
     :audit(chosen) => auditing.audit(io.Folder.open_to_read(folder), chosen)
+    :repair(chosen) => repairing.repair(io.Folder.open_to_edit(folder), chosen)
   }
 }
 

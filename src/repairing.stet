@@ -1,0 +1,121 @@
+// Repairs what the evidence supports, and leaves the rest as it is.
+import io
+import ./auditing
+import ./drafts
+import ./editing
+import ./evidence { Observation }
+import ./findings { quote }
+import ./listing
+import ./master
+import ./names { Name }
+import ./record { Record }
+import ./records
+import ./replacing { NoGoodCopy, Stamp }
+import ./report { Outcome }
+
+// Why a master wasn't repaired.
+table Obstacle  | message: Str {
+  other_picture | "it may be the only copy of that picture, so move it away first"
+  no_checksums  | "nothing vouches for its picture"
+}
+
+// A master as it was found under the lock. `sources` has its file, unless that's missing.
+type Examined { was: Stamp?, sources: List<io.File>, seen: Observation }
+
+pub fn repair(collection: io.Folder, chosen: [Name]) -> Outcome {
+  var checked = 0, sound = 0, repaired = 0
+  outcome = listing.for_each_master(collection, chosen, name => {
+    drafts.remove_abandoned(collection, name)
+
+    // Most masters are sound, and this first look doesn't keep edits waiting.
+    is_sound = auditing.mismatches(collection, name).is_empty()
+    checked += 1
+    if is_sound {
+      // An earlier run may have been stopped between a rename and its sync.
+      collection.sync(names.parent(name))
+      collection.sync(names.parent(names.record(name)))
+      sound += 1
+      return :fine
+    }
+
+    repair_master(collection, name) catch failure {
+      reason = match failure {
+        io.Error(error) => fail error
+        Obstacle(obstacle) => "{obstacle.message}"
+        NoGoodCopy(lost) => "there's no good copy of picture block {lost.block}"
+      }
+
+      report.line(name, "not repaired: {reason}")
+      return :needs_attention
+    }
+
+    repaired += 1
+    :fine
+  })
+
+  Console.print(
+    "{checked.with_noun("master", "masters")} checked, {sound} sound, {repaired} repaired"
+  )
+  outcome
+}
+
+fn repair_master(collection: io.Folder, name: Name) {
+  _lock = collection.lock()
+  :valid(expected) = records.load(collection, name) else fail Obstacle.no_checksums
+  found = examine(collection, name, expected)
+  for line in findings.describe(expected, found.seen) { report.line(name, line) }
+
+  verdict = evidence.judge(expected, found.seen)
+  if not verdict.is_damaged and verdict.outside_caption is none {
+    return complete_edit(collection, name, expected, found)
+  }
+
+  mended = mend(collection, name, expected, found)
+  if mended.intended is not none {
+    complete_edit(collection, name, mended, examine(collection, name, mended))
+  }
+}
+
+fn examine(collection: io.Folder, name: Name, expected: Record) -> Examined {
+  was = replacing.stamp(collection, name)
+  file = master.open_if_present(collection, name)
+  seen = master.observe(file, expected.picture)
+  Examined { was, sources: if take file is some(present) { [present] } else { [] }, seen }
+}
+
+// Deals with damage and with an outside caption. Returns the master's new record.
+fn mend(collection: io.Folder, name: Name, expected: Record, found: Examined) -> Record {
+  seen = found.seen
+  if seen.faults.has(:other_picture) { fail Obstacle.other_picture }
+
+  kept = evidence.newest_caption(seen.caption, expected.caption)
+  next = evidence.mended_record(expected, seen, kept)
+  if seen.faults.is_empty() and seen.caption == kept {
+    records.save(collection, name, next)
+    report.line(name, "repaired: accepted the caption {quote(kept)}")
+  } else {
+    replacing.replace_master(collection, name, found.was, found.sources, next, kept)
+    report.line(name, "repaired: restored with the caption {quote(kept)}")
+  }
+
+  if expected.intended is some(intended) and next.intended is none and kept != intended {
+    report.line(name, "dropped the interrupted edit to {quote(intended)}")
+  }
+
+  next
+}
+
+fn complete_edit(collection: io.Folder, name: Name, expected: Record, found: Examined) {
+  intended = expected.intended else return
+  match evidence.judge(expected, found.seen).interrupted_edit {
+    some(:before) => editing.carry_out(
+      collection, name, found.was, found.sources, expected, expected.caption, intended,
+    )
+    some(:after) =>
+      records.save(collection, name, Record { picture: expected.picture, caption: intended })
+    // It matched a moment ago, when it was mended.
+    some(:neither) | none => fail collection.error(name, :changed)
+  }
+
+  report.line(name, "repaired: completed the edit to {quote(intended)}")
+}
