@@ -8,11 +8,12 @@ import ./names { Name }
 pub fn with_draft<E>(
   collection: io.Folder,
   name: Name,
+  mode_if_new: Int? = none,
   fill_and_rename: fn(io.File) fails E | io.Error,
 ) {
   draft_name = names.draft(name)
   if collection.exists(draft_name) { collection.remove(draft_name) }
-  draft = collection.create_new(draft_name, replacing: name)
+  draft = collection.create_new(draft_name, replacing: name, mode: mode_if_new)
   fill_and_rename(draft) catch failure {
     // The first failure is the one to report, and the next writer removes a draft that stays.
     collection.remove(draft_name) catch _ {}

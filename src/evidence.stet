@@ -60,12 +60,25 @@ pub fn judge(expected: Record, seen: Observation) -> Verdict {
 
 // Returns the valid caption with the highest revision. At a tie the file's wins, so that a program
 // that doesn't raise the revision still keeps its change, and then the record's.
-pub fn newest_caption(in_file: Caption?, recorded: Caption) -> Caption {
-  if in_file is some(caption) and caption.revision >= recorded.revision {
+pub fn newest_caption(in_file: Caption?, recorded: Caption, in_spares: [Caption]) -> Caption {
+  claim result == in_file or result == recorded or in_spares.has(result)
+  claim result.revision >= recorded.revision
+  claim if in_file is some(caption) { result.revision > caption.revision or result == caption }
+  claim every caption in in_spares { result.revision >= caption.revision }
+
+  // A spare that's no newer than the record never supplies the caption.
+  claim if every caption in in_spares { caption.revision <= recorded.revision } {
+    result == in_file or result == recorded
+  }
+
+  own = if in_file is some(caption) and caption.revision >= recorded.revision {
     caption
   } else {
     recorded
   }
+
+  spare = in_spares.max_by(caption => caption.revision) else return own
+  if spare.revision > own.revision { spare } else { own }
 }
 
 // Returns the record for a master that's being mended, and will then have the caption `kept`. An

@@ -22,12 +22,17 @@ type Command =
   | show(name: Name)  // print a master's caption
   | change(name: Name, caption: Text)  // replace a master's caption
   | audit(masters: List<Name>)  // compare masters with their records, and change nothing
-  | repair(masters: List<Name>)  // audit, and repair what the evidence supports
+  | repair(masters: List<Name>, Repair)  // audit, and repair what the evidence supports
 
 data Enroll {
   block_size: BlockSize = record.default_block_size,  // how many bytes each checksum covers
 }
 
+data Repair {
+  spares: List<cli.File>,  // a copy of the folder, of any age, which is only read
+}
+
+Repair is cli.Cli { spares as "--spare FOLDER" }
 Command is cli.Cli { change as "edit" }
 Options is cli.Cli { folder as "FOLDER", command as "COMMAND" }
 
@@ -66,7 +71,10 @@ fn run(options: Options) -> Outcome {
       :fine
     }
     :audit(chosen) => auditing.audit(io.Folder.open_to_read(folder), chosen)
-    :repair(chosen) => repairing.repair(io.Folder.open_to_edit(folder), chosen)
+    :repair(chosen, repair) => {
+      spares = repair.spares.map(spare => io.Folder.open_to_read(spare.path()))
+      repairing.repair(io.Folder.open_to_edit(folder), spares, chosen)
+    }
   }
 }
 

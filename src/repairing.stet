@@ -12,6 +12,7 @@ import ./record { Record }
 import ./records
 import ./replacing { NoGoodCopy, Stamp }
 import ./report { Outcome }
+import ./spares { Copies }
 
 // Why a master wasn't repaired.
 table Obstacle  | message: Str {
@@ -22,7 +23,7 @@ table Obstacle  | message: Str {
 // A master as it was found under the lock. `sources` has its file, unless that's missing.
 type Examined { was: Stamp?, sources: List<io.File>, seen: Observation }
 
-pub fn repair(collection: io.Folder, chosen: [Name]) -> Outcome {
+pub fn repair(collection: io.Folder, spare_folders: [io.Folder], chosen: [Name]) -> Outcome {
   var checked = 0, sound = 0, repaired = 0
   outcome = listing.for_each_master(collection, chosen, name => {
     drafts.remove_abandoned(collection, name)
@@ -38,7 +39,7 @@ pub fn repair(collection: io.Folder, chosen: [Name]) -> Outcome {
       return :fine
     }
 
-    repair_master(collection, name) catch failure {
+    repair_master(collection, name, spares.find(spare_folders, name)) catch failure {
       reason = match failure {
         io.Error(error) => fail error
         Obstacle(obstacle) => "{obstacle.message}"
@@ -59,7 +60,7 @@ pub fn repair(collection: io.Folder, chosen: [Name]) -> Outcome {
   outcome
 }
 
-fn repair_master(collection: io.Folder, name: Name) {
+fn repair_master(collection: io.Folder, name: Name, take copies: Copies) {
   _lock = collection.lock()
   :valid(expected) = records.load(collection, name) else fail Obstacle.no_checksums
   found = examine(collection, name, expected)
@@ -70,7 +71,7 @@ fn repair_master(collection: io.Folder, name: Name) {
     return complete_edit(collection, name, expected, found)
   }
 
-  mended = mend(collection, name, expected, found)
+  mended = mend(collection, name, expected, found, copies)
   if mended.intended is not none {
     complete_edit(collection, name, mended, examine(collection, name, mended))
   }
@@ -84,17 +85,29 @@ fn examine(collection: io.Folder, name: Name, expected: Record) -> Examined {
 }
 
 // Deals with damage and with an outside caption. Returns the master's new record.
-fn mend(collection: io.Folder, name: Name, expected: Record, found: Examined) -> Record {
-  seen = found.seen
+fn mend(
+  collection: io.Folder,
+  name: Name,
+  expected: Record,
+  take found: Examined,
+  take copies: Copies,
+) -> Record {
+  Examined { was, sources: own_file, seen } = take found
   if seen.faults.has(:other_picture) { fail Obstacle.other_picture }
 
-  kept = evidence.newest_caption(seen.caption, expected.caption)
+  kept = evidence.newest_caption(
+    seen.caption,
+    expected.caption,
+    copies.captions(expected.picture.header),
+  )
   next = evidence.mended_record(expected, seen, kept)
   if seen.faults.is_empty() and seen.caption == kept {
     records.save(collection, name, next)
     report.line(name, "repaired: accepted the caption {quote(kept)}")
   } else {
-    replacing.replace_master(collection, name, found.was, found.sources, next, kept)
+    var sources = own_file
+    sources.append(take copies.files)
+    replacing.replace_master(collection, name, was, sources, next, kept)
     report.line(name, "repaired: restored with the caption {quote(kept)}")
   }
 

@@ -1,4 +1,6 @@
-import server/scenarios { power_loss, read_file_bytes, remove_file, write_file }
+import server/scenarios {
+  main_host, power_loss, read_file_bytes, remove_file, run_command, write_file,
+}
 import ./museum {
   block, contents, decay, is_sound, leave_intention, master_bytes, picture, printed, put_master,
   recaption, with_master,
@@ -126,5 +128,99 @@ test "whatever stops an edit and its repair, the next repair leaves a sound mast
     expect result.exit_code == 0
     expect not result.stdout.contains("damage") and not result.stdout.contains("outside")
     expect is_sound_with(2, "Delft") or is_sound_with(3, "Gouda")
+  })
+}
+
+// Puts a copy of a.scan in this folder, with the caption that it had long ago.
+fn old_spare(folder: Str) {
+  write_file("{folder}/a.scan", master_bytes(picture, 1, "Untitled"))
+}
+
+test "any damaged byte is repaired from an older spare, which keeps its old caption"
+    with scenarios {
+  with_master(() => {
+    old_spare("s")
+    decay("c/a.scan", each(0..contents("c/a.scan").size))
+    expect repairs("--spare s") == [`repaired: restored with the caption "Delft" (revision 2)`]
+    expect is_sound_with(2, "Delft")
+    expect contents("s/a.scan") == master_bytes(picture, 1, "Untitled")
+  })
+}
+
+test "blocks are gathered from copies that are each damaged" with scenarios {
+  with_master(() => {
+    old_spare("s")
+    old_spare("t")
+    for index in [0, 1] { decay("c/a.scan", block(index)) }
+    for index in [1, 2] { decay("s/a.scan", block(index)) }
+    for offset in [0, block(0), block(2), -1] { decay("t/a.scan", offset) }
+
+    before = files()
+    expect repairs("--spare s") == ["not repaired: there's no good copy of picture block 1"]
+    expect files() == before and read_file_bytes("c/.recaption-draft") is none
+    expect repairs("--spare s --spare t").size == 1 and is_sound_with(2, "Delft")
+  })
+}
+
+test "the newest valid caption is kept, wherever it is" with scenarios {
+  with_master(() => {
+    old_spare("s")
+    put_master(3, "Leiden")
+    decay("c/a.scan", block(0))
+    expect repairs("--spare s").size == 1 and is_sound_with(3, "Leiden")
+
+    write_file("t/a.scan", master_bytes(picture, 4, "Gouda"))
+    decay("c/a.scan", -1)
+    expect repairs("--spare s --spare t").size == 1 and is_sound_with(4, "Gouda")
+  })
+}
+
+test "a spare's caption isn't used if it's damaged, another picture's, or only as new"
+    with scenarios {
+  with_master(() => {
+    write_file("s/a.scan", master_bytes(picture, 9, "Gouda"))
+    decay("s/a.scan", -1)
+    write_file("t/a.scan", master_bytes("AAAABBBBCCCCXX", 9, "Leiden"))
+    expect run_command("t enroll").exit_code == 0
+    write_file("u/a.scan", master_bytes(picture, 2, "Haarlem"))
+    remove_file("c/a.scan")
+    expect repairs("--spare t --spare s --spare u").size == 1 and is_sound_with(2, "Delft")
+  })
+}
+
+test "an interrupted edit is completed once its picture is whole again" with scenarios {
+  with_master(() => {
+    old_spare("s")
+    leave_intention(3, "Gouda")
+    if each(false, true) { put_master(3, "Gouda") }
+    decay("c/a.scan", block(1))
+    expect repairs("--spare s").last() == `repaired: completed the edit to "Gouda" (revision 3)`
+    expect is_sound_with(3, "Gouda")
+  })
+}
+
+test "a spare's file that can't be read is skipped, but its folder has to exist" with scenarios {
+  with_master(() => {
+    old_spare("s")
+    old_spare("t")
+    main_host().edit_disk(disk => disk.denied = ["s/a.scan"])
+    decay("c/a.scan", block(1))
+    expect recaption("repair --spare u").exit_code == 2
+
+    result = recaption("repair --spare s --spare t")
+    expect result.exit_code == 0 and result.stderr.starts_with("recaption: skipping a spare")
+    expect is_sound_with(2, "Delft")
+  })
+}
+
+test "whatever stops a repair from a spare, the newest caption isn't lost" with scenarios {
+  with_master(() => {
+    old_spare("s")
+    put_master(3, "Leiden")
+    decay("c/a.scan", block(2))
+    first = simulate(() => recaption("repair --spare s"))
+    if first.exit_code != 0 { expect recaption("repair --spare s").exit_code == 0 }
+    power_loss()
+    expect is_sound_with(3, "Leiden")
   })
 }

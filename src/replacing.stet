@@ -38,7 +38,14 @@ pub fn replace_master(
   announced: Record,
   caption: Caption,
 ) {
-  drafts.with_draft(collection, name, draft => {
+  // A master that has vanished gets its spare's mode, and its folder may have gone too.
+  var mode: Int? = none
+  if was is none and sources.first() is some(spare) {
+    mode = file_details.metadata_of(spare).mode & 0o777
+    if not names.parent(name).is_empty() { collection.make_folders(names.parent(name)) }
+  }
+
+  drafts.with_draft(collection, name, mode, draft => {
     write_master(draft, sources, announced.picture, caption)
     draft.sync()
 

@@ -17,3 +17,12 @@ test "$("$PROGRAM" c show maps/a.scan)" = 'Gezicht op Delft'
 test "$(stat -c %a c/maps/a.scan)" = 440
 tail -c +49 c/maps/a.scan | head -c 3000000 | cmp - picture
 "$PROGRAM" c audit > /dev/null
+
+# A vanished folder comes back from an older spare, with the newer caption and the same mode.
+cp -a c spare
+"$PROGRAM" c edit maps/a.scan 'Delft, 1660'
+cp c/maps/a.scan expected
+rm -rf c/maps
+"$PROGRAM" c repair --spare spare > /dev/null
+cmp c/maps/a.scan expected
+test "$(stat -c %a c/maps/a.scan)" = 440
