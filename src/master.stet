@@ -11,7 +11,7 @@ pub fn open_if_present(collection: io.Folder, name: Name) -> io.File? {
 }
 
 // A decayed sector often gives an I/O error in place of wrong bytes. This returns none for that,
-// as it does past the end of the file. It's only for bytes that a record can vouch for.
+// as it does past the end of the file. It isn't for a caption, which may be the only copy.
 fn read_unless_lost(file: io.File, at: Int, size: Int) -> List<u8>? {
   file.read_exact(at, size) catch io.Error { reason: :other, .. } { none }
 }
@@ -82,7 +82,7 @@ pub fn take_checksums(file: io.File, header: Header, block_size: BlockSize) -> C
   var whole = Sha256.new(), blocks = List<Digest>()
   for start in 0..header.picture_size by block_size {
     size = min(block_size, header.picture_size - start)
-    block = try file.read_exact(container.header_size + start, size)
+    block = try read_unless_lost(file, container.header_size + start, size)
     whole.add(block)
     blocks.push(sha256.sha256(block))
   }

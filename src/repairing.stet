@@ -8,6 +8,7 @@ import ./findings { quote }
 import ./listing
 import ./master
 import ./names { Name }
+import ./rebuilding
 import ./record { Record }
 import ./records
 import ./replacing { NoGoodCopy, Stamp }
@@ -17,7 +18,7 @@ import ./spares { Copies }
 // Why a master wasn't repaired.
 table Obstacle  | message: Str {
   other_picture | "it may be the only copy of that picture, so move it away first"
-  no_checksums  | "nothing vouches for its picture"
+  no_evidence   | "there's no intact picture and valid caption to make a record from"
 }
 
 // A master as it was found under the lock. `sources` has its file, unless that's missing.
@@ -62,7 +63,12 @@ pub fn repair(collection: io.Folder, spare_folders: [io.Folder], chosen: [Name])
 
 fn repair_master(collection: io.Folder, name: Name, take copies: Copies) {
   _lock = collection.lock()
-  :valid(expected) = records.load(collection, name) else fail Obstacle.no_checksums
+  expected = match records.load(collection, name) {
+    :valid(saved) => saved
+    :absent => rebuild_record(collection, name, copies, findings.no_record)
+    :decayed => rebuild_record(collection, name, copies, findings.decayed_record)
+  }
+
   found = examine(collection, name, expected)
   for line in findings.describe(expected, found.seen) { report.line(name, line) }
 
@@ -75,6 +81,15 @@ fn repair_master(collection: io.Folder, name: Name, take copies: Copies) {
   if mended.intended is not none {
     complete_edit(collection, name, mended, examine(collection, name, mended))
   }
+}
+
+fn rebuild_record(collection: io.Folder, name: Name, copies: Copies, finding: Str) -> Record {
+  report.line(name, finding)
+  file = master.open_if_present(collection, name)
+  rebuilt = rebuilding.rebuild(file, copies) else fail Obstacle.no_evidence
+  records.save(collection, name, rebuilt)
+  report.line(name, "repaired: made a new record with the caption {quote(rebuilt.caption)}")
+  rebuilt
 }
 
 fn examine(collection: io.Folder, name: Name, expected: Record) -> Examined {

@@ -1,0 +1,44 @@
+// Makes a record again after it has decayed or been lost.
+import io
+import ./container { Header }
+import ./evidence
+import ./master
+import ./record { Checksums, Record }
+import ./spares { Copies }
+
+// `file` is the master, unless that's missing too. Returns none if nothing vouches for a picture,
+// or no valid caption is left for it.
+pub fn rebuild(file: read io.File?, copies: Copies) -> Record? {
+  picture = try find_checksums(file, copies)
+  in_file = if file is some(present) { master.read_caption(present, picture.header) } else { none }
+  in_spares = copies.captions(picture.header)
+  any_valid = if in_file is some(caption) { caption } else { try in_spares.first() }
+  Record { picture, caption: evidence.newest_caption(in_file, any_valid, in_spares) }
+}
+
+fn find_checksums(file: read io.File?, copies: Copies) -> Checksums? {
+  if file is some(present) and checksums_if_intact(present, file) is some(own) { return own }
+
+  for saved in copies.records {
+    if is_same_scan(file, saved.picture.header) { return saved.picture }
+  }
+
+  for spare in copies.files {
+    if checksums_if_intact(spare, file) is some(picture) { return picture }
+  }
+
+  none
+}
+
+fn checksums_if_intact(source: io.File, file: read io.File?) -> Checksums? {
+  header = try master.read_header(source)
+  if not is_same_scan(file, header) { return none }
+  master.take_checksums(source, header, record.default_block_size)
+}
+
+// With no record, only the master can say which picture it held. A spare that merely has the same
+// name mustn't overwrite it.
+fn is_same_scan(file: read io.File?, header: Header) -> Bool {
+  some(present) = file else return true
+  master.read_header(present) == header or master.read_caption(present, header) is not none
+}

@@ -1,0 +1,60 @@
+import server/scenarios { read_file_bytes, remove_file, run_command, write_file }
+import ./museum {
+  block, contents, decay, is_sound, master_bytes, picture, printed, recaption, with_master,
+}
+
+fn lose_record() {
+  if each(false, true) {
+    decay("c/.recaption/a.scan", 50)
+  } else {
+    remove_file("c/.recaption/a.scan")
+  }
+}
+
+fn is_restored() -> Bool {
+  contents("c/a.scan") == master_bytes(picture, 2, "Delft") and is_sound()
+}
+
+test "an intact master gets its record back" with scenarios {
+  with_master(() => {
+    decay("c/.recaption/a.scan", 50)
+    expect recaption("repair") == printed(0, [
+      "a.scan: damage: its record fails its own checksum",
+      `a.scan: repaired: made a new record with the caption "Delft" (revision 2)`,
+      "1 master checked, 0 sound, 1 repaired",
+    ])
+
+    expect is_restored()
+  })
+}
+
+test "losing the record doesn't give damaged pixels a fresh checksum" with scenarios {
+  with_master(() => {
+    lose_record()
+    decay("c/a.scan", each(0, 20, block(0), block(3)))
+    before = (contents("c/a.scan"), read_file_bytes("c/.recaption/a.scan"))
+
+    // One spare is damaged too, and the other is of a different picture.
+    write_file("s/a.scan", master_bytes(picture, 1, "Untitled"))
+    decay("s/a.scan", block(1))
+    write_file("t/a.scan", master_bytes("another scan", 5, "Gouda"))
+    expect run_command("t enroll").exit_code == 0
+    result = recaption("repair --spare s --spare t")
+    expect result.exit_code == 1 and result.stdout.contains("not repaired: there's no intact")
+    expect (contents("c/a.scan"), read_file_bytes("c/.recaption/a.scan")) == before
+
+    write_file("u/a.scan", master_bytes(picture, 1, "Untitled"))
+    expect recaption("repair --spare t --spare u").exit_code == 0 and is_restored()
+  })
+}
+
+test "a spare's record serves when no copy of the picture is whole" with scenarios {
+  with_master(() => {
+    write_file("s/a.scan", contents("c/a.scan"))
+    write_file("s/.recaption/a.scan", contents("c/.recaption/a.scan"))
+    lose_record()
+    for offset in [block(0), -1] { decay("c/a.scan", offset) }
+    for offset in [block(1), -1] { decay("s/a.scan", offset) }
+    expect recaption("repair --spare s").exit_code == 0 and is_restored()
+  })
+}
