@@ -26,3 +26,9 @@ rm -rf c/maps
 "$PROGRAM" c repair --spare spare > /dev/null
 cmp c/maps/a.scan expected
 test "$(stat -c %a c/maps/a.scan)" = 440
+
+# An edit gives way to a program that has the master open for writing.
+chmod 640 c/maps/a.scan
+"$PROGRAM" c edit maps/a.scan Gouda 3>> c/maps/a.scan 2> errors || test $? = 2
+cmp c/maps/a.scan expected
+"$PROGRAM" c audit > /dev/null

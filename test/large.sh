@@ -1,0 +1,26 @@
+#!/bin/sh
+# Takes a 512 MiB scan through every command, with edits and an audit at the same time.
+set -eu
+
+size=536870912
+mkdir c
+head -c $size /dev/urandom > picture
+"$PROGRAM" c pack a.scan picture Delft
+"$PROGRAM" c enroll > /dev/null
+cp -a c spare
+
+"$PROGRAM" c edit a.scan Gouda & first=$!
+"$PROGRAM" c edit a.scan Leiden & second=$!
+"$PROGRAM" c audit > /dev/null
+wait $first
+wait $second
+caption=$("$PROGRAM" c show a.scan)
+test "$caption" = Gouda || test "$caption" = Leiden
+
+printf 'some rotten bytes' | dd of=c/a.scan bs=1M seek=300 conv=notrunc status=none
+"$PROGRAM" c audit > audit || test $? = 1
+grep -qx 'a.scan: damage: picture block 299' audit
+
+"$PROGRAM" c repair --spare spare > /dev/null
+test "$("$PROGRAM" c show a.scan)" = "$caption"
+cmp -i 48:0 -n $size c/a.scan picture
