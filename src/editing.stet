@@ -22,6 +22,13 @@ pub fn edit_caption(collection: io.Folder, name: Name, text: Str) {
 }
 
 fn check_and_edit(collection: io.Folder, name: Name, was: Stamp?, text: Str) {
+  // An edit never saves any checksums but those that it loaded.
+  claim before records.save(_, _, next) {
+    any records.load(_, _) returned stored {
+      stored is :valid(saved) and next.picture == saved.picture
+    }
+  }
+
   sources = [collection.open(name)]
   expected = match records.load(collection, name) {
     :valid(saved) => saved
@@ -62,6 +69,19 @@ pub fn carry_out(
   intended: Caption,
 ) {
   require intended.revision > current.revision
+
+  // The file is replaced under a record of both states, and only then is the edit marked as done.
+  claim before replacing.replace_master(_, _, _, _, announced, caption) {
+    announced.picture == expected.picture
+      and announced.caption == current
+      and announced.intended == intended
+      and caption == intended
+  }
+
+  claim before records.save(_, _, next) {
+    next.picture == expected.picture
+      and (next.intended == intended or replacing.replace_master returned _)
+  }
 
   announced = Record { picture: expected.picture, caption: current, intended }
   replacing.replace_master(collection, name, was, sources, announced, intended)

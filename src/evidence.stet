@@ -23,7 +23,7 @@ pub fn Verdict.is_sound(self) -> Bool {
   not @is_damaged and @outside_caption is none and @interrupted_edit is none
 }
 
-spec fn holds_exactly(seen: Observation, caption: Caption?) -> Bool {
+pub spec fn holds_exactly(seen: Observation, caption: Caption?) -> Bool {
   seen.faults.is_empty() and caption is not none and seen.caption == caption
 }
 

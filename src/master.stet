@@ -34,6 +34,10 @@ pub fn read_caption(file: io.File, header: Header) -> Caption? {
 
 // Returns a block of the picture, but only if it matches its checksum.
 pub fn read_block(file: io.File, picture: Checksums, index: Size) -> List<u8>? {
+  claim if succeeds and result is some(block) {
+    index < picture.blocks.size and sha256.sha256(block) == picture.blocks[index]
+  }
+
   start = index * picture.block_size
   size = min(picture.block_size, picture.header.picture_size - start)
   block = try read_unless_lost(file, container.header_size + start, size)

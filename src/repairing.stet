@@ -107,6 +107,16 @@ fn mend(
   take found: Examined,
   take copies: Copies,
 ) -> Record {
+  // The caption that's written is no older than the file's or the record's, and the picture's
+  // checksums stay as they were.
+  claim before replacing.replace_master(_, _, _, _, next, caption) {
+    next.picture == expected.picture
+      and caption.revision >= expected.caption.revision
+      and if (old found).seen.caption is some(own) {
+        caption == own or caption.revision > own.revision
+      }
+  }
+
   Examined { was, sources: own_file, seen } = take found
   if seen.faults.has(:other_picture) { fail Obstacle.other_picture }
 
@@ -134,6 +144,15 @@ fn mend(
 }
 
 fn complete_edit(collection: io.Folder, name: Name, expected: Record, found: Examined) {
+  claim before editing.carry_out(_, _, _, _, _, _, caption) {
+    evidence.holds_exactly(found.seen, expected.caption) and expected.intended == caption
+  }
+
+  claim before records.save(_, _, _) {
+    evidence.holds_exactly(found.seen, expected.caption)
+      or evidence.holds_exactly(found.seen, expected.intended)
+  }
+
   intended = expected.intended else return
   match evidence.judge(expected, found.seen).interrupted_edit {
     some(:before) => editing.carry_out(

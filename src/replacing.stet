@@ -1,6 +1,7 @@
 // The one way in which an existing master changes. Callers hold the collection's lock.
 import file_details
 import io
+import sha256
 import system { FileTime }
 import ./container { Caption }
 import ./drafts
@@ -38,6 +39,17 @@ pub fn replace_master(
   announced: Record,
   caption: Caption,
 ) {
+  claim before io.Folder.rename(_, from, to, _, _) {
+    from == names.draft(name)
+      and to == name
+      and write_master(picture: announced.picture, caption: caption) returned _
+      and io.File.sync returned _
+      and records.save(name: name, next: announced) returned _
+  }
+
+  claim before records.save(_, _, next) { next == announced and write_master returned _ }
+  claim if succeeds { io.Folder.rename returned _ }
+
   // A master that has vanished gets its spare's mode, and its folder may have gone too.
   var mode: Int? = none
   if was is none and sources.first() is some(spare) {
@@ -62,8 +74,29 @@ pub fn replace_master(
 }
 
 fn write_master(draft: io.File, sources: [io.File], picture: Checksums, caption: Caption) {
+  // It writes the header, then each block as it was recorded, then the caption, and nothing else.
+  claim never uses files except [files.read, io.File.add]
+  claim if succeeds {
+    io.File.add.calls.size == picture.blocks.size + 2 and io.File.add never failed
+  }
+
+  claim before io.File.add(_, bytes) {
+    if io.File.add.calls.size == 0 {
+      bytes == picture.header.encode()
+    } else if io.File.add.calls.size <= picture.blocks.size {
+      sha256.sha256(bytes) == picture.blocks[io.File.add.calls.size - 1]
+    } else {
+      bytes == picture.header.encode_caption(caption)
+    }
+  }
+
   draft.add(picture.header.encode())
-  for index in 0..picture.blocks.size { draft.add(good_block(sources, picture, index)) }
+  for index in 0..picture.blocks.size {
+    invariant io.File.add.calls.size == index + 1
+
+    draft.add(good_block(sources, picture, index))
+  }
+
   draft.add(picture.header.encode_caption(caption))
 }
 
