@@ -11,7 +11,7 @@ import ./report { Refusal }
 
 // An interrupted edit doesn't stand in the way, if the file is in one of its two states. The new
 // edit starts from that state.
-pub fn edit_caption(collection: io.Folder, name: Name, text: Str) {
+pub fn edit_caption(collection: io.Folder, name: Name, text: [u8]) {
   _lock = collection.lock()
   was = replacing.stamp(collection, name)
   check_and_edit(collection, name, was, text) catch Refusal(reason) {
@@ -21,7 +21,7 @@ pub fn edit_caption(collection: io.Folder, name: Name, text: Str) {
   }
 }
 
-fn check_and_edit(collection: io.Folder, name: Name, was: Stamp?, text: Str) {
+fn check_and_edit(collection: io.Folder, name: Name, was: Stamp?, text: [u8]) {
   // An edit never saves any checksums but those that it loaded.
   claim before records.save(_, _, next) {
     any records.load(_, _) returned stored {
@@ -44,14 +44,14 @@ fn check_and_edit(collection: io.Folder, name: Name, was: Stamp?, text: Str) {
   if verdict.is_damaged { fail Refusal.damaged }
   if verdict.outside_caption is not none { fail Refusal.changed_outside }
 
-  if current.text == text.bytes {
+  if current.text == text {
     // There's nothing to copy, but success still means that the picture is sound.
     if master.observe(sources[0], picture) != seen { fail Refusal.damaged }
     return records.save(collection, name, Record { picture, caption: current })
   }
 
   revision = current.revision.checked_add(1) else fail Refusal.last_revision
-  intended = Caption { revision, text: text.bytes }
+  intended = Caption { revision, text }
   carry_out(collection, name, was, sources, expected, current, intended) catch NoGoodCopy(_) {
     fail Refusal.damaged
   }

@@ -1,6 +1,7 @@
 // recaption FOLDER COMMAND
 import cli
 import io
+import system
 import unix { Terminal }
 import ./auditing
 import ./editing
@@ -53,7 +54,8 @@ fn run(options: Options) -> Outcome {
   folder = options.folder.path()
   match options.command {
     :pack(name, picture, caption) => {
-      packing.pack(io.Folder.open_to_edit(folder), name, io.open(picture.path()), caption)
+      text = system.raw_name_bytes(caption)
+      packing.pack(io.Folder.open_to_edit(folder), name, io.open(picture.path()), text)
       :fine
     }
     :enroll(chosen, enroll) => {
@@ -64,7 +66,8 @@ fn run(options: Options) -> Outcome {
     }
     :show(name) => show(io.Folder.open_to_read(folder), name)
     :change(name, caption) => {
-      editing.edit_caption(io.Folder.open_to_edit(folder), name, caption) catch Refusal(reason) {
+      text = system.raw_name_bytes(caption)
+      editing.edit_caption(io.Folder.open_to_edit(folder), name, text) catch Refusal(reason) {
         return report.refusal(name, reason)
       }
 

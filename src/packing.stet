@@ -5,7 +5,7 @@ import ./container { Caption, Header }
 import ./drafts
 import ./names { Name }
 
-pub fn pack(collection: io.Folder, name: Name, picture: io.File, text: Str) {
+pub fn pack(collection: io.Folder, name: Name, picture: io.File, text: [u8]) {
   _lock = collection.lock()
   if collection.exists(name) { fail collection.error(name, :exists) }
 
@@ -17,7 +17,7 @@ pub fn pack(collection: io.Folder, name: Name, picture: io.File, text: Str) {
     })
 
     header = Header { picture_size: hash.size(), picture_digest: hash.digest() }
-    caption = Caption { revision: 1, text: text.bytes }
+    caption = Caption { revision: 1, text }
     draft.write_at(0, header.encode())
     draft.write_at(header.caption_offset(), header.encode_caption(caption))
     draft.sync()

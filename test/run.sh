@@ -32,3 +32,8 @@ chmod 640 c/maps/a.scan
 "$PROGRAM" c edit maps/a.scan Gouda 3>> c/maps/a.scan 2> errors || test $? = 2
 cmp c/maps/a.scan expected
 "$PROGRAM" c audit > /dev/null
+
+# A caption is stored byte for byte, even if it isn't UTF-8.
+latin1=$(printf 'Caf\351')
+"$PROGRAM" c edit maps/a.scan "$latin1"
+test "$("$PROGRAM" c show maps/a.scan)" = "$latin1"
