@@ -11,6 +11,9 @@ pub fn with_draft<E>(
   mode_if_new: Int? = none,
   fill_and_rename: fn(io.File) fails E | io.Error,
 ) {
+  folder = names.parent(name)
+  if not folder.is_empty() { collection.make_folders(folder) }
+
   draft_name = names.draft(name)
   if collection.exists(draft_name) { collection.remove(draft_name) }
   draft = collection.create_new(draft_name, replacing: name, mode: mode_if_new)

@@ -1,4 +1,4 @@
-import server/scenarios { read_file_bytes, write_file }
+import server/scenarios { read_file_bytes, remove_file, write_file }
 import ./museum {
   complained, contents, decay, make_folder, master_bytes, picture, printed, recaption,
   with_empty_collection,
@@ -34,5 +34,16 @@ test "a name can't leave the collection" with scenarios {
   with_empty_collection(() => {
     result = recaption("pack ../a.scan picture Delft")
     expect result.exit_code == 2 and result.stderr.contains("be inside the folder")
+  })
+}
+
+test "pack makes a master's folder, but doesn't take the name of one that has vanished"
+    with scenarios {
+  with_empty_collection(() => {
+    expect recaption("pack maps/old/a.scan picture Delft") == printed(0, [])
+    expect recaption("enroll") == printed(0, ["maps/old/a.scan: enrolled"])
+    remove_file("c/maps/old/a.scan")
+    expect recaption("pack maps/old/a.scan picture Delft")
+      == complained(2, `"c/.recaption/maps/old/a.scan": it already exists`)
   })
 }

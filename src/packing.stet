@@ -9,6 +9,9 @@ pub fn pack(collection: io.Folder, name: Name, picture: io.File, text: [u8]) {
   _lock = collection.lock()
   if collection.exists(name) { fail collection.error(name, :exists) }
 
+  // A record without its master stands for a scan that has vanished, and may yet be restored.
+  if collection.exists(names.record(name)) { fail collection.error(names.record(name), :exists) }
+
   drafts.with_draft(collection, name, draft => {
     var hash = Sha256.new()
     picture.read_with(chunk => {

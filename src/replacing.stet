@@ -50,11 +50,10 @@ pub fn replace_master(
   claim before records.save(_, _, next) { next == announced and write_master returned _ }
   claim if succeeds { io.Folder.rename returned _ }
 
-  // A master that has vanished gets its spare's mode, and its folder may have gone too.
+  // A master that has vanished gets its spare's mode.
   var mode: Int? = none
   if was is none and sources.first() is some(spare) {
     mode = file_details.metadata_of(spare).mode & 0o777
-    if not names.parent(name).is_empty() { collection.make_folders(names.parent(name)) }
   }
 
   drafts.with_draft(collection, name, mode, draft => {
