@@ -20,7 +20,7 @@ pub fn audit(collection: io.Folder, chosen: [Name]) -> Outcome {
     :fine
   })
 
-  Console.print("{checked.with_noun("master", "masters")} checked, {sound} sound")
+  Console.print(report.totals(checked, sound))
   outcome
 }
 

@@ -55,9 +55,7 @@ pub fn repair(collection: io.Folder, spare_folders: [io.Folder], chosen: [Name])
     :fine
   })
 
-  Console.print(
-    "{checked.with_noun("master", "masters")} checked, {sound} sound, {repaired} repaired"
-  )
+  Console.print("{report.totals(checked, sound)}, {repaired.with_commas()} repaired")
   outcome
 }
 

@@ -19,6 +19,12 @@ pub fn line(name: Name, text: Str) {
   Console.print(printf.replace_control_chars("{name}: {text}"))
 }
 
+pub fn totals(checked: Int, sound: Int) -> Text {
+  "{checked.with_noun("master", "masters")} checked, {sound.with_commas()} sound"
+}
+
+expect totals(1200, 1199) == "1,200 masters checked, 1,199 sound"
+
 pub fn failure(error: io.Error) -> Outcome {
   Log.line("recaption: {error}")
   :failed
