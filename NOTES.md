@@ -20,3 +20,27 @@
 5. A repair keeps the newest valid caption, however old the spare is.
 6. A repair puts in only picture blocks that match their recorded checksums, and never changes a
    spare.
+
+## Other rules that a user would notice
+- `edit` refuses a master that's damaged, unrecorded or changed outside. It does go ahead after an
+  interrupted edit, from whichever state the file is in, and takes that edit's place.
+- An edit to the caption that's already there checks the picture, and keeps the revision.
+- An edit that fails after recording its intention is an interrupted edit, which `repair` completes.
+- At equal revisions the file's caption wins, then the record's, then a spare's. Spares are looked
+  at only for a master that's damaged, changed outside or without a usable record.
+- A master is restored whole or not at all, so give all the spares in one run.
+- A well-formed master of a different picture is reported as damage, but never overwritten. To
+  accept a new scan, or to retire a master, delete its record in `.recaption`.
+- An I/O error in the header or the picture counts as damage. One in the caption or the record
+  stops the check of that master, since the newest caption may be there. Move that file away to
+  have it restored.
+- An audit reads through the system's cache, so it can miss decay under a file that's cached.
+- A new version keeps the master's mode, group and extended attributes, even if it's read-only. It's
+  a new file, so it needs room for a second copy, and other hard links keep the old version. A
+  master that had vanished gets its spare's mode.
+- Commands take turns by an flock on the collection's folder. A master that another program has
+  open for writing, or has changed meanwhile, isn't replaced. A change in the instant of the rename
+  can still be lost, unless that program takes the same lock.
+- No symbolic link in a collection or a spare is followed, and `lost+found` is skipped.
+- Blocks are counted from 0. They're 1 MiB unless `enroll --block-size` says otherwise, up to 64 MiB.
+- A caption is kept byte for byte, whatever its encoding, and may be empty.
