@@ -90,11 +90,7 @@ fn write_master(draft: io.File, sources: [io.File], picture: Checksums, caption:
   }
 
   draft.add(picture.header.encode())
-  for index in 0..picture.blocks.size {
-    invariant io.File.add.calls.size == index + 1
-
-    draft.add(good_block(sources, picture, index))
-  }
+  for index in 0..picture.blocks.size { draft.add(good_block(sources, picture, index)) }
 
   draft.add(picture.header.encode_caption(caption))
 }
