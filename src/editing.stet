@@ -29,6 +29,10 @@ fn check_and_edit(collection: io.Folder, name: Name, was: Stamp?, text: [u8]) {
     }
   }
 
+  claim before replacing.replace_master(_, _, _, _, announced, caption) {
+    announced.intended == caption and caption.text == text
+  }
+
   sources = [collection.open(name)]
   expected = match records.load(collection, name) {
     :valid(saved) => saved

@@ -105,10 +105,13 @@ fn mend(
   take found: Examined,
   take copies: Copies,
 ) -> Record {
-  // The caption that's written is no older than the file's or the record's, and the picture's
-  // checksums stay as they were.
+  // The caption that's written is no older than the file's, the record's or a spare's, and the
+  // picture's checksums stay as they were.
   claim before replacing.replace_master(_, _, _, _, next, caption) {
     next.picture == expected.picture
+      and (any Copies.captions(_, _) returned in_spares {
+        every other in in_spares { caption.revision >= other.revision }
+      })
       and caption.revision >= expected.caption.revision
       and if (old found).seen.caption is some(own) {
         caption == own or caption.revision > own.revision

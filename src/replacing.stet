@@ -47,6 +47,9 @@ pub fn replace_master(
       and records.save(name: name, next: announced) returned _
   }
 
+  claim before io.File.sync(_) { write_master returned _ }
+  claim never uses io.File.add except [write_master]
+  claim io.File.write_at never called and write_master.calls.size <= 1
   claim before records.save(_, _, next) { next == announced and write_master returned _ }
   claim if succeeds { io.Folder.rename returned _ }
 
