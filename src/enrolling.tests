@@ -33,6 +33,24 @@ test "a master with any damaged byte gets no checksums, but the others do" with 
   })
 }
 
+test "a picture of many blocks gets checksums only if it's intact" with scenarios {
+  with_empty_collection(() => {
+    pixels = "0123456789".repeat(60)
+    write_file("c/a.scan", master_bytes(pixels, 1, "Delft"))
+    block_size = each(1, 6, 7, 599, 600, 601)
+    offset = 48 + each(0, 300, 599)
+    decay("c/a.scan", offset)
+    expect recaption("enroll --block-size {block_size}")
+      == complained(1, "a.scan: it's damaged, so run repair first")
+    expect read_file_bytes("c/.recaption/a.scan") is none
+
+    write_file("c/a.scan", master_bytes(pixels, 1, "Delft"))
+    expect recaption("enroll --block-size {block_size}") == printed(0, ["a.scan: enrolled"])
+    expect record.decode(contents("c/.recaption/a.scan")).picture.blocks
+      == pixels.bytes.chunks(block_size).map(block => sha256.sha256(block))
+  })
+}
+
 test "enrolling again doesn't replace a record" with scenarios {
   with_empty_collection(() => {
     write_file("c/a.scan", master_bytes(picture, 1, "Delft"))

@@ -83,14 +83,34 @@ pub fn observe_around_picture(file: io.File, recorded: Header) -> Observation {
 // The only source of new checksums. Returns none unless the very bytes that they were taken from
 // match the header's digest, so damaged pixels get none.
 pub fn take_checksums(file: io.File, header: Header, block_size: BlockSize) -> Checksums? {
+  claim never uses files except [files.read]
+
+  // This holds whatever each read returns, so even if the file changes or decays meanwhile.
+  claim if succeeds and result is some(picture) {
+    picture.header == header and picture.block_size == block_size and record.is_genuine(picture)
+  }
+
   var whole = Sha256.new(), blocks = List<Digest>()
-  for start in 0..header.picture_size by block_size {
+  spec var pixels = List<u8>()
+  for index in 0..header.picture_size.ceil_div(block_size) {
+    invariant blocks.size == index and pixels.size == min(index * block_size, header.picture_size)
+    invariant whole.has_input(pixels)
+    invariant every done in 0..index {
+      blocks[done] == sha256.sha256_of(record.block_of(pixels, block_size, done))
+    }
+
+    start = index * block_size
     size = min(block_size, header.picture_size - start)
     block = try read_unless_lost(file, container.header_size + start, size)
+    spec was = whole
     whole.add(block)
+    proof whole.add_appends_input(was, pixels, block)
+    spec pixels = pixels + block
     blocks.push(sha256.sha256(block))
   }
 
+  proof whole.digest_matches_spec(pixels)
   if whole.digest() != header.picture_digest { return none }
+  prove record.describes(Checksums { header, block_size, blocks }, record.Pixels { bytes: pixels })
   Checksums { header, block_size, blocks }
 }

@@ -21,6 +21,12 @@ printf 'some rotten bytes' | dd of=c/a.scan bs=1M seek=300 conv=notrunc status=n
 "$PROGRAM" c audit > audit || test $? = 1
 grep -qx 'a.scan: damage: picture block 299' audit
 
+# Without its record, the damaged scan gets no new checksums.
+mv c/.recaption/a.scan record
+if "$PROGRAM" c enroll 2> /dev/null || "$PROGRAM" c repair > /dev/null; then exit 1; fi
+test ! -e c/.recaption/a.scan
+mv record c/.recaption/a.scan
+
 "$PROGRAM" c repair --spare spare > /dev/null
 test "$("$PROGRAM" c show a.scan)" = "$caption"
 cmp -i 48:0 -n $size c/a.scan picture
