@@ -18,6 +18,8 @@ pub fn enroll(collection: io.Folder, name: Name, block_size: BlockSize) -> Outco
 }
 
 fn first_record(file: io.File, block_size: BlockSize) -> Record? {
+  claim if succeeds and result is some(first) { record.is_genuine(first.picture) }
+
   header = try master.read_header(file)
   caption = try master.read_caption(file, header)
   if file.size() != header.file_size(caption) { return none }

@@ -4,6 +4,7 @@ import io
 import system
 import unix { Terminal }
 import ./auditing
+import ./drafts
 import ./editing
 import ./enrolling
 import ./listing
@@ -11,8 +12,29 @@ import ./master
 import ./names { Name }
 import ./packing
 import ./record { BlockSize }
+import ./records
 import ./repairing
+import ./replacing
 import ./report { Outcome, Refusal }
+
+// Every checksum that's ever saved was taken from an undamaged picture, or was in a record already.
+claim before records.save(_, _, next) {
+  record.is_genuine(next.picture) or any records.load(_, _) returned stored {
+    stored is :valid(saved) and saved.picture == next.picture
+  }
+}
+
+// No other code writes a record or a master, so the claims on these functions cover every command.
+claim never uses files except [
+  files.read,
+  io.Folder.open_to_edit,
+  io.Folder.lock,
+  io.Folder.sync,
+  drafts.remove_abandoned,
+  packing.pack,
+  records.save,
+  replacing.replace_master,
+]
 
 // Edits the captions in a folder of master scans, and keeps their checksum records in step.
 data Options { folder: cli.File, command: Command }

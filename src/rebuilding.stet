@@ -6,9 +6,15 @@ import ./master
 import ./record { Checksums, Record }
 import ./spares { Copies }
 
+spec fn can_trust(picture: Checksums, copies: Copies) -> Bool {
+  record.is_genuine(picture) or any saved in copies.records { saved.picture == picture }
+}
+
 // `file` is the master, unless that's missing too. Returns none if nothing vouches for a picture,
 // or no valid caption is left for it.
 pub fn rebuild(file: read io.File?, copies: Copies) -> Record? {
+  claim if succeeds and result is some(rebuilt) { can_trust(rebuilt.picture, copies) }
+
   picture = try find_checksums(file, copies)
   in_file = if file is some(present) { master.read_caption(present, picture.header) } else { none }
   in_spares = copies.captions(picture.header)
@@ -17,6 +23,8 @@ pub fn rebuild(file: read io.File?, copies: Copies) -> Record? {
 }
 
 fn find_checksums(file: read io.File?, copies: Copies) -> Checksums? {
+  claim if succeeds and result is some(picture) { can_trust(picture, copies) }
+
   if file is some(present) and checksums_if_intact(present, file) is some(own) { return own }
 
   for saved in copies.records {
@@ -31,6 +39,8 @@ fn find_checksums(file: read io.File?, copies: Copies) -> Checksums? {
 }
 
 fn checksums_if_intact(source: io.File, file: read io.File?) -> Checksums? {
+  claim if succeeds and result is some(picture) { record.is_genuine(picture) }
+
   header = try master.read_header(source)
   if not is_same_scan(file, header) { return none }
   master.take_checksums(source, header, record.default_block_size)

@@ -11,6 +11,10 @@ import ./records
 pub data Copies { files: List<io.File>, records: List<Record> }
 
 pub fn find(spares: [io.Folder], name: Name) -> Copies {
+  claim every saved in result.records {
+    any records.load(_, _) returned stored { stored == :valid(saved) }
+  }
+
   var copies = Copies { files: [], records: [] }
   for spare in spares {
     file = master.open_if_present(spare, name) catch e {
