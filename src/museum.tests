@@ -62,10 +62,17 @@ pub fn put_master(revision: u64, caption: Str) {
 pub fn block(index: Int) -> Int { 48 + 4 * index }
 
 // Leaves the record of a.scan as an edit does if it's stopped before it finishes.
-pub fn leave_intention(revision: u64, caption: Str) {
-  saved = record.decode(contents("c/.recaption/a.scan"))
+pub fn leave_intention(revision: u64, caption: Str, folder: Str = "c") {
+  saved = record.decode(contents("{folder}/.recaption/a.scan"))
   intended = Caption { revision, text: caption.bytes }
-  write_file("c/.recaption/a.scan", Record { ..saved, intended }.encode())
+  write_file("{folder}/.recaption/a.scan", Record { ..saved, intended }.encode())
+}
+
+// Copies a.scan and its record to a spare.
+pub fn back_up(folder: Str) {
+  for name in ["a.scan", ".recaption/a.scan"] {
+    write_file("{folder}/{name}", contents("c/{name}"))
+  }
 }
 
 pub fn is_sound() -> Bool {

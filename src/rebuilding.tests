@@ -1,6 +1,6 @@
 import server/scenarios { read_file_bytes, remove_file, run_command, write_file }
 import ./museum {
-  block, contents, decay, is_sound, master_bytes, picture, printed, recaption, with_master,
+  back_up, block, contents, decay, is_sound, master_bytes, picture, printed, recaption, with_master,
 }
 
 fn lose_record() {
@@ -50,8 +50,7 @@ test "losing the record doesn't give damaged pixels a fresh checksum" with scena
 
 test "a spare's record serves when no copy of the picture is whole" with scenarios {
   with_master(() => {
-    write_file("s/a.scan", contents("c/a.scan"))
-    write_file("s/.recaption/a.scan", contents("c/.recaption/a.scan"))
+    back_up("s")
     lose_record()
     for offset in [block(0), -1] { decay("c/a.scan", offset) }
     for offset in [block(1), -1] { decay("s/a.scan", offset) }

@@ -2,8 +2,8 @@ import server/scenarios {
   main_host, power_loss, read_file_bytes, remove_file, run_command, write_file,
 }
 import ./museum {
-  block, contents, decay, is_sound, leave_intention, master_bytes, picture, printed, put_master,
-  recaption, with_master,
+  back_up, block, contents, decay, is_sound, leave_intention, master_bytes, picture, printed,
+  put_master, recaption, with_master,
 }
 
 // Runs a repair, and returns what it says that it did, without the audit's lines.
@@ -185,6 +185,29 @@ test "a spare's caption isn't used if it's damaged, another picture's, or only a
     write_file("u/a.scan", master_bytes(picture, 2, "Haarlem"))
     remove_file("c/a.scan")
     expect repairs("--spare t --spare s --spare u").size == 1 and is_sound_with(2, "Delft")
+  })
+}
+
+test "an edit that only a spare's record intends is never completed" with scenarios {
+  with_master(() => {
+    back_up("s")
+    leave_intention(3, "Gouda", "s")
+    decay("c/a.scan", each(block(1), -1))
+    if each(false, true) { remove_file("c/.recaption/a.scan") }
+    expect repairs("--spare s").last() == `repaired: restored with the caption "Delft" (revision 2)`
+    expect is_sound_with(2, "Delft")
+  })
+}
+
+test "the newest caption is kept even if only a spare's record has it" with scenarios {
+  with_master(() => {
+    back_up("s")
+    expect run_command("s edit a.scan Gouda").exit_code == 0
+    if each(false, true) { leave_intention(4, "Leiden", "s") }
+    decay("s/a.scan", -1)
+    decay("c/a.scan", block(1))
+    expect repairs("--spare s") == [`repaired: restored with the caption "Gouda" (revision 3)`]
+    expect is_sound_with(3, "Gouda")
   })
 }
 

@@ -15,6 +15,19 @@ pub fn find(spares: [io.Folder], name: Name) -> Copies {
     any records.load(_, _) returned stored { stored == :valid(saved) }
   }
 
+  // Each spare is asked for this master, and all that it has is kept.
+  claim master.open_if_present.calls.size == spares.size and records.load.calls.size == spares.size
+  claim every master.open_if_present(_, asked) returned found {
+    asked == name
+      and if found is some(file) {
+        any kept in result.files { kept.name == file.name }
+      }
+  }
+
+  claim every records.load(_, asked) returned stored {
+    asked == name and if stored is :valid(saved) { result.records.has(saved) }
+  }
+
   var copies = Copies { files: [], records: [] }
   for spare in spares {
     file = master.open_if_present(spare, name) catch e {
@@ -34,8 +47,28 @@ pub fn find(spares: [io.Folder], name: Name) -> Copies {
   copies
 }
 
-// Returns the captions that are valid for this picture.
+// Returns the captions that are valid for this picture. An unfinished intention in a spare's record
+// isn't one of them, since no file may ever have matched it.
 pub fn Copies.captions(self, header: Header) -> List<Caption> {
+  claim every caption in result {
+    (any saved in @records { saved.picture.header == header and saved.caption == caption })
+      or any master.read_caption(_, asked) returned found { asked == header and found == caption }
+  }
+
+  // None is left out, unless its file can't be read.
+  claim every saved in @records {
+    if saved.picture.header == header { result.has(saved.caption) }
+  }
+
+  claim master.read_caption.calls.size == @files.size
+  claim before master.read_caption(file, _) {
+    @files.get(master.read_caption.calls.size)?.name == file.name
+  }
+
+  claim every master.read_caption(_, asked) returned found {
+    asked == header and if found is some(caption) { result.has(caption) }
+  }
+
   var captions = List<Caption>()
   for file in @files {
     found = master.read_caption(file, header) catch e {
