@@ -26,6 +26,20 @@ pub fn parent(name: Str) -> Str {
   if file is none { "" } else { folder }
 }
 
+// Returns the folders that lead to this master, from its own up to the collection's.
+pub fn folders_above(name: Name) -> List<Text> {
+  var folders = List<Text>(), below: Str = name
+  while not below.is_empty() {
+    below = parent(below)
+    folders.push(below)
+  }
+
+  folders
+}
+
+expect folders_above("a.scan") == [""]
+expect folders_above("maps/old/a.scan") == ["maps/old", "maps", ""]
+
 // A new version is written beside its master, so that both are on one disk. Writers take turns,
 // so each folder needs only one draft.
 pub fn draft(name: Name) -> Text {

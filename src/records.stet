@@ -18,11 +18,22 @@ pub fn load(collection: io.Folder, name: Name) -> Stored {
   :valid(decoded)
 }
 
-// The master is synced first. Whoever last wrote or renamed it may not have done that, and a power
-// cut mustn't take it back to a state that the new record doesn't explain.
+// The master and its folders are synced first. Whoever last wrote or renamed them may not have done
+// that, and a power cut mustn't take it back to a state that the new record doesn't explain.
 pub fn save(collection: io.Folder, name: Name, next: Record) {
+  claim before io.Folder.save(_, path, bytes, _, durable) {
+    path == names.record(name)
+      and bytes == next.encode()
+      and durable
+      and io.Folder.sync(path: name) returned _
+      and every folder in names.folders_above(name) { io.Folder.sync(path: folder) returned _ }
+  }
+
+  claim if succeeds { io.Folder.save returned _ }
+  claim never uses files except [io.Folder.sync, io.Folder.make_folders, io.Folder.save]
+
   collection.sync(name)
-  collection.sync(names.parent(name))
+  for folder in names.folders_above(name) { collection.sync(folder) }
 
   path = names.record(name)
   collection.make_folders(names.parent(path))

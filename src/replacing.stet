@@ -52,6 +52,9 @@ pub fn replace_master(
   claim io.File.write_at never called and write_master.calls.size <= 1
   claim before records.save(_, _, next) { next == announced and write_master returned _ }
   claim if succeeds { io.Folder.rename returned _ }
+  claim if succeeds {
+    after io.Folder.rename returned _ { io.Folder.sync(path: names.parent(name)) returned _ }
+  }
 
   // A master that has vanished gets its spare's mode.
   var mode: Int? = none
