@@ -10,22 +10,61 @@ import ./report { Outcome }
 pub fn audit(collection: io.Folder, chosen: [Name]) -> Outcome {
   claim never uses files except [files.read, io.Folder.lock]
 
-  var checked = 0, sound = 0
-  outcome = listing.for_each_master(collection, chosen, name => {
-    lines = mismatches(collection, name)
-    for line in lines { report.line(name, line) }
+  // Every master that was listed is checked, and each of its mismatches is printed.
+  claim if succeeds {
+    any listing.masters_to_handle(_, asked, _) returned masters {
+      asked == chosen and every name in masters { mismatches(name: name) called }
+    }
+  }
+
+  claim if succeeds { has_printed_all() }
+
+  // It passes only if all of them could be read, and none has a mismatch.
+  claim if succeeds and result == :fine { is_all_sound() }
+
+  var worst = Outcome.fine, checked = 0, sound = 0
+  masters = listing.masters_to_handle(collection, chosen, edit worst)
+  for at, name in masters {
+    invariant every done in 0..at { mismatches(name: masters[done]) called }
+    invariant has_printed_all()
+    invariant if worst == :fine { is_all_sound() }
+
+    lines = mismatches(collection, name) catch e {
+      worst = worst.or_worse(report.failure(e))
+      continue
+    }
+
+    report.lines(name, lines)
     checked += 1
-    if not lines.is_empty() { return :needs_attention }
-    sound += 1
-    :fine
-  })
+    if lines.is_empty() { sound += 1 } else { worst = worst.or_worse(:needs_attention) }
+  }
 
   Console.print(report.totals(checked, sound))
-  outcome
+  worst
+}
+
+spec fn has_printed_all() -> Bool {
+  after mismatches(_, name) returned lines { report.lines(name, lines) called }
+}
+
+spec fn is_all_sound() -> Bool {
+  mismatches never failed and every mismatches(_, _) returned lines { lines.is_empty() }
 }
 
 // Returns a line for each mismatch, so none if the master is sound.
 pub fn mismatches(collection: io.Folder, name: Name) -> List<Text> {
+  claim if succeeds {
+    any records.load(_, asked) returned stored {
+      asked == name and match stored {
+        :valid(expected) => any master.observe(_, picture) returned seen {
+          picture == expected.picture and result == findings.describe(expected, seen)
+        }
+        :decayed => findings.has_class(result, "damage: ")
+        :absent => findings.has_class(result, "unrecorded: ")
+      }
+    }
+  }
+
   (stored, file) = open_together(collection, name)
   match stored {
     :valid(expected) => findings.describe(expected, master.observe(file, expected.picture))

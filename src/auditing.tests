@@ -1,5 +1,7 @@
+import file_details
+import sha256
 import system { FakeDisk }
-import server/scenarios { CommandResult, remove_file, write_file }
+import server/scenarios { CommandResult, main_host, remove_file, write_file }
 import ./museum {
   block, complained, contents, decay, is_sound, leave_intention, master_bytes, picture, printed,
   put_master, recaption, with_master,
@@ -83,6 +85,27 @@ test "a master that can't be checked fails the audit, which goes on" with scenar
       ..complained(2, `"c/0.scan": no such file or folder`),
       stdout: "1 master checked, 1 sound\n",
     }
+  })
+}
+
+test "a folder that can't be listed fails the audit, which goes on" with scenarios {
+  with_master(() => {
+    write_file("c/maps/b.scan", master_bytes(picture, 1, "Gouda"))
+    main_host().run_function(() => file_details.chmod("c/maps", 0))
+    expect recaption("audit") == CommandResult {
+      ..complained(2, `"c/maps": access is denied`),
+      stdout: "1 master checked, 1 sound\n",
+    }
+  })
+}
+
+test "a record in a later format isn't called damage, and isn't replaced" with scenarios {
+  with_master(() => {
+    later = concat([sha256.sha256("later"), "later"])
+    write_file("c/.recaption/a.scan", later)
+    result = recaption(each("audit", "repair", "edit a.scan Gouda"))
+    expect result.exit_code == 2 and not result.stdout.contains("damage")
+    expect contents("c/.recaption/a.scan") == later
   })
 }
 

@@ -41,6 +41,15 @@ pub fn judge(expected: Record, seen: Observation) -> Verdict {
   // An unfinished edit never hides damage.
   claim result.is_damaged == (seen.faults.size > 0 or seen.caption is none)
 
+  // A valid caption that the record doesn't know is an outside change, and nothing else is.
+  claim if seen.caption == expected.caption or seen.caption == expected.intended {
+    result.outside_caption is none
+  } else {
+    result.outside_caption == seen.caption
+  }
+
+  claim (result.interrupted_edit is none) == (expected.intended is none)
+
   is_damaged = not seen.faults.is_empty() or seen.caption is none
   is_ours = seen.caption == expected.caption or seen.caption == expected.intended
   stage: Stage = if is_damaged or not is_ours {

@@ -7,7 +7,18 @@ import ./record { Record }
 pub const no_record = "unrecorded: it has no record"
 pub const decayed_record = "damage: its record fails its own checksum"
 
+pub spec fn has_class(lines: [Text], class: Str) -> Bool {
+  any line in lines { line.starts_with(class) }
+}
+
 pub fn describe(expected: Record, seen: Observation) -> List<Text> {
+  // The lines name just the classes that the verdict has, and there are none for a sound master.
+  claim has_class(result, "damage: ") == evidence.judge(expected, seen).is_damaged
+  claim has_class(result, "outside caption change: ")
+    == (evidence.judge(expected, seen).outside_caption is not none)
+  claim has_class(result, "interrupted edit: ") == (expected.intended is not none)
+  claim result.is_empty() == evidence.judge(expected, seen).is_sound()
+
   verdict = evidence.judge(expected, seen)
   var lines = seen.faults.map(fault => "damage: {describe_fault(fault)}")
   if seen.caption is none and not seen.faults.any(fault => fault is :missing | :other_picture) {

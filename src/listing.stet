@@ -10,7 +10,22 @@ pub fn for_each_master(
   chosen: [Name],
   handle: fn(Name) -> Outcome fails io.Error,
 ) -> Outcome {
-  var worst = Outcome.fine, masters = copy chosen
+  var worst = Outcome.fine
+  for name in masters_to_handle(collection, chosen, edit worst) {
+    worst = worst.or_worse(handle(name) catch e { report.failure(e) })
+  }
+
+  worst
+}
+
+// Returns the chosen masters, or all if none is chosen, once each and in order. A folder that can't
+// be listed is reported, and counts toward `worst`.
+pub fn masters_to_handle(collection: io.Folder, chosen: [Name], edit worst: Outcome) -> List<Name> {
+  claim if succeeds {
+    every name in chosen { result.has(name) }
+  }
+
+  var masters = copy chosen
   if chosen.is_empty() {
     // A master that has vanished is known only by its record.
     masters = masters_below(collection, "", edit worst)
@@ -21,11 +36,7 @@ pub fn for_each_master(
 
   masters.sort()
   masters.dedup()
-  for name in masters {
-    worst = worst.or_worse(handle(name) catch e { report.failure(e) })
-  }
-
-  worst
+  masters
 }
 
 fn masters_below(collection: io.Folder, folder: Str, edit worst: Outcome) -> List<Name> {

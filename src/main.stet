@@ -104,6 +104,9 @@ fn run(options: Options) -> Outcome {
 }
 
 pub fn main() -> u8 {
+  claim every auditing.audit(_, _) returned outcome { (result == 0) == (outcome == :fine) }
+  claim if result == 0 { auditing.audit never failed }
+
   options = cli.read<Options>("recaption") catch e { return cli.report(e) }
   outcome = run(options) catch e { report.failure(e) }
   outcome.exit_code

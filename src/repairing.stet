@@ -68,7 +68,7 @@ fn repair_master(collection: io.Folder, name: Name, take copies: Copies) {
   }
 
   found = examine(collection, name, expected)
-  for line in findings.describe(expected, found.seen) { report.line(name, line) }
+  report.lines(name, findings.describe(expected, found.seen))
 
   verdict = evidence.judge(expected, found.seen)
   if not verdict.is_damaged and verdict.outside_caption is none {

@@ -19,6 +19,10 @@ pub fn line(name: Name, text: Str) {
   Console.print(printf.replace_control_chars("{name}: {text}"))
 }
 
+pub fn lines(name: Name, texts: [Text]) {
+  for text in texts { line(name, text) }
+}
+
 pub fn totals(checked: Int, sound: Int) -> Text {
   "{checked.with_noun("master", "masters")} checked, {sound.with_commas()} sound"
 }
