@@ -4,7 +4,7 @@ import system { FakeDisk }
 import server/scenarios { CommandResult, main_host, remove_file, write_file }
 import ./museum {
   block, complained, contents, decay, is_sound, leave_intention, master_bytes, picture, printed,
-  put_master, recaption, with_master,
+  put_master, recaption, with_empty_collection, with_master,
 }
 
 fn found(lines: [Str]) -> CommandResult {
@@ -24,6 +24,15 @@ test "decay in any one byte is damage, and is located" with scenarios {
     }
 
     expect recaption("audit") == found(["damage: {place}"])
+  })
+}
+
+test "every block of a long picture is looked at" with scenarios {
+  with_empty_collection(() => {
+    write_file("c/a.scan", master_bytes("x".repeat(1199), 1, "Delft"))
+    expect recaption("enroll --block-size 4").exit_code == 0 and is_sound()
+    for index in [0, 99, 100, 255, 256, 299] { decay("c/a.scan", block(index)) }
+    expect recaption("audit") == found(["damage: picture blocks 0, 99-100, 255-256, 299"])
   })
 }
 

@@ -32,10 +32,29 @@ pub fn read_caption(file: io.File, header: Header) -> Caption? {
   header.decode_caption(try file.read_exact(at, size))
 }
 
+// Whether a file with these contents has this block of the picture as it was recorded.
+pub spec fn has_intact_block(contents: [u8], picture: Checksums, index: Int) -> Bool {
+  start = container.header_size + index * picture.block_size
+  end = min(start + picture.block_size, container.header_size + picture.header.picture_size)
+  0 <= index < picture.blocks.size
+    and start <= end <= contents.size
+    and sha256.sha256_of(contents[start..end]) == picture.blocks[index]
+}
+
 // Returns a block of the picture, but only if it matches its checksum.
 pub fn read_block(file: io.File, picture: Checksums, index: Size) -> List<u8>? {
   claim if succeeds and result is some(block) {
     index < picture.blocks.size and sha256.sha256(block) == picture.blocks[index]
+  }
+
+  claim every contents: List<u8> {
+    if succeeds and io.holds(file.name, contents) {
+      if result is none {
+        not has_intact_block(contents, picture, index) or io.File.read_exact failed _
+      } else {
+        has_intact_block(contents, picture, index)
+      }
+    }
   }
 
   start = index * picture.block_size
@@ -47,19 +66,58 @@ pub fn read_block(file: io.File, picture: Checksums, index: Size) -> List<u8>? {
 // Reads the whole master. Fails with `changed` if another program writes to it meanwhile, since
 // what's half written would look like damage.
 pub fn observe(file: read io.File?, picture: Checksums) -> Observation {
+  claim never uses files except [files.read]
+
+  // Damage in any block is a fault.
+  claim every contents: List<u8> {
+    if succeeds
+        and result.faults.is_empty()
+        and file is some(present)
+        and io.holds(present.name, contents) {
+      every index in 0..picture.blocks.size { has_intact_block(contents, picture, index) }
+    }
+  }
+
   some(present) = file else return Observation { faults: [:missing], caption: none }
   present.fail_if_changed(() => {
     var seen = observe_around_picture(present, picture.header)
     if seen.faults.has(:other_picture) { return seen }
 
-    var damaged = List<Size>()
-    for index in 0..picture.blocks.size {
-      if read_block(present, picture, index) is none { damaged.push(index) }
-    }
-
+    damaged = damaged_blocks(present, picture)
     if not damaged.is_empty() { seen.faults.push(:blocks(damaged)) }
     seen
   })
+}
+
+fn damaged_blocks(file: io.File, picture: Checksums) -> List<Size> {
+  claim every contents: List<u8> {
+    if succeeds and io.holds(file.name, contents) {
+      lists_damage(result, contents, picture, picture.blocks.size)
+    }
+  }
+
+  var damaged = List<Size>()
+  for index in 0..picture.blocks.size {
+    invariant every contents: List<u8> {
+      if io.holds(file.name, contents) { lists_damage(damaged, contents, picture, index) }
+    }
+
+    if read_block(file, picture, index) is none { damaged.push(index) }
+  }
+
+  damaged
+}
+
+// Whether the list has each damaged block among the first `count`, and no other unless a read
+// failed.
+spec fn lists_damage(listed: [Size], contents: [u8], picture: Checksums, count: Int) -> Bool {
+  (every index in 0..count {
+    has_intact_block(contents, picture, index) or any found in listed { found == index }
+  })
+    and every index in listed {
+      index < count
+        and (not has_intact_block(contents, picture, index) or io.File.read_exact failed _)
+    }
 }
 
 // Looks at everything but the picture. The parts are found by the recorded header, so the caption
