@@ -26,6 +26,11 @@ pub fn Header.encode(self) -> List<u8> {
 }
 
 pub fn decode_header(bytes: [u8]) -> Header? {
+  claim if result is some(header) { header.encode() == bytes }
+  claim every header: Header {
+    if header.encode() == bytes { result == header }
+  }
+
   if bytes.size != header_size or not bytes.starts_with(magic) { return none }
   var picture_digest: Digest = [0; 32]
   for at in 0..digest_size { picture_digest[at] = bytes[header_size - digest_size + at] }
@@ -59,6 +64,11 @@ pub fn encoded_caption_size(prefix: [u8]) -> Int? {
 
 // Returns none unless the bytes are exactly one valid caption for this picture.
 pub fn Header.decode_caption(self, bytes: [u8]) -> Caption? {
+  claim if result is some(caption) { @encode_caption(caption) == bytes }
+  claim every caption: Caption {
+    if @encode_caption(caption) == bytes { result == caption }
+  }
+
   if encoded_caption_size(bytes) != bytes.size { return none }
   text_end = bytes.size - digest_size
   if bytes[text_end..] != @caption_checksum(bytes[..text_end])[..] { return none }
