@@ -16,12 +16,42 @@ fn read_unless_lost(file: io.File, at: Int, size: Int) -> List<u8>? {
   file.read_exact(at, size) catch io.Error { reason: :other, .. } { none }
 }
 
+spec fn has_at(contents: [u8], at: Int, part: [u8]) -> Bool {
+  0 <= at <= contents.size - part.size and contents[at..at + part.size] == part
+}
+
 pub fn read_header(file: io.File) -> Header? {
+  claim every contents: List<u8> {
+    if succeeds and io.holds(file.name, contents) and result is some(header) {
+      has_at(contents, 0, header.encode())
+    }
+  }
+
+  claim every contents: List<u8>, header: Header {
+    if succeeds and io.holds(file.name, contents) and has_at(contents, 0, header.encode()) {
+      result == header or io.File.read_exact failed _
+    }
+  }
+
   container.decode_header(try read_unless_lost(file, 0, container.header_size))
 }
 
 // Returns the file's caption, if it has a valid one for the picture that `header` describes.
 pub fn read_caption(file: io.File, header: Header) -> Caption? {
+  claim every contents: List<u8> {
+    if succeeds and io.holds(file.name, contents) and result is some(caption) {
+      has_at(contents, header.caption_offset(), header.encode_caption(caption))
+    }
+  }
+
+  claim every contents: List<u8>, caption: Caption {
+    if succeeds
+        and io.holds(file.name, contents)
+        and has_at(contents, header.caption_offset(), header.encode_caption(caption)) {
+      result == caption
+    }
+  }
+
   at = header.caption_offset()
   room = file.size() - at
   if room < container.caption_prefix_size { return none }
@@ -68,13 +98,32 @@ pub fn read_block(file: io.File, picture: Checksums, index: Size) -> List<u8>? {
 pub fn observe(file: read io.File?, picture: Checksums) -> Observation {
   claim never uses files except [files.read]
 
-  // Damage in any block is a fault.
-  claim every contents: List<u8> {
-    if succeeds
-        and result.faults.is_empty()
-        and file is some(present)
-        and io.holds(present.name, contents) {
-      every index in 0..picture.blocks.size { has_intact_block(contents, picture, index) }
+  claim if succeeds and file is none { result.faults.has(:missing) and result.caption is none }
+
+  // It sees a caption and no fault just if the file is, byte for byte, the recorded header and
+  // blocks followed by that caption. The exception is a failed read, which can count as a fault.
+  claim every contents: List<u8>, caption: Caption {
+    if succeeds and file is some(present) and io.holds(present.name, contents) {
+      is_exact = has_frame(
+        contents,
+        picture.header,
+        picture.header.encode(),
+        picture.header.encode_caption(caption),
+      ) and every index in 0..picture.blocks.size { has_intact_block(contents, picture, index) }
+      if evidence.holds_exactly(result, caption) {
+        is_exact
+      } else {
+        not is_exact or io.File.read_exact failed _
+      }
+    }
+  }
+
+  // Damage elsewhere doesn't hide a valid caption, which may be the newest.
+  claim every contents: List<u8>, caption: Caption {
+    if succeeds and file is some(present) and io.holds(present.name, contents) {
+      header = picture.header
+      is_there = has_at(contents, header.caption_offset(), header.encode_caption(caption))
+      (result.caption == caption) == is_there or result.faults.has(:other_picture)
     }
   }
 
@@ -120,9 +169,28 @@ spec fn lists_damage(listed: [Size], contents: [u8], picture: Checksums, count: 
     }
 }
 
+// Whether the file has just these bytes before and after its picture.
+spec fn has_frame(contents: [u8], header: Header, leading: [u8], trailing: [u8]) -> Bool {
+  at = container.header_size + header.picture_size
+  contents.size == at + trailing.size
+    and has_at(contents, 0, leading)
+    and has_at(contents, at, trailing)
+}
+
 // Looks at everything but the picture. The parts are found by the recorded header, so the caption
 // is found even if the file's own header has decayed.
 pub fn observe_around_picture(file: io.File, recorded: Header) -> Observation {
+  claim every contents: List<u8>, caption: Caption {
+    if succeeds and io.holds(file.name, contents) {
+      is_exact = has_frame(contents, recorded, recorded.encode(), recorded.encode_caption(caption))
+      if evidence.holds_exactly(result, caption) {
+        is_exact
+      } else {
+        not is_exact or io.File.read_exact failed _
+      }
+    }
+  }
+
   header = read_header(file)
   if header is some(own) and own != recorded and read_caption(file, own) is not none {
     return Observation { faults: [:other_picture], caption: none }
