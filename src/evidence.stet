@@ -95,6 +95,16 @@ pub fn newest_caption(in_file: Caption?, recorded: Caption, in_spares: [Caption]
 pub fn mended_record(expected: Record, seen: Observation, kept: Caption) -> Record {
   claim result.picture == expected.picture
 
+  // An intention is kept just if the file has, and keeps, the caption from before or after it.
+  claim (result.intended is not none)
+    == (expected.intended is not none
+      and seen.caption == kept
+      and (seen.caption == expected.caption or seen.caption == expected.intended))
+  claim if result.intended is none { result.caption == kept } else { result == expected }
+
+  // The mended file isn't blamed on another program.
+  claim judge(result, Observation { faults: [], caption: kept }).outside_caption is none
+
   if seen.caption == kept and (kept == expected.caption or kept == expected.intended) {
     expected
   } else {

@@ -16,7 +16,7 @@ fn read_unless_lost(file: io.File, at: Int, size: Int) -> List<u8>? {
   file.read_exact(at, size) catch io.Error { reason: :other, .. } { none }
 }
 
-spec fn has_at(contents: [u8], at: Int, part: [u8]) -> Bool {
+pub spec fn has_at(contents: [u8], at: Int, part: [u8]) -> Bool {
   0 <= at <= contents.size - part.size and contents[at..at + part.size] == part
 }
 

@@ -1,6 +1,6 @@
 // Makes a record again after it has decayed or been lost.
 import io
-import ./container { Header }
+import ./container { Caption, Header }
 import ./evidence
 import ./master
 import ./record { Checksums, Record }
@@ -14,6 +14,30 @@ spec fn can_trust(picture: Checksums, copies: Copies) -> Bool {
 // or no valid caption is left for it.
 pub fn rebuild(file: read io.File?, copies: Copies) -> Record? {
   claim if succeeds and result is some(rebuilt) { can_trust(rebuilt.picture, copies) }
+
+  // The new record has the newest valid caption, and no intention that a repair could complete.
+  claim if succeeds and result is some(rebuilt) {
+    rebuilt.intended is none
+      and any Copies.captions(_, header) returned in_spares {
+        header == rebuilt.picture.header
+          and (every other in in_spares { rebuilt.caption.revision >= other.revision })
+          and (in_spares.has(rebuilt.caption)
+            or master.read_caption(header: header) returned rebuilt.caption)
+      }
+  }
+
+  claim never uses files except [files.read]
+  claim every contents: List<u8>, own: Caption {
+    if succeeds
+        and result is some(rebuilt)
+        and file is some(present)
+        and io.holds(present.name, contents) {
+      header = rebuilt.picture.header
+      if master.has_at(contents, header.caption_offset(), header.encode_caption(own)) {
+        rebuilt.caption == own or rebuilt.caption.revision > own.revision
+      }
+    }
+  }
 
   picture = try find_checksums(file, copies)
   in_file = if file is some(present) { master.read_caption(present, picture.header) } else { none }

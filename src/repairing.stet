@@ -1,6 +1,7 @@
 // Repairs what the evidence supports, and leaves the rest as it is.
 import io
 import ./auditing
+import ./container { Caption }
 import ./drafts
 import ./editing
 import ./evidence { Observation }
@@ -59,7 +60,18 @@ pub fn repair(collection: io.Folder, spare_folders: [io.Folder], chosen: [Name])
   outcome
 }
 
+spec fn has_just_seen(seen: Observation, expected: Record) -> Bool {
+  last master.observe(_, picture) returned latest and picture == expected.picture and latest == seen
+}
+
 fn repair_master(collection: io.Folder, name: Name, take copies: Copies) {
+  // Each decision rests on the latest look at the file, by the checksums of the record in hand.
+  claim before mend(_, _, expected, found, _) { has_just_seen(found.seen, expected) }
+  claim before complete_edit(_, _, expected, found) { has_just_seen(found.seen, expected) }
+
+  // No other code of a repair carries out an edit.
+  claim never uses editing.carry_out except [complete_edit]
+
   _lock = collection.lock()
   expected = match records.load(collection, name) {
     :valid(saved) => saved
@@ -97,6 +109,18 @@ fn examine(collection: io.Folder, name: Name, expected: Record) -> Examined {
   Examined { was, sources: if take file is some(present) { [present] } else { [] }, seen }
 }
 
+// Whether this is one of the captions in the file, the record and the spares, and none is newer. An
+// intention doesn't count, and the file's own caption only gives way to a higher revision.
+spec fn is_newest(caption: Caption, expected: Record, seen: Observation) -> Bool {
+  any Copies.captions(_, header) returned in_spares {
+    header == expected.picture.header
+      and (caption == seen.caption or caption == expected.caption or in_spares.has(caption))
+      and (every other in in_spares { caption.revision >= other.revision })
+      and caption.revision >= expected.caption.revision
+      and if seen.caption is some(own) { caption == own or caption.revision > own.revision }
+  }
+}
+
 // Deals with damage and with an outside caption. Returns the master's new record.
 fn mend(
   collection: io.Folder,
@@ -105,18 +129,26 @@ fn mend(
   take found: Examined,
   take copies: Copies,
 ) -> Record {
-  // The caption that's written is no older than the file's, the record's or a spare's, and the
-  // picture's checksums stay as they were.
+  // The file gets the newest caption, under the record that goes with it.
   claim before replacing.replace_master(_, _, _, _, next, caption) {
     next.picture == expected.picture
-      and (any Copies.captions(_, _) returned in_spares {
-        every other in in_spares { caption.revision >= other.revision }
-      })
-      and caption.revision >= expected.caption.revision
-      and if (old found).seen.caption is some(own) {
-        caption == own or caption.revision > own.revision
-      }
+      and is_newest(caption, expected, (old found).seen)
+      and next == evidence.mended_record(expected, (old found).seen, caption)
   }
+
+  // The record alone is saved only if the file is sound, and has the newest caption already.
+  claim before records.save(_, _, next) {
+    seen = (old found).seen
+    replacing.write_master returned _
+      or (seen.faults.is_empty()
+        and seen.caption is some(own)
+        and is_newest(own, expected, seen)
+        and next == evidence.mended_record(expected, seen, own))
+  }
+
+  claim records.save.calls.size <= 1
+  claim if succeeds { records.save(name: name, next: result) returned _ }
+  claim if (old found).seen.faults.has(:other_picture) { fails and records.save never called }
 
   Examined { was, sources: own_file, seen } = take found
   if seen.faults.has(:other_picture) { fail Obstacle.other_picture }
@@ -152,6 +184,16 @@ fn complete_edit(collection: io.Folder, name: Name, expected: Record, found: Exa
   claim before records.save(_, _, _) {
     evidence.holds_exactly(found.seen, expected.caption)
       or evidence.holds_exactly(found.seen, expected.intended)
+  }
+
+  // Success means that the edit is done, and that the file has its caption.
+  claim if succeeds and expected.intended is some(intended) {
+    records.save(name: name, next: Record {
+      picture: expected.picture,
+      caption: intended,
+    }) returned _
+      and (evidence.holds_exactly(found.seen, intended)
+        or replacing.replace_master(name: name, caption: intended) returned _)
   }
 
   intended = expected.intended else return
