@@ -33,6 +33,33 @@ fn check_and_edit(collection: io.Folder, name: Name, was: Stamp?, text: [u8]) {
     announced.intended == caption and caption.text == text
   }
 
+  // An edit starts only from a state that the record knows. Without a copy to check the picture,
+  // it saves a record only for a file that it has seen to be sound.
+  claim before carry_out(_, _, _, _, expected, current, _) {
+    (current == expected.caption or current == expected.intended)
+      and any master.observe_around_picture(_, header) returned seen {
+        header == expected.picture.header and evidence.holds_exactly(seen, current)
+      }
+  }
+
+  claim before records.save(_, _, next) {
+    replacing.write_master returned _
+      or (any master.observe(_, picture) returned seen {
+        picture == next.picture and evidence.holds_exactly(seen, next.caption)
+      }
+        and any records.load(_, _) returned stored {
+          stored is :valid(saved)
+            and (next.caption == saved.caption or next.caption == saved.intended)
+        })
+  }
+
+  // Success means that the record has the new text, and no intention.
+  claim if succeeds {
+    any records.save(_, saved_name, next) returned _ {
+      saved_name == name and next.caption.text == text and next.intended is none
+    }
+  }
+
   sources = [collection.open(name)]
   expected = match records.load(collection, name) {
     :valid(saved) => saved
