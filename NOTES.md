@@ -28,6 +28,7 @@
 - An edit that fails after recording its intention is an interrupted edit, which `repair` completes.
 - At equal revisions the file's caption wins, then the record's, then a spare's. Spares are looked
   at only for a master that's damaged, changed outside or without a usable record.
+- `repair` refuses a spare that's the collection itself, is inside it or contains it.
 - A master is restored whole or not at all, so give all the spares in one run.
 - A well-formed master of a different picture is reported as damage, but never overwritten. To
   accept a new scan, or to retire a master, delete its record in `.recaption`.

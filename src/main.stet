@@ -16,6 +16,7 @@ import ./records
 import ./repairing
 import ./replacing
 import ./report { Outcome, Refusal }
+import ./spares { Overlap }
 
 // Every checksum that's ever saved was taken from an undamaged picture, or was in a record already.
 claim before records.save(_, _, next) {
@@ -73,6 +74,8 @@ fn show(collection: io.Folder, name: Name) -> Outcome {
 }
 
 fn run(options: Options) -> Outcome {
+  claim before io.Folder.open_to_edit(path) { path == options.folder.path() }
+
   folder = options.folder.path()
   match options.command {
     :pack(name, picture, caption) => {
@@ -97,8 +100,12 @@ fn run(options: Options) -> Outcome {
     }
     :audit(chosen) => auditing.audit(io.Folder.open_to_read(folder), chosen)
     :repair(chosen, repair) => {
-      spares = repair.spares.map(spare => io.Folder.open_to_read(spare.path()))
-      repairing.repair(io.Folder.open_to_edit(folder), spares, chosen)
+      opened = repair.spares.map(spare => spares.open(spare.path(), folder)) catch Overlap(_) {
+        Log.line("recaption: a spare has to be apart from the collection, so that it never changes")
+        return :failed
+      }
+
+      repairing.repair(io.Folder.open_to_edit(folder), opened, chosen)
     }
   }
 }

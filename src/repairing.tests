@@ -1,9 +1,10 @@
+import file_details
 import server/scenarios {
   main_host, power_loss, read_file_bytes, remove_file, run_command, write_file,
 }
 import ./museum {
-  back_up, block, contents, decay, is_sound, leave_intention, master_bytes, picture, printed,
-  put_master, recaption, with_master,
+  back_up, block, complained, contents, decay, is_sound, leave_intention, master_bytes, picture,
+  printed, put_master, recaption, with_master,
 }
 
 // Runs a repair, and returns what it says that it did, without the audit's lines.
@@ -233,6 +234,23 @@ test "a spare's file that can't be read is skipped, but its folder has to exist"
     result = recaption("repair --spare s --spare t")
     expect result.exit_code == 0 and result.stderr.starts_with("recaption: skipping a spare")
     expect is_sound_with(2, "Delft")
+  })
+}
+
+test "a spare that overlaps the collection is refused, and doesn't change" with scenarios {
+  with_master(() => {
+    old_spare("c/backup")
+    expect recaption("enroll").exit_code == 0
+    main_host().run_function(() => file_details.make_symlink("c/backup", "link"))
+    for path in ["c/a.scan", "c/backup/a.scan"] { decay(path, -1) }
+    before = (files(), contents("c/backup/a.scan"))
+    expect recaption("repair --spare {each("c/backup", "link", "c", "c/", ".")}")
+      == complained(2, "a spare has to be apart from the collection, so that it never changes")
+    expect (files(), contents("c/backup/a.scan")) == before
+
+    // A name that only begins like the collection's is a different folder.
+    old_spare("c2")
+    expect recaption("repair --spare c2").exit_code == 0
   })
 }
 

@@ -10,6 +10,15 @@ import ./records
 // What the spares have of one master.
 pub data Copies { files: List<io.File>, records: List<Record> }
 
+// One of a spare and the collection is inside the other, or they're the same folder.
+pub data Overlap {}
+
+// A spare that overlaps the collection is refused, since its files could be repaired as masters.
+pub fn open(spare: Path, collection: Path) -> io.Folder {
+  if io.is_within(spare, collection) or io.is_within(collection, spare) { fail Overlap {} }
+  io.Folder.open_to_read(spare)
+}
+
 pub fn find(spares: [io.Folder], name: Name) -> Copies {
   claim every saved in result.records {
     any records.load(_, _) returned stored { stored == :valid(saved) }

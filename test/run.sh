@@ -27,6 +27,11 @@ rm -rf c/maps
 cmp c/maps/a.scan expected
 test "$(stat -c %a c/maps/a.scan)" = 440
 
+# A spare inside the collection is refused, even by way of a link.
+ln -s c/maps link
+if "$PROGRAM" c repair --spare link 2> errors; then exit 1; fi
+grep -q 'apart from the collection' errors
+
 # An edit gives way to a program that has the master open for writing.
 chmod 640 c/maps/a.scan
 "$PROGRAM" c edit maps/a.scan Gouda 3>> c/maps/a.scan 2> errors || test $? = 2
