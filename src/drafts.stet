@@ -26,6 +26,9 @@ pub fn with_draft<E>(
 
 // Removes a draft that a crash has left beside this master. It may be as large as a scan.
 pub fn remove_abandoned(collection: io.Folder, name: Name) {
+  claim never uses files except [files.read, io.Folder.lock, io.Folder.remove]
+  claim before io.Folder.remove(_, path, _) { path == names.draft(name) }
+
   if not collection.exists(names.draft(name)) { return }
   _lock = collection.lock()
   collection.remove(names.draft(name))

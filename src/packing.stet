@@ -6,6 +6,22 @@ import ./drafts
 import ./names { Name }
 
 pub fn pack(collection: io.Folder, name: Name, picture: io.File, text: [u8]) {
+  // It writes only a draft, which takes a name that's free. So it never changes a master or a
+  // record.
+  claim never uses files except [
+    files.read,
+    io.Folder.lock,
+    io.Folder.make_folders,
+    io.Folder.create_new,
+    io.Folder.remove,
+    io.File.write_at,
+    io.File.sync,
+    io.Folder.rename_new,
+  ]
+  claim before io.Folder.remove(_, path, _) { path == names.draft(name) }
+  claim before io.Folder.create_new(path: path) { path == names.draft(name) }
+  claim before io.Folder.rename_new(from: from, to: to) { from == names.draft(name) and to == name }
+
   _lock = collection.lock()
   if collection.exists(name) { fail collection.error(name, :exists) }
 

@@ -56,6 +56,25 @@ pub fn replace_master(
     after io.Folder.rename returned _ { io.Folder.sync(path: names.parent(name)) returned _ }
   }
 
+  // It changes nothing but the draft, the record and, by that rename, the master.
+  claim before io.Folder.remove(_, path, _) { path == names.draft(name) }
+  claim never uses files except [
+    files.read,
+    io.Folder.make_folders,
+    io.Folder.remove,
+    io.Folder.create_new,
+    io.File.add,
+    io.File.sync,
+    records.save,
+    io.Folder.rename,
+    io.Folder.sync,
+  ]
+  claim before write_master(draft, _, _, _) {
+    any io.Folder.create_new(path: path) returned made {
+      path == names.draft(name) and made.name == draft.name
+    }
+  }
+
   // A master that has vanished gets its spare's mode.
   var mode: Int? = none
   if was is none and sources.first() is some(spare) {
