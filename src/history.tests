@@ -1,120 +1,280 @@
-// Plays out random histories of one master, and compares the program with a model that's written
-// from the spec's words and uses no checksums.
-import server/scenarios { write_file }
-import ./museum { block, contents, leave_intention, master_bytes, picture, recaption, with_master }
+// Plays out random histories of one master and two spares, and compares the program with a model
+// that's written from the words of the spec and NOTES.md, and uses no checksums.
+import sha256
+import server/scenarios { read_file_bytes, remove_file, write_file }
+import ./container { Caption, Header }
+import ./museum { block, master_bytes, picture, recaption, with_master }
+import ./record { Checksums, Record }
 
 type Town = delft | gouda | leiden
+type Spare = s | t
 type BlockIndex = Int where 0 <= it <= 3
 type History = List<Event> where it.size <= 25
+
+// These can happen to the collection or to a spare.
+type Mishap =
+  | change_outside(Town)
+  | decay_block(BlockIndex)
+  | decay_caption
+  | decay_header
+  | lose_file
+  | decay_record
+  | lose_record
 
 type Event =
   | edit_caption(Town)
   | interrupt_edit(Town, is_renamed: Bool)
-  | change_outside(Town)
-  | decay_block(BlockIndex)
-  | decay_caption
-  | back_up
-  | decay_spare(BlockIndex)
-  | put_spare_back
+  | suffer(Mishap)
+  | suffer_in_spare(Spare, Mishap)
+  | back_up(Spare, with_record: Bool)
+  | put_back(Spare, with_record: Bool)
   | repair
 
 data Version { revision: u64, text: Text }
-data Scan { version: Version, bad_blocks: List<Int> = [], has_bad_caption: Bool = false }
-data Model { file: Scan, spare: Scan, recorded: Version, intended: Version? = none }
+
+data Scan {
+  version: Version,
+  bad_blocks: List<Int> = [],
+  has_bad_caption: Bool = false,
+  has_bad_header: Bool = false,
+}
+
+// A rebuilt record has the default block size, which makes the whole picture one block.
+data Entry { version: Version, intended: Version? = none, is_one_block: Bool = false }
+type Filing = valid(Entry) | decayed | lost
+
+// What one folder has of the master.
+data Holding { file: Scan?, filing: Filing }
+data Model { own: Holding, spares: [Holding; 2] }
+
+fn Version.next(self, town: Town) -> Version {
+  Version { revision: @revision + 1, text: town.name }
+}
+
+fn Version.caption(self) -> Caption { Caption { revision: @revision, text: @text.bytes } }
 
 fn Scan.bytes(self) -> List<u8> {
   var bytes = master_bytes(picture, @version.revision, @version.text)
   for index in @bad_blocks { bytes[block(index)] = '?' }
   if @has_bad_caption { bytes[bytes.size - 1] ^= 1 }
+  if @has_bad_header { bytes[20] ^= 1 }
   bytes
 }
 
-fn Scan.is_damaged(self) -> Bool { @has_bad_caption or not @bad_blocks.is_empty() }
+fn Scan.vouches_for_itself(self) -> Bool { not @has_bad_header and @bad_blocks.is_empty() }
 
-fn Scan.next_version(self, town: Town) -> Version {
-  Version { revision: @version.revision + 1, text: town.name }
+fn Filing.bytes(self) -> List<u8>? {
+  entry = match self {
+    :valid(valid) => valid
+    :decayed => return "rotten".bytes
+    :lost => return none
+  }
+
+  block_size = if entry.is_one_block { 1 << 20 } else { 4 }
+  checksums = Checksums {
+    header: Header { picture_size: picture.size, picture_digest: sha256.sha256(picture) },
+    block_size,
+    blocks: picture.bytes.chunks(block_size).map(pixels => sha256.sha256(pixels)),
+  }
+
+  intended = entry.intended.map(version => version.caption())
+  Record { picture: checksums, caption: entry.version.caption(), intended }.encode()
 }
 
-fn Model.has_known_caption(self) -> Bool {
-  not @file.has_bad_caption and (@file.version == @recorded or @file.version == @intended)
+fn Holding.entry(self) -> Entry? {
+  if @filing is :valid(entry) { entry } else { none }
 }
 
-fn Model.can_edit(self) -> Bool { @has_known_caption() and not @file.is_damaged() }
+fn Holding.valid_caption(self) -> Version? {
+  if @file is some(scan) and not scan.has_bad_caption { scan.version } else { none }
+}
+
+fn Holding.has_sound_file(self) -> Bool {
+  @file is some(scan) and scan.vouches_for_itself() and not scan.has_bad_caption
+}
+
+fn Holding.has_known_caption(self) -> Bool {
+  (some(entry), some(version)) = (@entry(), @valid_caption()) else return false
+  version == entry.version or version == entry.intended
+}
+
+fn Holding.can_edit(self) -> Bool { @has_known_caption() and @has_sound_file() }
+
+fn Holding.suffer(edit self, mishap: Mishap) {
+  match mishap {
+    :decay_record => @filing = :decayed
+    :lose_record => @filing = :lost
+    :lose_file => @file = none
+    :decay_block(index) => if edit @file is some(scan) { scan.bad_blocks.push(index) }
+    :decay_caption => if edit @file is some(scan) { scan.has_bad_caption = true }
+    :decay_header => if edit @file is some(scan) { scan.has_bad_header = true }
+    :change_outside(town) => if edit @file is some(scan) {
+      (scan.version, scan.has_bad_caption) = (scan.version.next(town), false)
+    }
+  }
+}
+
+fn Holding.copy_from(edit self, source: Holding, with_record: Bool) {
+  @file = source.file
+  if with_record { @filing = source.filing }
+}
+
+// Returns the classes of the mismatches that an audit should name.
+fn Holding.classes(self) -> List<Text> {
+  entry = match @filing {
+    :valid(valid) => valid
+    :decayed => return ["damage"]
+    :lost => return if @file is none { [] } else { ["unrecorded"] }
+  }
+
+  var classes = List<Text>()
+  if not @has_sound_file() { classes.push("damage") }
+  if @valid_caption() is not none and not @has_known_caption() {
+    classes.push("outside caption change")
+  }
+
+  if entry.intended is not none { classes.push("interrupted edit") }
+  classes
+}
 
 fn Model.settle(edit self, version: Version) {
-  (@file, @recorded, @intended) = (Scan { version }, version, none)
+  entry = @own.entry() else panic("no record")
+  @own = Holding {
+    file: Scan { version },
+    filing: :valid(Entry { ..entry, version, intended: none }),
+  }
 }
 
+// Returns the first caption with the highest revision, of the file's, the record's and the spares'.
+fn Model.newest(self) -> Version? {
+  var found: List<Version?> = [@own.valid_caption(), @own.entry()?.version]
+  for spare in @spares { found.push(spare.valid_caption()) }
+  for spare in @spares { found.push(spare.entry()?.version) }
+
+  var newest: Version? = none
+  for candidate in found {
+    some(version) = candidate else continue
+    if newest is some(best) and best.revision >= version.revision { continue }
+    newest = version
+  }
+
+  newest
+}
+
+fn Model.rebuilt_entry(self) -> Entry? {
+  version = try @newest()
+  if @own.file is some(scan) {
+    if scan.vouches_for_itself() { return Entry { version, is_one_block: true } }
+
+    // Nothing shows that the spares are of the same picture.
+    if scan.has_bad_header and scan.has_bad_caption { return none }
+  }
+
+  for spare in @spares {
+    if spare.entry() is some(entry) { return Entry { version, is_one_block: entry.is_one_block } }
+  }
+
+  is_vouched_for = @spares.any(spare => spare.file is some(scan) and scan.vouches_for_itself())
+  if is_vouched_for { Entry { version, is_one_block: true } } else { none }
+}
+
+fn Model.has_every_block(self, is_one_block: Bool) -> Bool {
+  scans = [@own.file, @spares[0].file, @spares[1].file].filter_map(file => file)
+  if is_one_block { return scans.any(scan => scan.bad_blocks.is_empty()) }
+  [0, 1, 2, 3].all(index => scans.any(scan => not scan.bad_blocks.has(index)))
+}
+
+// Returns false if a mismatch remains.
 fn Model.repair(edit self) -> Bool {
-  if @file.bad_blocks.any(index => @spare.bad_blocks.has(index)) { return false }
+  if @own.classes().is_empty() { return true }
 
-  var newest = @recorded
-  if not @file.has_bad_caption and @file.version.revision >= newest.revision {
-    newest = @file.version
-  }
+  entry = @own.entry() else @rebuilt_entry() else return false
+  @own.filing = :valid(entry)
+  if not @has_every_block(entry.is_one_block) { return false }
 
-  if not @can_edit() and not @spare.has_bad_caption and @spare.version.revision > newest.revision {
-    newest = @spare.version
-  }
-
-  can_complete = @has_known_caption() and newest == @file.version
-  @settle(if can_complete { @intended else newest } else { newest })
+  kept = (if @own.can_edit() { @own.valid_caption() } else { @newest() }) else panic("no caption")
+  can_complete = @own.has_known_caption() and kept == @own.valid_caption()
+  @settle(if can_complete { entry.intended else kept } else { kept })
   true
 }
+
+// Returns the exit code.
+fn Model.edit_caption(edit self, town: Town) -> Int {
+  scan = @own.file else return 2
+  if not @own.can_edit() { return 1 }
+  @settle(if scan.version.text == town.name { scan.version } else { scan.version.next(town) })
+  0
+}
+
+fn Model.interrupt_edit(edit self, town: Town, is_renamed: Bool) {
+  (some(scan), some(entry)) = (@own.file, @own.entry()) else return
+  if not @own.can_edit() { return }
+  intended = scan.version.next(town)
+  @own.filing = :valid(Entry { ..entry, version: scan.version, intended })
+  if is_renamed { @own.file = Scan { version: intended } }
+}
+
+fn Holding.is_in(self, folder: Str) -> Bool {
+  read_file_bytes("{folder}/a.scan") == @file.map(scan => scan.bytes())
+    and read_file_bytes("{folder}/.recaption/a.scan") == @filing.bytes()
+}
+
+fn Holding.put_in(self, folder: Str) {
+  files = [("a.scan", @file.map(scan => scan.bytes())), (".recaption/a.scan", @filing.bytes())]
+  for (name, wanted) in files {
+    path = "{folder}/{name}"
+    if read_file_bytes(path) == wanted { continue }
+    if wanted is some(bytes) { write_file(path, bytes) } else { remove_file(path) }
+  }
+}
+
+fn Model.write(self) {
+  @own.put_in("c")
+  for spare in Spare.all { @spares[Int(spare)].put_in(spare.name) }
+}
+
+// Expects the disk to be as the model says, and the audit to name the model's mismatches.
+fn Model.check(self) {
+  expect @own.is_in("c")
+  expect Spare.all.all(spare => @spares[Int(spare)].is_in(spare.name))
+
+  audit = recaption("audit")
+  var classes = audit.stdout.lines().filter_map(line => line.split_text(": ").get(1))
+  classes.dedup()
+  expect classes.join(", ") == @own.classes().join(", ")
+  expect audit.exit_code == if classes.is_empty() { 0 } else { 1 }
+}
+
+const repair_command = "repair --spare s --spare t"
 
 // Applies the event to the model and to the machine.
 fn Model.play(edit self, event: Event) {
   match event {
-    :edit_caption(town) => {
-      expect recaption("edit a.scan {town.name}").exit_code == if @can_edit() { 0 } else { 1 }
-      if @can_edit() {
-        @settle(
-          if @file.version.text == town.name { @file.version } else { @file.next_version(town) }
-        )
-      }
-    }
-    :repair => expect recaption("repair --spare s").exit_code == if @repair() { 0 } else { 1 }
-    :interrupt_edit(town, is_renamed) => if @can_edit() and @intended is none {
-      next = @file.next_version(town)
-      leave_intention(next.revision, next.text)
-      @intended = next
-      if is_renamed { @file.version = next }
-    }
-    :change_outside(town) =>
-      (@file.version, @file.has_bad_caption) = (@file.next_version(town), false)
-    :decay_block(index) => @file.bad_blocks.push(index)
-    :decay_caption => @file.has_bad_caption = true
-    :back_up => @spare = @file
-    :decay_spare(index) => @spare.bad_blocks.push(index)
-    :put_spare_back => @file = @spare
+    :edit_caption(town) =>
+      expect recaption("edit a.scan {town.name}").exit_code == @edit_caption(town)
+    :repair => expect recaption(repair_command).exit_code == if @repair() { 0 } else { 1 }
+    :interrupt_edit(town, is_renamed) => @interrupt_edit(town, is_renamed)
+    :suffer(mishap) => @own.suffer(mishap)
+    :suffer_in_spare(spare, mishap) => @spares[Int(spare)].suffer(mishap)
+    :back_up(spare, with_record) => @spares[Int(spare)].copy_from(@own, with_record)
+    :put_back(spare, with_record) => @own.copy_from(@spares[Int(spare)], with_record)
   }
 
-  if event is :edit_caption(_) | :repair {
-    expect contents("c/a.scan") == @file.bytes() and contents("s/a.scan") == @spare.bytes()
-  } else {
-    write_file("c/a.scan", @file.bytes())
-    write_file("s/a.scan", @spare.bytes())
-  }
+  if event is not (:edit_caption(_) | :repair) { @write() }
+  @check()
+}
+
+// Plays the history on `with_master`'s collection. At first only the spare s has a record.
+fn model_after(history: [Event]) -> Model {
+  version = Version { revision: 2, text: "Delft" }
+  own = Holding { file: Scan { version }, filing: :valid(Entry { version }) }
+  var model = Model { own, spares: [own, Holding { ..own, filing: :lost }] }
+  model.write()
+  for event in history { model.play(event) }
+  model
 }
 
 test "any history matches the model" (history: History) with scenarios {
   set_time_limit(120s)
-  with_master(() => {
-    first = Version { revision: 2, text: "Delft" }
-    var model = Model {
-      file: Scan { version: first },
-      spare: Scan { version: first },
-      recorded: first,
-    }
-
-    model.play(:back_up)
-    for event in history + [Event.repair] {
-      model.play(event)
-      audit = recaption("audit").stdout
-      expect audit.contains("a.scan: damage") == model.file.is_damaged()
-      expect audit.contains("a.scan: interrupted edit") == (model.intended is not none)
-      expect audit.contains("a.scan: outside caption change")
-        == (not model.file.has_bad_caption and not model.has_known_caption())
-    }
-  })
+  with_master(() => _ = model_after(history + [Event.repair]))
 }
