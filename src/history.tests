@@ -1,13 +1,16 @@
 // Plays out random histories of one master and two spares, and compares the program with a model
 // that's written from the words of the spec and NOTES.md, and uses no checksums.
+import io
 import sha256
-import server/scenarios { read_file_bytes, remove_file, write_file }
+import sim
+import server/scenarios { main_host, power_loss, read_file_bytes, remove_file, write_file }
 import ./container { Caption, Header }
 import ./museum { block, master_bytes, picture, recaption, with_master }
 import ./record { Checksums, Record }
 
 type Town = delft | gouda | leiden
 type Spare = s | t
+type Stop = kill | power_cut
 type BlockIndex = Int where 0 <= it <= 3
 type History = List<Event> where it.size <= 25
 
@@ -29,6 +32,8 @@ type Event =
   | back_up(Spare, with_record: Bool)
   | put_back(Spare, with_record: Bool)
   | repair
+  | stop_edit(Town, Stop)
+  | stop_repair(Stop)
 
 data Version { revision: u64, text: Text }
 
@@ -45,7 +50,9 @@ type Filing = valid(Entry) | decayed | lost
 
 // What one folder has of the master.
 data Holding { file: Scan?, filing: Filing }
-data Model { own: Holding, spares: [Holding; 2] }
+
+// `stages` has each state that the collection goes through in the latest command.
+data Model { own: Holding, spares: [Holding; 2], stages: List<Holding> = [] }
 
 fn Version.next(self, town: Town) -> Version {
   Version { revision: @revision + 1, text: town.name }
@@ -137,12 +144,22 @@ fn Holding.classes(self) -> List<Text> {
   classes
 }
 
-fn Model.settle(edit self, version: Version) {
-  entry = @own.entry() else panic("no record")
-  @own = Holding {
-    file: Scan { version },
-    filing: :valid(Entry { ..entry, version, intended: none }),
-  }
+fn Model.save_record(edit self, entry: Entry) {
+  @own.filing = :valid(entry)
+  @stages.push(@own)
+}
+
+// A file is replaced only under a record that explains its new caption.
+fn Model.replace_file(edit self, entry: Entry, version: Version) {
+  @save_record(entry)
+  @own.file = Scan { version }
+  @stages.push(@own)
+}
+
+fn Model.complete_edit(edit self, entry: Entry) {
+  intended = entry.intended else return
+  @replace_file(entry, intended)
+  @save_record(Entry { ..entry, version: intended, intended: none })
 }
 
 // Returns the first caption with the highest revision, of the file's, the record's and the spares'.
@@ -189,12 +206,14 @@ fn Model.repair(edit self) -> Bool {
   if @own.classes().is_empty() { return true }
 
   entry = @own.entry() else @rebuilt_entry() else return false
-  @own.filing = :valid(entry)
+  @save_record(entry)
   if not @has_every_block(entry.is_one_block) { return false }
 
   kept = (if @own.can_edit() { @own.valid_caption() } else { @newest() }) else panic("no caption")
   can_complete = @own.has_known_caption() and kept == @own.valid_caption()
-  @settle(if can_complete { entry.intended else kept } else { kept })
+  mended = if can_complete { entry } else { Entry { ..entry, version: kept, intended: none } }
+  @replace_file(mended, kept)
+  @complete_edit(mended)
   true
 }
 
@@ -202,7 +221,13 @@ fn Model.repair(edit self) -> Bool {
 fn Model.edit_caption(edit self, town: Town) -> Int {
   scan = @own.file else return 2
   if not @own.can_edit() { return 1 }
-  @settle(if scan.version.text == town.name { scan.version } else { scan.version.next(town) })
+  entry = Entry { ..(@own.entry() else panic("no record")), version: scan.version, intended: none }
+  if scan.version.text == town.name {
+    @save_record(entry)
+  } else {
+    @complete_edit(Entry { ..entry, intended: scan.version.next(town) })
+  }
+
   0
 }
 
@@ -247,12 +272,48 @@ fn Model.check(self) {
 
 const repair_command = "repair --spare s --spare t"
 
+// No command here has more file operations than this.
+const max_operations = 200
+
+// Stops a command before one of its file operations. Returns false if it had ended by then.
+fn stop_at(operation: Int, stop: Stop, command: Str) -> Bool {
+  // An earlier kill may have left changes that a power cut would undo too.
+  if stop == :power_cut {
+    main_host().run_function(() => io.sync_tree("c") catch e { panic("{e}") })
+  }
+
+  (_, stopped) = sim.pause_at_file_operation(
+    operation,
+    1m,
+    () => recaption(command),
+    caller => if stop == :kill { sim.kill(caller) } else { power_loss() },
+  )
+
+  stopped is not none
+}
+
+// Expects the collection to be in one of the command's stages, and goes on from that one.
+fn Model.find_stage(edit self) {
+  stage = @stages.first_where(stage => stage.is_in("c"))
+  expect stage is not none
+  @own = stage else @own
+}
+
 // Applies the event to the model and to the machine.
 fn Model.play(edit self, event: Event) {
+  @stages = [@own]
   match event {
     :edit_caption(town) =>
       expect recaption("edit a.scan {town.name}").exit_code == @edit_caption(town)
     :repair => expect recaption(repair_command).exit_code == if @repair() { 0 } else { 1 }
+    :stop_edit(town, stop) => {
+      _ = @edit_caption(town)
+      if stop_at(1 + Sim.below(max_operations), stop, "edit a.scan {town.name}") { @find_stage() }
+    }
+    :stop_repair(stop) => {
+      _ = @repair()
+      if stop_at(1 + Sim.below(max_operations), stop, repair_command) { @find_stage() }
+    }
     :interrupt_edit(town, is_renamed) => @interrupt_edit(town, is_renamed)
     :suffer(mishap) => @own.suffer(mishap)
     :suffer_in_spare(spare, mishap) => @spares[Int(spare)].suffer(mishap)
@@ -260,7 +321,7 @@ fn Model.play(edit self, event: Event) {
     :put_back(spare, with_record) => @own.copy_from(@spares[Int(spare)], with_record)
   }
 
-  if event is not (:edit_caption(_) | :repair) { @write() }
+  if event is not (:edit_caption(_) | :repair | :stop_edit(_, _) | :stop_repair(_)) { @write() }
   @check()
 }
 
@@ -277,4 +338,40 @@ fn model_after(history: [Event]) -> Model {
 test "any history matches the model" (history: History) with scenarios {
   set_time_limit(120s)
   with_master(() => _ = model_after(history + [Event.repair]))
+}
+
+// Between them, these take a repair down each of its paths.
+const troubles: List<List<Event>> = [
+  [:interrupt_edit(:gouda, false)],
+  [:interrupt_edit(:gouda, true)],
+  [:interrupt_edit(:gouda, false), :suffer(:decay_block(1))],
+  [:interrupt_edit(:gouda, true), :suffer(:decay_block(1))],
+  [:interrupt_edit(:gouda, true), :suffer(:decay_caption)],
+  [:interrupt_edit(:gouda, false), :suffer(:change_outside(:leiden))],
+  [:edit_caption(:gouda), :put_back(:s, false)],
+  [:edit_caption(:gouda), :suffer(:lose_file)],
+  [:suffer(:change_outside(:leiden)), :suffer(:decay_block(0))],
+  [:suffer_in_spare(:t, :change_outside(:leiden)), :suffer(:decay_block(0))],
+  [:edit_caption(:gouda), :suffer(:lose_record), :suffer(:decay_block(3))],
+  [:edit_caption(:gouda), :back_up(:t, true), :suffer(:decay_record), :suffer(:lose_file)],
+]
+
+test "wherever a repair is stopped, the next one ends as it would have" with scenarios {
+  set_time_limit(120s)
+  with_master(() => {
+    var model = model_after(each(troubles))
+    model.stages = [model.own]
+    expect model.repair()
+    unstopped = copy model.own
+
+    operation = each(1..=max_operations)
+    if stop_at(operation, each(Stop.all), repair_command) {
+      expect operation < max_operations
+      model.find_stage()
+    }
+
+    model.play(:repair)
+    power_loss()
+    expect unstopped.is_in("c")
+  })
 }
