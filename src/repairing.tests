@@ -1,6 +1,6 @@
 import file_details
 import server/scenarios {
-  main_host, power_loss, read_file_bytes, remove_file, run_command, write_file,
+  check_concurrent, main_host, power_loss, read_file_bytes, remove_file, run_command, write_file,
 }
 import ./museum {
   back_up, block, complained, contents, decay, is_sound, leave_intention, master_bytes, picture,
@@ -263,5 +263,21 @@ test "whatever stops a repair from a spare, the newest caption isn't lost" with 
     if first.exit_code != 0 { expect recaption("repair --spare s").exit_code == 0 }
     power_loss()
     expect is_sound_with(3, "Leiden")
+  })
+}
+
+test "a repair takes turns with other commands on the same master" with scenarios {
+  set_time_limit(120s)
+  with_master(() => {
+    old_spare("s")
+    leave_intention(3, "Gouda")
+    if each(false, true) { decay("c/a.scan", block(1)) }
+    repair = "c repair --spare s"
+    other = each(repair, "c edit a.scan Leiden", "c audit")
+    if each(false, true) {
+      check_concurrent(repair, other)
+    } else {
+      check_concurrent(other, repair)
+    }
   })
 }
