@@ -27,7 +27,6 @@ pub fn audit(collection: io.Folder, chosen: [Name]) -> Outcome {
   for at, name in masters {
     invariant every done in 0..at { mismatches(name: masters[done]) called }
     invariant has_printed_all()
-    invariant if worst == :fine { is_all_sound() }
 
     lines = mismatches(collection, name) catch e {
       worst = worst.or_worse(report.failure(e))

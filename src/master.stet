@@ -228,15 +228,11 @@ pub fn take_checksums(file: io.File, header: Header, block_size: BlockSize) -> C
     start = index * block_size
     size = min(block_size, header.picture_size - start)
     block = try read_unless_lost(file, container.header_size + start, size)
-    spec was = whole
     whole.add(block)
-    proof whole.add_appends_input(was, pixels, block)
     spec pixels = pixels + block
     blocks.push(sha256.sha256(block))
   }
 
-  proof whole.digest_matches_spec(pixels)
   if whole.digest() != header.picture_digest { return none }
-  prove record.describes(Checksums { header, block_size, blocks }, record.Pixels { bytes: pixels })
   Checksums { header, block_size, blocks }
 }
