@@ -75,6 +75,9 @@ fn show(collection: io.Folder, name: Name) -> Outcome {
 
 fn run(options: Options) -> Outcome {
   claim before io.Folder.open_to_edit(path) { path == options.folder.path() }
+  claim if succeeds and options.command is :audit(chosen) {
+    any auditing.audit(_, asked) returned outcome { asked == chosen and outcome == result }
+  }
 
   folder = options.folder.path()
   match options.command {
