@@ -36,7 +36,8 @@ fn check_and_edit(collection: io.Folder, name: Name, was: Stamp?, text: [u8]) {
   // An edit starts only from a state that the record knows. Without a copy to check the picture,
   // it saves a record only for a file that it has seen to be sound.
   claim before carry_out(_, _, _, _, expected, current, _) {
-    (current == expected.caption or current == expected.intended)
+    records.load(name: name) returned :valid(expected)
+      and (current == expected.caption or current == expected.intended)
       and any master.observe_around_picture(_, header) returned seen {
         header == expected.picture.header and evidence.holds_exactly(seen, current)
       }

@@ -64,10 +64,21 @@ spec fn has_just_seen(seen: Observation, expected: Record) -> Bool {
   last master.observe(_, picture) returned latest and picture == expected.picture and latest == seen
 }
 
+spec fn is_own(expected: Record, name: Name) -> Bool {
+  records.load(name: name) returned :valid(expected)
+    or rebuild_record returned expected
+    or mend returned expected
+}
+
 fn repair_master(collection: io.Folder, name: Name, take copies: Copies) {
   // Each decision rests on the latest look at the file, by the checksums of the record in hand.
   claim before mend(_, _, expected, found, _) { has_just_seen(found.seen, expected) }
   claim before complete_edit(_, _, expected, found) { has_just_seen(found.seen, expected) }
+
+  // That record is the master's own, or one that this repair has just saved for it.
+  claim before mend(_, _, expected, _, _) { is_own(expected, name) }
+  claim before complete_edit(_, _, expected, _) { is_own(expected, name) }
+  claim records.load.calls.size <= 1
 
   // No other code of a repair carries out an edit.
   claim never uses editing.carry_out except [complete_edit]
@@ -94,6 +105,9 @@ fn repair_master(collection: io.Folder, name: Name, take copies: Copies) {
 }
 
 fn rebuild_record(collection: io.Folder, name: Name, copies: Copies, finding: Str) -> Record {
+  claim before records.save(_, _, next) { rebuilding.rebuild returned some(next) }
+  claim if succeeds { records.save(name: name, next: result) returned _ }
+
   report.line(name, finding)
   file = master.open_if_present(collection, name)
   rebuilt = rebuilding.rebuild(file, copies) else fail Obstacle.no_evidence
