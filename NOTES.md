@@ -26,8 +26,11 @@
   interrupted edit, from whichever state the file is in, and takes that edit's place.
 - An edit to the caption that's already there checks the picture, and keeps the revision.
 - An edit that fails after recording its intention is an interrupted edit, which `repair` completes.
-- At equal revisions the file's caption wins, then the record's, then a spare's. Spares are looked
-  at only for a master that's damaged, changed outside or without a usable record.
+- At equal revisions the file's caption wins, then the record's, then a spare file's and then a
+  spare record's, each in the order given. An intention in a spare's record isn't a caption. Spares
+  are looked at only for a master that's damaged, changed outside or without a usable record.
+- A repair records a spare's newer caption before it replaces the file. If it's stopped in between,
+  the audit calls the file's older caption an outside change, until the next repair.
 - `repair` refuses a spare that's the collection itself, is inside it or contains it.
 - A master is restored whole or not at all, so give all the spares in one run.
 - A well-formed master of a different picture is reported as damage, but never overwritten. To
@@ -44,4 +47,5 @@
   can still be lost, unless that program takes the same lock.
 - No symbolic link in a collection or a spare is followed, and `lost+found` is skipped.
 - Blocks are counted from 0. They're 1 MiB unless `enroll --block-size` says otherwise, up to 64 MiB.
+  A record that `repair` makes from a picture has blocks of 1 MiB.
 - A caption is kept byte for byte, whatever its encoding, and may be empty.

@@ -48,23 +48,47 @@ A master's name ends in `.scan`. Numbers are big-endian.
 | | 32 | the SHA-256 of the header followed by the three fields above |
 
 ## What's proved and what's tested
-Proved, taking it that different bytes have different SHA-256 digests:
-- The file that an edit or a repair writes is the recorded header, then blocks that each match
-  their recorded checksum, in order, and then the caption.
-- An edit saves no picture checksums but those that it loaded.
-- An edit replaces the master only after its draft was synced and its intention was saved. It's
-  marked as done only after that.
-- Given what was read from a file, neither state of an interrupted edit is classed as damage or as
-  an outside change, and an unfinished edit never hides damage.
-- Given what was read, `repair` completes an edit only from its before or after state.
-- When `repair` restores a file, it writes a caption that's no older than the record's or a valid
-  one in the file. Of the captions that were found, it picks one with the highest revision.
-- An audit only reads files and takes the lock.
+The proofs take it that different bytes have different SHA-256 digests, and that the system's file
+calls do what they say. Those about what a file holds also take it that the file doesn't change
+while it's read.
+
+Proved:
+- **Pictures.** The file that an edit or a repair writes is the recorded header, then blocks that
+  each match their recorded checksum, in order, and then the caption. No other code replaces a
+  master, and `pack` only takes a name that's free.
+- **Checksums.** Every checksum that any command saves was either taken from pixels that match their
+  header's digest, or read from an existing record, which may be a spare's. An edit saves none but
+  those that it loaded.
+- **Order.** A master is replaced only after its draft was synced and its record was saved, and an
+  edit is marked as done only after that. A record is saved only after its master and the folders
+  above it were synced.
+- **Reading.** A master is seen as undamaged just if it is, byte for byte, the recorded header and
+  blocks and then a valid caption, though a failed read can count as damage too. Damage elsewhere
+  doesn't hide a valid caption, unless the file is a well-formed master of another picture.
+- **Classes.** Neither state of an interrupted edit is classed as damage or as an outside change,
+  and an unfinished edit never hides damage. The audit's lines name just the classes that apply.
+- **The audit** only reads files and takes the lock. It checks each master that it listed or was
+  given, and exits with 0 only if all of them could be read and were sound.
+- **Interrupted edits.** `repair` completes an edit only from its before or after state, as it last
+  saw the file, and a new edit starts only from one of those. When it mends a file, it keeps the
+  intention just if the file has the caption of one of those states and no spare's is newer. An
+  intention in a spare's record is never used.
+- **Captions.** When `repair` restores a file, accepts its caption or rebuilds its record, it keeps
+  a caption from the file, the record or the spares that it could read, and none of those is newer.
 
 Only tested:
-- Reading and writing the formats, and so noticing damage and finding the valid captions. Each byte
-  of a master is damaged in turn, and random histories are compared with a model.
-- That `enroll` and a rebuilt record give no checksums to damaged pixels, that repeating an edit
-  completes it only on a sound file, and that a spare never changes.
-- Kills, power cuts, failing disks and commands at the same time, on a simulated machine. The built
-  program is also killed at each write, sync and rename of an edit.
+- That the formats' bytes are as laid out above, that a record reads back, and that a damaged one is
+  noticed. The proofs about reading a master compare it with what this program would write.
+- Finding and opening the masters in a folder, and naming their records, drafts and folders.
+- The wording of each line after its class, and printing it.
+- That all that's found in the spares is passed on to the choice of a caption.
+- That a sound master is enrolled and edited, that `repair` mends all that it can and exits as it
+  should, and that a record is rebuilt only from a spare of the same picture.
+- That a spare never changes. It's opened only for reading, and each run checks that it doesn't
+  overlap the collection. The limits in package.stet also refuse, as the program runs, any write
+  outside the collection.
+- Whole commands, by damaging each byte of a master in turn, and by comparing random histories with
+  a model. Those have two spares, lost and damaged files and records, and stopped edits and repairs.
+- Locks, kills, power cuts, failing disks and commands at the same time, on a simulated machine.
+  Twelve kinds of repair are stopped at each file operation. The built program is also killed at
+  each write, sync and rename of an edit and of three repairs.
