@@ -42,9 +42,10 @@
 - A new version keeps the master's mode, group and extended attributes, even if it's read-only. It's
   a new file, so it needs room for a second copy, and other hard links keep the old version. A
   master that had vanished gets its spare's mode.
-- Commands take turns by an flock on the collection's folder. A master that another program has
-  open for writing, or has changed meanwhile, isn't replaced. A change in the instant of the rename
-  can still be lost, unless that program takes the same lock.
+- Commands take turns by an flock on the collection's folder, and by one on the master's own folder
+  while it has a draft. A master that another program has open for writing, or has changed
+  meanwhile, isn't replaced. A change in the instant of the rename can still be lost, unless that
+  program takes one of those locks.
 - No symbolic link in a collection or a spare is followed, and `lost+found` is skipped.
 - Blocks are counted from 0. They're 1 MiB unless `enroll --block-size` says otherwise, up to 64 MiB.
   A record that `repair` makes from a picture has blocks of 1 MiB.

@@ -14,6 +14,7 @@ pub fn with_draft<E>(
   folder = names.parent(name)
   if not folder.is_empty() { collection.make_folders(folder) }
 
+  _lock = lock_subfolder(collection, folder)
   draft_name = names.draft(name)
   if collection.exists(draft_name) { collection.remove(draft_name) }
   draft = collection.create_new(draft_name, replacing: name, mode: mode_if_new)
@@ -31,5 +32,13 @@ pub fn remove_abandoned(collection: io.Folder, name: Name) {
 
   if not collection.exists(names.draft(name)) { return }
   _lock = collection.lock()
+  _subfolder_lock = lock_subfolder(collection, names.parent(name))
   collection.remove(names.draft(name))
+}
+
+// A draft belongs to whoever has locked the folder that it's in, since another command may have
+// been given that folder, or one above it, as its collection. The caller holds the collection's
+// lock, so an outer folder is always locked before an inner one.
+fn lock_subfolder(collection: io.Folder, folder: Str) -> io.Lock? {
+  if folder.is_empty() { none } else { collection.subfolder(folder).lock() }
 }

@@ -60,6 +60,7 @@ pub fn replace_master(
   claim before io.Folder.remove(_, path, _) { path == names.draft(name) }
   claim never uses files except [
     files.read,
+    io.Folder.lock,
     io.Folder.make_folders,
     io.Folder.remove,
     io.Folder.create_new,
