@@ -118,6 +118,19 @@ test "a master of a different picture isn't overwritten" with scenarios {
   })
 }
 
+test "a different picture isn't overwritten from a spare because its caption has decayed"
+    with scenarios {
+  with_master(() => {
+    back_up("s")
+    write_file("c/a.scan", master_bytes("a new scan", 9, "Gouda"))
+    decay("c/a.scan", -1)
+    before = files()
+    expect repairs("--spare s")
+      == ["not repaired: it may be the only copy of that picture, so move it away first"]
+    expect files() == before
+  })
+}
+
 test "whatever stops an edit and its repair, the next repair leaves a sound master" with scenarios {
   with_master(() => {
     simulate(() => {
