@@ -93,6 +93,21 @@ pub fn read_block(file: io.File, picture: Checksums, index: Size) -> List<u8>? {
   if sha256.sha256(block) == picture.blocks[index] { block } else { none }
 }
 
+spec fn has_intact_picture(contents: [u8], header: Header) -> Bool {
+  end = container.header_size + header.picture_size
+  end <= contents.size
+    and sha256.sha256_of(contents[container.header_size..end]) == header.picture_digest
+}
+
+// Whether the file begins with this header, and its picture or its caption bears that out. Decay
+// can't produce a header like that.
+spec fn is_master_of(contents: [u8], header: Header) -> Bool {
+  has_at(contents, 0, header.encode())
+    and (has_intact_picture(contents, header) or any caption: Caption {
+      has_at(contents, header.caption_offset(), header.encode_caption(caption))
+    })
+}
+
 // Reads the whole master. Fails with `changed` if another program writes to it meanwhile, since
 // what's half written would look like damage.
 pub fn observe(file: read io.File?, picture: Checksums) -> Observation {
@@ -124,6 +139,18 @@ pub fn observe(file: read io.File?, picture: Checksums) -> Observation {
       header = picture.header
       is_there = has_at(contents, header.caption_offset(), header.encode_caption(caption))
       (result.caption == caption) == is_there or result.faults.has(:other_picture)
+    }
+  }
+
+  // The file is taken for another picture just if it's a master of one, unless a read fails.
+  claim every contents: List<u8> {
+    if succeeds and file is some(present) and io.holds(present.name, contents) {
+      is_other = any own: Header { own != picture.header and is_master_of(contents, own) }
+      if result.faults.has(:other_picture) {
+        is_other
+      } else {
+        not is_other or io.File.read_exact failed _
+      }
     }
   }
 
