@@ -33,8 +33,9 @@
   the audit calls the file's older caption an outside change, until the next repair.
 - `repair` refuses a spare that's the collection itself, is inside it or contains it.
 - A master is restored whole or not at all, so give all the spares in one run.
-- A well-formed master of a different picture is reported as damage, but never overwritten. To
-  accept a new scan, or to retire a master, delete its record in `.recaption`.
+- A master of a different picture is reported as damage, but never overwritten. That's a file with
+  another header, which its pixels or its caption still match. Any other file under a master's name
+  counts as decay. To accept a new scan, or to retire a master, delete its record in `.recaption`.
 - An I/O error in the header or the picture counts as damage. One in the caption or the record
   stops the check of that master, since the newest caption may be there. Move that file away to
   have it restored.

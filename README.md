@@ -64,7 +64,10 @@ Proved:
   above it were synced.
 - **Reading.** A master is seen as undamaged just if it is, byte for byte, the recorded header and
   blocks and then a valid caption, though a failed read can count as damage too. Damage elsewhere
-  doesn't hide a valid caption, unless the file is a well-formed master of another picture.
+  doesn't hide a valid caption, unless the file is a master of another picture.
+- **Other pictures.** A file is taken for another picture just if it has a header that isn't the
+  recorded one, and its pixels or its caption match that header, unless a read fails. `repair`
+  doesn't mend a file that it takes for one.
 - **Classes.** Neither state of an interrupted edit is classed as damage or as an outside change,
   and an unfinished edit never hides damage. The audit's lines name just the classes that apply.
 - **The audit** only reads files and takes the lock. It checks each master that it listed or was

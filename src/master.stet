@@ -99,13 +99,11 @@ spec fn has_intact_picture(contents: [u8], header: Header) -> Bool {
     and sha256.sha256_of(contents[container.header_size..end]) == header.picture_digest
 }
 
-// Whether the file begins with this header, and its picture or its caption bears that out. Decay
-// can't produce a header like that.
-spec fn is_master_of(contents: [u8], header: Header) -> Bool {
-  has_at(contents, 0, header.encode())
-    and (has_intact_picture(contents, header) or any caption: Caption {
-      has_at(contents, header.caption_offset(), header.encode_caption(caption))
-    })
+// Whether the file begins with this header, and either its picture or the encoded `caption` bears
+// that out. Decay can't produce a header like that.
+spec fn is_master_of(contents: [u8], header: Header, leading: [u8], caption: [u8]) -> Bool {
+  has_at(contents, 0, leading)
+    and (has_intact_picture(contents, header) or has_at(contents, header.caption_offset(), caption))
 }
 
 // Reads the whole master. Fails with `changed` if another program writes to it meanwhile, since
@@ -145,7 +143,11 @@ pub fn observe(file: read io.File?, picture: Checksums) -> Observation {
   // The file is taken for another picture just if it's a master of one, unless a read fails.
   claim every contents: List<u8> {
     if succeeds and file is some(present) and io.holds(present.name, contents) {
-      is_other = any own: Header { own != picture.header and is_master_of(contents, own) }
+      is_other = any own: Header, caption: Caption {
+        own != picture.header
+          and is_master_of(contents, own, own.encode(), own.encode_caption(caption))
+      }
+
       if result.faults.has(:other_picture) {
         is_other
       } else {
@@ -169,6 +171,16 @@ fn damaged_blocks(file: io.File, picture: Checksums) -> List<Size> {
   claim every contents: List<u8> {
     if succeeds and io.holds(file.name, contents) {
       lists_damage(result, contents, picture, picture.blocks.size)
+    }
+  }
+
+  claim every contents: List<u8> {
+    if succeeds and io.holds(file.name, contents) {
+      is_intact = every index in 0..picture.blocks.size {
+        has_intact_block(contents, picture, index)
+      }
+
+      if result.is_empty() { is_intact } else { not is_intact or io.File.read_exact failed _ }
     }
   }
 
@@ -204,8 +216,8 @@ spec fn has_frame(contents: [u8], header: Header, leading: [u8], trailing: [u8])
     and has_at(contents, at, trailing)
 }
 
-// Looks at everything but the picture. The parts are found by the recorded header, so the caption
-// is found even if the file's own header has decayed.
+// Looks at everything but the recorded picture. The parts are found by the recorded header, so the
+// caption is found even if the file's own header has decayed.
 pub fn observe_around_picture(file: io.File, recorded: Header) -> Observation {
   claim every contents: List<u8>, caption: Caption {
     if succeeds and io.holds(file.name, contents) {
@@ -219,7 +231,7 @@ pub fn observe_around_picture(file: io.File, recorded: Header) -> Observation {
   }
 
   header = read_header(file)
-  if header is some(own) and own != recorded and read_caption(file, own) is not none {
+  if header is some(own) and own != recorded and bears_out(file, own) {
     return Observation { faults: [:other_picture], caption: none }
   }
 
@@ -233,6 +245,22 @@ pub fn observe_around_picture(file: io.File, recorded: Header) -> Observation {
   Observation { faults, caption }
 }
 
+// Whether the file's caption or its picture shows that this header hasn't decayed.
+fn bears_out(file: io.File, header: Header) -> Bool {
+  claim every contents: List<u8> {
+    if succeeds and io.holds(file.name, contents) and has_at(contents, 0, header.encode()) {
+      is_master = any caption: Caption {
+        is_master_of(contents, header, header.encode(), header.encode_caption(caption))
+      }
+
+      if result { is_master } else { not is_master or io.File.read_exact failed _ }
+    }
+  }
+
+  read_caption(file, header) is not none
+    or take_checksums(file, header, record.default_block_size) is not none
+}
+
 // The only source of new checksums. Returns none unless the very bytes that they were taken from
 // match the header's digest, so damaged pixels get none.
 pub fn take_checksums(file: io.File, header: Header, block_size: BlockSize) -> Checksums? {
@@ -243,11 +271,27 @@ pub fn take_checksums(file: io.File, header: Header, block_size: BlockSize) -> C
     picture.header == header and picture.block_size == block_size and record.is_genuine(picture)
   }
 
+  claim every contents: List<u8> {
+    if succeeds and io.holds(file.name, contents) and contents.size >= container.header_size {
+      if result is none {
+        not has_intact_picture(contents, header) or io.File.read_exact failed _
+      } else {
+        has_intact_picture(contents, header)
+      }
+    }
+  }
+
   var whole = Sha256.new(), blocks = List<Digest>()
   spec var pixels = List<u8>()
   for index in 0..header.picture_size.ceil_div(block_size) {
     invariant blocks.size == index and pixels.size == min(index * block_size, header.picture_size)
     invariant whole.has_input(pixels)
+    invariant every contents: List<u8> {
+      if io.holds(file.name, contents) and contents.size >= container.header_size {
+        has_at(contents, container.header_size, pixels)
+      }
+    }
+
     invariant every done in 0..index {
       blocks[done] == sha256.sha256_of(record.block_of(pixels, block_size, done))
     }
