@@ -279,6 +279,17 @@ test "whatever stops a repair from a spare, the newest caption isn't lost" with 
   })
 }
 
+test "a repair that's taking a spare's newer caption doesn't blame the old one on another program"
+    with scenarios {
+  with_master(() => {
+    write_file("s/a.scan", master_bytes(picture, 4, "Gouda"))
+    if each(false, true) { remove_file("c/.recaption/a.scan") } else { decay("c/a.scan", block(1)) }
+    expect not simulate(() => recaption("repair --spare s")).stdout.contains("outside")
+    expect not recaption("audit").stdout.contains("outside")
+    expect recaption("repair --spare s").exit_code == 0 and is_sound_with(4, "Gouda")
+  })
+}
+
 test "a repair takes turns with other commands on the same master" with scenarios {
   set_time_limit(120s)
   with_master(() => {
