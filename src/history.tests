@@ -292,6 +292,14 @@ fn stop_at(operation: Int, stop: Stop, command: Str) -> Bool {
   stopped is not none
 }
 
+// Whatever the model's steps are, and wherever they stop, no command gets another program blamed.
+fn Model.check_blame(self) {
+  outside = "outside caption change"
+  if not @stages[0].classes().has(outside) {
+    expect not recaption("audit").stdout.contains(outside)
+  }
+}
+
 // Expects the collection to be in one of the command's stages, and goes on from that one.
 fn Model.find_stage(edit self) {
   stage = @stages.first_where(stage => stage.is_in("c"))
@@ -321,7 +329,8 @@ fn Model.play(edit self, event: Event) {
     :put_back(spare, with_record) => @own.copy_from(@spares[Int(spare)], with_record)
   }
 
-  if event is not (:edit_caption(_) | :repair | :stop_edit(_, _) | :stop_repair(_)) { @write() }
+  is_command = event is :edit_caption(_) | :repair | :stop_edit(_, _) | :stop_repair(_)
+  if is_command { @check_blame() } else { @write() }
   @check()
 }
 
@@ -352,6 +361,7 @@ const troubles: List<List<Event>> = [
   [:edit_caption(:gouda), :suffer(:lose_file)],
   [:suffer(:change_outside(:leiden)), :suffer(:decay_block(0))],
   [:suffer_in_spare(:t, :change_outside(:leiden)), :suffer(:decay_block(0))],
+  [:suffer_in_spare(:t, :change_outside(:leiden)), :suffer(:lose_record)],
   [:edit_caption(:gouda), :suffer(:lose_record), :suffer(:decay_block(3))],
   [:edit_caption(:gouda), :back_up(:t, true), :suffer(:decay_record), :suffer(:lose_file)],
 ]
@@ -368,6 +378,7 @@ test "wherever a repair is stopped, the next one ends as it would have" with sce
     if stop_at(operation, each(Stop.all), repair_command) {
       expect operation < max_operations
       model.find_stage()
+      model.check_blame()
     }
 
     model.play(:repair)

@@ -26,6 +26,7 @@ pub fn rebuild(file: read io.File?, copies: Copies) -> Record? {
       }
   }
 
+  // The file's own caption is the record's, so it won't be taken for an outside change.
   claim never uses files except [files.read]
   claim every contents: List<u8>, own: Caption {
     if succeeds
@@ -34,7 +35,7 @@ pub fn rebuild(file: read io.File?, copies: Copies) -> Record? {
         and io.holds(present.name, contents) {
       header = rebuilt.picture.header
       if master.has_at(contents, header.caption_offset(), header.encode_caption(own)) {
-        rebuilt.caption == own or rebuilt.caption.revision > own.revision
+        rebuilt.caption == own
       }
     }
   }

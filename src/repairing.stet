@@ -160,6 +160,12 @@ fn mend(
         and next == evidence.mended_record(expected, seen, own))
   }
 
+  // If it stops before the file is replaced, it hasn't turned that file into an outside change.
+  claim before records.save(_, _, next) {
+    evidence.judge(next, (old found).seen).outside_caption is none
+      or evidence.judge(expected, (old found).seen).outside_caption is not none
+  }
+
   claim records.save.calls.size <= 1
   claim if succeeds { records.save(name: name, next: result) returned _ }
   claim if (old found).seen.faults.has(:other_picture) { fails and records.save never called }
