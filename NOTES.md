@@ -23,14 +23,15 @@
 
 ## Other rules that a user would notice
 - `edit` refuses a master that's damaged, unrecorded or changed outside. It does go ahead after an
-  interrupted edit, from whichever state the file is in, and takes that edit's place.
+  interrupted edit, from whichever state the file is in, and takes that edit's place, with a
+  revision that's at least as high.
 - An edit to the caption that's already there checks the picture, and keeps the revision.
 - An edit that fails after recording its intention is an interrupted edit, which `repair` completes.
 - At equal revisions the file's caption wins, then the record's, then a spare file's and then a
   spare record's, each in the order given. An intention in a spare's record isn't a caption. Spares
   are looked at only for a master that's damaged, changed outside or without a usable record.
-- A repair records a spare's newer caption before it replaces the file. If it's stopped in between,
-  the audit calls the file's older caption an outside change, until the next repair.
+- A repair that takes a spare's newer caption in place of the one that the file and its record agree
+  on records that as an edit. So if it doesn't finish, the audit sees an interrupted edit.
 - `repair` refuses a spare that's the collection itself, is inside it or contains it.
 - A master is restored whole or not at all, so give all the spares in one run.
 - A master of a different picture is reported as damage, but never overwritten. That's a file with

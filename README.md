@@ -74,8 +74,10 @@ Proved:
   given, and exits with 0 only if all of them could be read and were sound.
 - **Interrupted edits.** `repair` completes an edit only from its before or after state, as it last
   saw the file, and a new edit starts only from one of those. When it mends a file, it keeps the
-  intention just if the file has the caption of one of those states and no spare's is newer. An
-  intention in a spare's record is never used.
+  intention if the file has the caption of one of those states and no spare's is newer. The only
+  other that it records is to go from the file's caption to a spare's newer one. An intention in a
+  spare's record is never used. A record that's saved to mend a file, or to replace a lost one,
+  never turns the file's caption into an outside change.
 - **Captions.** When `repair` restores a file, accepts its caption or rebuilds its record, it keeps
   a caption from the file, the record or the spares that it could read, and none of those is newer.
 
@@ -93,5 +95,5 @@ Only tested:
 - Whole commands, by damaging each byte of a master in turn, and by comparing random histories with
   a model. Those have two spares, lost and damaged files and records, and stopped edits and repairs.
 - Locks, kills, power cuts, failing disks and commands at the same time, on a simulated machine.
-  Twelve kinds of repair are stopped at each file operation. The built program is also killed at
+  Thirteen kinds of repair are stopped at each file operation. The built program is also killed at
   each write, sync and rename of an edit and of three repairs.

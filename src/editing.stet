@@ -82,8 +82,9 @@ fn check_and_edit(collection: io.Folder, name: Name, was: Stamp?, text: [u8]) {
     return records.save(collection, name, Record { picture, caption: current })
   }
 
-  revision = current.revision.checked_add(1) else fail Refusal.last_revision
-  intended = Caption { revision, text }
+  // An edit that's being replaced may have been to a spare's caption, which mustn't seem newer.
+  raised = current.revision.checked_add(1) else fail Refusal.last_revision
+  intended = Caption { revision: max(raised, expected.intended?.revision else raised), text }
   carry_out(collection, name, was, sources, expected, current, intended) catch NoGoodCopy(_) {
     fail Refusal.damaged
   }

@@ -58,6 +58,11 @@ fn Version.next(self, town: Town) -> Version {
   Version { revision: @revision + 1, text: town.name }
 }
 
+// An edit that takes the place of an unfinished one is at least as new.
+fn Version.edited(self, town: Town, entry: Entry) -> Version {
+  Version { revision: max(@revision + 1, entry.intended?.revision else 0), text: town.name }
+}
+
 fn Version.caption(self) -> Caption { Caption { revision: @revision, text: @text.bytes } }
 
 fn Scan.bytes(self) -> List<u8> {
@@ -179,20 +184,27 @@ fn Model.newest(self) -> Version? {
 }
 
 fn Model.rebuilt_entry(self) -> Entry? {
-  version = try @newest()
+  newest = try @newest()
+  version = @own.valid_caption() else newest
+  rebuilt = Entry {
+    version,
+    intended: if version == newest { none } else { newest },
+    is_one_block: true,
+  }
+
   if @own.file is some(scan) {
-    if scan.vouches_for_itself() { return Entry { version, is_one_block: true } }
+    if scan.vouches_for_itself() { return rebuilt }
 
     // Nothing shows that the spares are of the same picture.
     if scan.has_bad_header and scan.has_bad_caption { return none }
   }
 
   for spare in @spares {
-    if spare.entry() is some(entry) { return Entry { version, is_one_block: entry.is_one_block } }
+    if spare.entry() is some(entry) { return Entry { ..rebuilt, is_one_block: entry.is_one_block } }
   }
 
   is_vouched_for = @spares.any(spare => spare.file is some(scan) and scan.vouches_for_itself())
-  if is_vouched_for { Entry { version, is_one_block: true } } else { none }
+  if is_vouched_for { rebuilt } else { none }
 }
 
 fn Model.has_every_block(self, is_one_block: Bool) -> Bool {
@@ -210,8 +222,12 @@ fn Model.repair(edit self) -> Bool {
   if not @has_every_block(entry.is_one_block) { return false }
 
   kept = (if @own.can_edit() { @own.valid_caption() } else { @newest() }) else panic("no caption")
-  can_complete = @own.has_known_caption() and kept == @own.valid_caption()
-  mended = if can_complete { entry } else { Entry { ..entry, version: kept, intended: none } }
+  mended = if @own.valid_caption() is some(version) and @own.has_known_caption() {
+    if version == kept { entry } else { Entry { ..entry, version, intended: kept } }
+  } else {
+    Entry { ..entry, version: kept, intended: none }
+  }
+
   @replace_file(mended, kept)
   @complete_edit(mended)
   true
@@ -221,11 +237,12 @@ fn Model.repair(edit self) -> Bool {
 fn Model.edit_caption(edit self, town: Town) -> Int {
   scan = @own.file else return 2
   if not @own.can_edit() { return 1 }
-  entry = Entry { ..(@own.entry() else panic("no record")), version: scan.version, intended: none }
+  earlier = @own.entry() else panic("no record")
+  entry = Entry { ..earlier, version: scan.version, intended: none }
   if scan.version.text == town.name {
     @save_record(entry)
   } else {
-    @complete_edit(Entry { ..entry, intended: scan.version.next(town) })
+    @complete_edit(Entry { ..entry, intended: scan.version.edited(town, earlier) })
   }
 
   0
@@ -234,7 +251,7 @@ fn Model.edit_caption(edit self, town: Town) -> Int {
 fn Model.interrupt_edit(edit self, town: Town, is_renamed: Bool) {
   (some(scan), some(entry)) = (@own.file, @own.entry()) else return
   if not @own.can_edit() { return }
-  intended = scan.version.next(town)
+  intended = scan.version.edited(town, entry)
   @own.filing = :valid(Entry { ..entry, version: scan.version, intended })
   if is_renamed { @own.file = Scan { version: intended } }
 }

@@ -15,19 +15,25 @@ spec fn can_trust(picture: Checksums, copies: Copies) -> Bool {
 pub fn rebuild(file: read io.File?, copies: Copies) -> Record? {
   claim if succeeds and result is some(rebuilt) { can_trust(rebuilt.picture, copies) }
 
-  // The new record has the newest valid caption, and no intention that a repair could complete.
+  // The new record has the newest valid caption. Its only intention is to go from the file's
+  // caption to a spare's.
   claim if succeeds and result is some(rebuilt) {
-    rebuilt.intended is none
-      and any Copies.captions(_, header) returned in_spares {
-        header == rebuilt.picture.header
-          and (every other in in_spares { rebuilt.caption.revision >= other.revision })
-          and (in_spares.has(rebuilt.caption)
-            or master.read_caption(header: header) returned rebuilt.caption)
-      }
+    any Copies.captions(_, header) returned in_spares {
+      newest = rebuilt.intended else rebuilt.caption
+      is_in_file = master.read_caption(header: header) returned rebuilt.caption
+      header == rebuilt.picture.header
+        and (every other in in_spares { newest.revision >= other.revision })
+        and if rebuilt.intended is none {
+          is_in_file or in_spares.has(newest)
+        } else {
+          is_in_file and in_spares.has(newest)
+        }
+    }
   }
 
-  // The file's own caption is the record's, so it won't be taken for an outside change.
   claim never uses files except [files.read]
+
+  // The file's own caption is the record's, so it won't be taken for an outside change.
   claim every contents: List<u8>, own: Caption {
     if succeeds
         and result is some(rebuilt)
@@ -44,7 +50,12 @@ pub fn rebuild(file: read io.File?, copies: Copies) -> Record? {
   in_file = if file is some(present) { master.read_caption(present, picture.header) } else { none }
   in_spares = copies.captions(picture.header)
   any_valid = if in_file is some(caption) { caption } else { try in_spares.first() }
-  Record { picture, caption: evidence.newest_caption(in_file, any_valid, in_spares) }
+  newest = evidence.newest_caption(in_file, any_valid, in_spares)
+  if in_file is some(own) and own != newest {
+    Record { picture, caption: own, intended: newest }
+  } else {
+    Record { picture, caption: newest }
+  }
 }
 
 fn find_checksums(file: read io.File?, copies: Copies) -> Checksums? {

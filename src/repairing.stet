@@ -84,23 +84,31 @@ fn repair_master(collection: io.Folder, name: Name, take copies: Copies) {
   claim never uses editing.carry_out except [complete_edit]
 
   _lock = collection.lock()
-  expected = match records.load(collection, name) {
+  stored = records.load(collection, name)
+  expected = match stored {
     :valid(saved) => saved
     :absent => rebuild_record(collection, name, copies, findings.no_record)
     :decayed => rebuild_record(collection, name, copies, findings.decayed_record)
   }
 
   found = examine(collection, name, expected)
-  report.lines(name, findings.describe(expected, found.seen))
+
+  // An intention in a rebuilt record is this repair's own, so it wasn't interrupted.
+  interrupted = if stored is :valid(_) { expected.intended } else { none }
+  report.lines(name, findings.describe(Record { ..expected, intended: interrupted }, found.seen))
 
   verdict = evidence.judge(expected, found.seen)
-  if not verdict.is_damaged and verdict.outside_caption is none {
-    return complete_edit(collection, name, expected, found)
+  if verdict.is_damaged or verdict.outside_caption is not none {
+    mended = mend(collection, name, expected, found, copies)
+    if mended.intended is none { return }
+    complete_edit(collection, name, mended, examine(collection, name, mended))
+    if mended.intended != interrupted { return }
+  } else {
+    complete_edit(collection, name, expected, found)
   }
 
-  mended = mend(collection, name, expected, found, copies)
-  if mended.intended is not none {
-    complete_edit(collection, name, mended, examine(collection, name, mended))
+  if expected.intended is some(intended) {
+    report.line(name, "repaired: completed the edit to {quote(intended)}")
   }
 }
 
@@ -189,7 +197,7 @@ fn mend(
     report.line(name, "repaired: restored with the caption {quote(kept)}")
   }
 
-  if expected.intended is some(intended) and next.intended is none and kept != intended {
+  if expected.intended is some(intended) and next != expected and kept != intended {
     report.line(name, "dropped the interrupted edit to {quote(intended)}")
   }
 
@@ -226,6 +234,4 @@ fn complete_edit(collection: io.Folder, name: Name, expected: Record, found: Exa
     // It matched a moment ago, when it was mended.
     some(:neither) | none => fail collection.error(name, :changed)
   }
-
-  report.line(name, "repaired: completed the edit to {quote(intended)}")
 }

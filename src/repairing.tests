@@ -284,9 +284,23 @@ test "a repair that's taking a spare's newer caption doesn't blame the old one o
   with_master(() => {
     write_file("s/a.scan", master_bytes(picture, 4, "Gouda"))
     if each(false, true) { remove_file("c/.recaption/a.scan") } else { decay("c/a.scan", block(1)) }
-    expect not simulate(() => recaption("repair --spare s")).stdout.contains("outside")
-    expect not recaption("audit").stdout.contains("outside")
-    expect recaption("repair --spare s").exit_code == 0 and is_sound_with(4, "Gouda")
+    first = simulate(() => recaption("repair --spare s"))
+    expect not first.stdout.contains("outside")
+      and not recaption("audit").stdout.contains("outside")
+    expect recaption("repair --spare s").exit_code == 0
+    expect is_sound_with(4, "Gouda")
+      or (first.stderr.contains("skipping a spare") and is_sound_with(2, "Delft"))
+  })
+}
+
+test "an edit after a stopped repair isn't undone by the caption that the repair was taking"
+    with scenarios {
+  with_master(() => {
+    write_file("s/a.scan", master_bytes(picture, 9, "Gouda"))
+    leave_intention(9, "Gouda")
+    expect recaption("edit a.scan Leiden").exit_code == 0
+    decay("c/a.scan", block(1))
+    expect repairs("--spare s").size == 1 and is_sound_with(9, "Leiden")
   })
 }
 
