@@ -1,4 +1,4 @@
-import server/scenarios { read_file_bytes, remove_file, run_command, write_file }
+import server/scenarios { main_host, read_file_bytes, remove_file, run_command, write_file }
 import ./museum {
   back_up, block, contents, decay, is_sound, master_bytes, picture, printed, recaption, with_master,
 }
@@ -55,5 +55,25 @@ test "a spare's record serves when no copy of the picture is whole" with scenari
     for offset in [block(0), -1] { decay("c/a.scan", offset) }
     for offset in [block(1), -1] { decay("s/a.scan", offset) }
     expect recaption("repair --spare s").exit_code == 0 and is_restored()
+  })
+}
+
+// Leaves a.scan with no caption and no record. The spare s has an old caption, and t has the
+// newest.
+fn lose_caption() {
+  write_file("s/a.scan", master_bytes(picture, 1, "Untitled"))
+  write_file("t/a.scan", contents("c/a.scan"))
+  lose_record()
+  decay("c/a.scan", -1)
+}
+
+test "an old caption isn't restored because the spare with the newest couldn't be read"
+    with scenarios {
+  with_master(() => {
+    lose_caption()
+    main_host().edit_disk(disk => disk.denied = ["t/a.scan"])
+    expect recaption("repair --spare s --spare t").exit_code == 2
+    main_host().edit_disk(disk => disk.denied = [])
+    expect recaption("repair --spare s --spare t").exit_code == 0 and is_restored()
   })
 }
