@@ -77,3 +77,18 @@ test "an old caption isn't restored because the spare with the newest couldn't b
     expect recaption("repair --spare s --spare t").exit_code == 0 and is_restored()
   })
 }
+
+test "whatever fails while a lost caption is looked for, the newest is restored in the end"
+    with scenarios {
+  with_master(() => {
+    lose_caption()
+    if each(false, true) {
+      // Only the spare's record has the newest caption.
+      expect run_command("t enroll").exit_code == 0
+      decay("t/a.scan", -1)
+    }
+
+    _ = simulate(() => recaption("repair --spare s --spare t"))
+    expect recaption("repair --spare s --spare t").exit_code == 0 and is_restored()
+  })
+}
