@@ -32,6 +32,8 @@
   are looked at only for a master that's damaged, changed outside or without a usable record.
 - A repair that takes a spare's newer caption in place of the one that the file and its record agree
   on records that as an edit. So if it doesn't finish, the audit sees an interrupted edit.
+- A spare that can't be read is reported and skipped. But a master that has lost both its caption
+  and its record isn't repaired until every spare that's given can be read.
 - `repair` refuses a spare that's the collection itself, is inside it or contains it.
 - A master is restored whole or not at all, so give all the spares in one run.
 - A master of a different picture is reported as damage, but never overwritten. That's a file with

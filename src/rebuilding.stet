@@ -18,7 +18,7 @@ pub fn rebuild(file: read io.File?, copies: Copies) -> Record? {
   // The new record has the newest valid caption. Its only intention is to go from the file's
   // caption to a spare's.
   claim if succeeds and result is some(rebuilt) {
-    any Copies.captions(_, header) returned in_spares {
+    any Copies.captions(_, header, _) returned in_spares {
       newest = rebuilt.intended else rebuilt.caption
       is_in_file = master.read_caption(header: header) returned rebuilt.caption
       header == rebuilt.picture.header
@@ -48,7 +48,9 @@ pub fn rebuild(file: read io.File?, copies: Copies) -> Record? {
 
   picture = try find_checksums(file, copies)
   in_file = if file is some(present) { master.read_caption(present, picture.header) } else { none }
-  in_spares = copies.captions(picture.header)
+
+  // If the collection has no caption left, the newest may be in any spare.
+  in_spares = copies.captions(picture.header, may_skip: in_file is not none)
   any_valid = if in_file is some(caption) { caption } else { try in_spares.first() }
   newest = evidence.newest_caption(in_file, any_valid, in_spares)
   if in_file is some(own) and own != newest {

@@ -134,7 +134,7 @@ fn examine(collection: io.Folder, name: Name, expected: Record) -> Examined {
 // Whether this is one of the captions in the file, the record and the spares, and none is newer. An
 // intention doesn't count, and the file's own caption only gives way to a higher revision.
 spec fn is_newest(caption: Caption, expected: Record, seen: Observation) -> Bool {
-  any Copies.captions(_, header) returned in_spares {
+  any Copies.captions(_, header, _) returned in_spares {
     header == expected.picture.header
       and (caption == seen.caption or caption == expected.caption or in_spares.has(caption))
       and (every other in in_spares { caption.revision >= other.revision })
@@ -184,7 +184,7 @@ fn mend(
   kept = evidence.newest_caption(
     seen.caption,
     expected.caption,
-    copies.captions(expected.picture.header),
+    copies.captions(expected.picture.header, may_skip: true),
   )
   next = evidence.mended_record(expected, seen, kept)
   if seen.faults.is_empty() and seen.caption == kept {

@@ -7,8 +7,8 @@ import ./names { Name }
 import ./record { Record }
 import ./records
 
-// What the spares have of one master.
-pub data Copies { files: List<io.File>, records: List<Record> }
+// What the spares have of one master. `failure` is set if one of them couldn't be read.
+pub data Copies { files: List<io.File>, records: List<Record>, failure: io.Error? = none }
 
 // One of a spare and the collection is inside the other, or they're the same folder.
 pub data Overlap {}
@@ -37,16 +37,22 @@ pub fn find(spares: [io.Folder], name: Name) -> Copies {
     asked == name and if stored is :valid(saved) { result.records.has(saved) }
   }
 
+  claim if result.failure is none {
+    master.open_if_present never failed and records.load never failed
+  }
+
   var copies = Copies { files: [], records: [] }
   for spare in spares {
     file = master.open_if_present(spare, name) catch e {
       skip(e)
+      copies.failure = e
       none
     }
 
     if take file is some(present) { copies.files.push(present) }
     stored = records.load(spare, name) catch e {
       skip(e)
+      copies.failure = e
       continue
     }
 
@@ -57,30 +63,42 @@ pub fn find(spares: [io.Folder], name: Name) -> Copies {
 }
 
 // Returns the captions that are valid for this picture. An unfinished intention in a spare's record
-// isn't one of them, since no file may ever have matched it.
-pub fn Copies.captions(self, header: Header) -> List<Caption> {
-  claim every caption in result {
-    (any saved in @records { saved.picture.header == header and saved.caption == caption })
-      or any master.read_caption(_, asked) returned found { asked == header and found == caption }
+// isn't one of them, since no file may ever have matched it. Unless it `may_skip`, it fails if any
+// spare couldn't be read.
+pub fn Copies.captions(self, header: Header, may_skip: Bool) -> List<Caption> {
+  claim if may_skip { succeeds }
+  claim if succeeds and not may_skip { @failure is none and master.read_caption never failed }
+  claim if succeeds {
+    every caption in result {
+      (any saved in @records { saved.picture.header == header and saved.caption == caption })
+        or any master.read_caption(_, asked) returned found { asked == header and found == caption }
+    }
   }
 
   // None is left out, unless its file can't be read.
-  claim every saved in @records {
-    if saved.picture.header == header { result.has(saved.caption) }
+  claim if succeeds {
+    every saved in @records {
+      if saved.picture.header == header { result.has(saved.caption) }
+    }
   }
 
-  claim master.read_caption.calls.size == @files.size
+  claim if succeeds { master.read_caption.calls.size == @files.size }
   claim before master.read_caption(file, _) {
     @files.get(master.read_caption.calls.size)?.name == file.name
   }
 
-  claim every master.read_caption(_, asked) returned found {
-    asked == header and if found is some(caption) { result.has(caption) }
+  claim if succeeds {
+    every master.read_caption(_, asked) returned found {
+      asked == header and if found is some(caption) { result.has(caption) }
+    }
   }
+
+  if not may_skip and @failure is some(failure) { fail failure }
 
   var captions = List<Caption>()
   for file in @files {
     found = master.read_caption(file, header) catch e {
+      if not may_skip { fail e }
       skip(e)
       continue
     }
