@@ -189,6 +189,20 @@ test "the newest valid caption is kept, wherever it is" with scenarios {
   })
 }
 
+test "a caption that gives way to a spare's is printed" with scenarios {
+  with_master(() => {
+    write_file("s/a.scan", master_bytes(picture, 5, "Gouda"))
+    expect recaption("edit a.scan Leiden").exit_code == 0
+    decay("c/a.scan", block(0))
+    expect recaption("repair --spare s") == printed(0, [
+      "a.scan: damage: picture block 0",
+      `a.scan: a spare's caption is newer than "Leiden" (revision 3)`,
+      `a.scan: repaired: restored with the caption "Gouda" (revision 5)`,
+      "1 master checked, 0 sound, 1 repaired",
+    ])
+  })
+}
+
 test "a spare's caption isn't used if it's damaged, another picture's, or only as new"
     with scenarios {
   with_master(() => {
