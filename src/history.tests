@@ -317,6 +317,19 @@ fn Model.check_blame(self) {
   }
 }
 
+// Unless a repair completes an edit, it keeps or prints the captions that the collection had.
+fn Model.check_losses(self, output: Str) {
+  before = @stages[0]
+  kept = [@own.valid_caption(), @own.entry()?.version, @own.entry()?.intended]
+  intended = before.entry()?.intended
+  if intended is not none and intended == @own.valid_caption() { return }
+
+  latest = before.valid_caption() else before.entry()?.version
+  for version in [latest, intended].filter_map(found => found) {
+    expect kept.has(version) or output.contains("\"{version.text}\" (revision {version.revision})")
+  }
+}
+
 // Expects the collection to be in one of the command's stages, and goes on from that one.
 fn Model.find_stage(edit self) {
   stage = @stages.first_where(stage => stage.is_in("c"))
@@ -330,7 +343,11 @@ fn Model.play(edit self, event: Event) {
   match event {
     :edit_caption(town) =>
       expect recaption("edit a.scan {town.name}").exit_code == @edit_caption(town)
-    :repair => expect recaption(repair_command).exit_code == if @repair() { 0 } else { 1 }
+    :repair => {
+      result = recaption(repair_command)
+      expect result.exit_code == if @repair() { 0 } else { 1 }
+      @check_losses(result.stdout)
+    }
     :stop_edit(town, stop) => {
       _ = @edit_caption(town)
       if stop_at(1 + Sim.below(max_operations), stop, "edit a.scan {town.name}") { @find_stage() }
