@@ -5,6 +5,11 @@
   of its own, which is what tells an outside change from decay, and a revision, which is what
   "newest" means. Its header has a digest of the picture, so a lost record can be made again
   without trusting the pixels.
+- **Is the highest revision always the newest caption?** Here it is, but revisions only count edits.
+  Say that a collection is restored from an old copy, or a picture is packed again, and it's then
+  edited. An older spare can now have the higher revision, and its caption wins the next repair of
+  that master. The caption that gives way is printed. The alternatives are to take revisions from
+  the clock, or to use a spare's caption only where the collection has none.
 - **Should an outside caption change be accepted?** Here `repair` accepts it, unless its revision
   is lower than the recorded one, as when an old copy was put back. Both captions are printed.
 - **What becomes of an interrupted edit whose file matches neither state?** If the file's caption

@@ -186,6 +186,13 @@ fn mend(
     expected.caption,
     copies.captions(expected.picture.header, may_skip: true),
   )
+
+  // A higher revision can be the older text, so the user is told what gives way.
+  own_newest = evidence.newest_caption(seen.caption, expected.caption, [])
+  if kept != own_newest {
+    report.line(name, "a spare's caption is newer than {quote(own_newest)}")
+  }
+
   next = evidence.mended_record(expected, seen, kept)
   if seen.faults.is_empty() and seen.caption == kept {
     records.save(collection, name, next)
