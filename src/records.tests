@@ -1,5 +1,5 @@
 import sim
-import server/scenarios { main_host, write_file }
+import server/scenarios { main_host, read_file_bytes, write_file }
 import ./museum {
   contents, is_sound, master_bytes, picture, recaption, with_empty_collection, with_master,
 }
@@ -40,22 +40,74 @@ test "a power cut doesn't take back a master that was enrolled, however new its 
   })
 }
 
-const max_operations = 120
+const max_operations = 220
 
-// Kills a command before one of its file operations, unless it has ended by then.
-fn kill_somewhere(command: Str) {
+// Kills a command before one of its file operations. Returns true if it had succeeded by then.
+fn kill_somewhere(command: Str) -> Bool {
   operation = each(1..=max_operations)
-  (_, killed) =
+  (result, killed) =
     sim.pause_at_file_operation(operation, 1m, () => recaption(command), caller => sim.kill(caller))
   if operation == max_operations { expect killed is none }
+  if killed is none { expect result.exit_code == 0 }
+  killed is none
 }
 
 test "a power cut doesn't take back a record that enroll was run again for" with scenarios {
   with_empty_collection(() => {
     write_file("c/a.scan", master_bytes(picture, 1, "Delft"))
-    kill_somewhere("enroll")
+    _ = kill_somewhere("enroll")
     expect recaption("enroll").exit_code == 0
     cut_power()
     expect is_sound()
+  })
+}
+
+type Command = pack | pack_in_new_folders | enroll | change | rebuild | restore
+
+// Sets the collection up for the command to write two folders deep, and returns its arguments.
+fn prepare(command: Command) -> Text {
+  bytes = master_bytes(picture, 1, "Delft")
+  write_file("s/maps/old/a.scan", bytes)
+  if command is :enroll | :change | :rebuild { write_file("c/maps/old/a.scan", bytes) }
+  match command {
+    :pack => "pack maps/old/a.scan picture Delft"
+    :pack_in_new_folders => {
+      main_host().run_function(() => io.make_folders("c/maps/old", durable: false))
+      "pack maps/old/a.scan picture Delft"
+    }
+    :enroll => "enroll"
+    :rebuild => "repair"
+    :change => {
+      expect recaption("enroll").exit_code == 0
+      "edit maps/old/a.scan Gouda"
+    }
+    :restore => {
+      write_file("c/.recaption/maps/old/a.scan", "rotten")
+      "repair --spare s"
+    }
+  }
+}
+
+fn deep_files() -> List<List<u8>?> {
+  ["c", "c/.recaption"].map(folder => read_file_bytes("{folder}/maps/old/a.scan"))
+}
+
+test "what any command has done when it succeeds survives a power cut, even after a kill"
+    with scenarios {
+  set_time_limit(120s)
+  with_empty_collection(() => {
+    arguments = prepare(each(Command.all))
+    has_succeeded = kill_somewhere(arguments)
+    if not has_succeeded {
+      // A second pack is refused if the first got as far as taking the name.
+      if arguments.starts_with("pack") and deep_files()[0] is not none { return }
+      expect recaption(arguments).exit_code == 0
+    }
+
+    done = deep_files()
+
+    // This seed loses all that wasn't synced.
+    main_host().edit_disk(disk => disk.restart(0))
+    expect deep_files() == done
   })
 }
