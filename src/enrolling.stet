@@ -9,7 +9,11 @@ import ./report { Outcome }
 // A master that has a record is left alone, whatever state either is in.
 pub fn enroll(collection: io.Folder, name: Name, block_size: BlockSize) -> Outcome {
   _lock = collection.lock()
-  if collection.exists(names.record(name)) { return :fine }
+  if collection.exists(names.record(name)) {
+    // An earlier run may have been stopped between the record's rename and its sync.
+    collection.sync(names.parent(names.record(name)))
+    return :fine
+  }
 
   first = first_record(collection.open(name), block_size) else return report.refusal(name, :damaged)
   records.save(collection, name, first)

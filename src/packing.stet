@@ -16,6 +16,7 @@ pub fn pack(collection: io.Folder, name: Name, picture: io.File, text: [u8]) {
     io.Folder.remove,
     io.File.write_at,
     io.File.sync,
+    io.Folder.sync,
     io.Folder.rename_new,
   ]
   claim before io.Folder.remove(_, path, _) { path == names.draft(name) }
@@ -40,6 +41,10 @@ pub fn pack(collection: io.Folder, name: Name, picture: io.File, text: [u8]) {
     draft.write_at(0, header.encode())
     draft.write_at(header.caption_offset(), header.encode_caption(caption))
     draft.sync()
+
+    // Whoever made these folders may not have synced them.
+    for folder in names.folders_above(name) { collection.sync(folder) }
+
     collection.rename_new(names.draft(name), name)
   })
 }
