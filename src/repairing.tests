@@ -1,4 +1,5 @@
 import file_details
+import sim
 import server/scenarios {
   check_concurrent, main_host, power_loss, read_file_bytes, remove_file, run_command, write_file,
 }
@@ -331,5 +332,23 @@ test "a repair takes turns with other commands on the same master" with scenario
     } else {
       check_concurrent(other, repair)
     }
+  })
+}
+
+test "of two repairs at the same time, only the one that did the work counts it" with scenarios {
+  with_master(() => {
+    if each(false, true) { decay("c/a.scan", -1) } else { remove_file("c/.recaption/a.scan") }
+    operation = each(1..=150)
+    (first, second) = sim.pause_at_file_operation(
+      operation,
+      1s,
+      () => recaption("repair"),
+      _ => recaption("repair"),
+    )
+    other = second else return
+    expect operation < 150
+    totals = [first, other].filter_map(result => result.stdout.lines().last()).sorted()
+    expect totals
+      == ["1 master checked, 0 sound, 1 repaired", "1 master checked, 1 sound, 0 repaired"]
   })
 }
