@@ -41,7 +41,8 @@ pub fn repair(collection: io.Folder, spare_folders: [io.Folder], chosen: [Name])
       return :fine
     }
 
-    repair_master(collection, name, spares.find(spare_folders, name)) catch failure {
+    copies = spares.find(spare_folders, name)
+    is_repaired = repair_master(collection, name, copies) catch failure {
       reason = match failure {
         io.Error(error) => fail error
         Obstacle(obstacle) => "{obstacle.message}"
@@ -52,7 +53,7 @@ pub fn repair(collection: io.Folder, spare_folders: [io.Folder], chosen: [Name])
       return :needs_attention
     }
 
-    repaired += 1
+    if is_repaired { repaired += 1 } else { sound += 1 }
     :fine
   })
 
@@ -70,7 +71,8 @@ spec fn is_own(expected: Record, name: Name) -> Bool {
     or mend returned expected
 }
 
-fn repair_master(collection: io.Folder, name: Name, take copies: Copies) {
+// Returns false if there was nothing to do, as when another repair got there first.
+fn repair_master(collection: io.Folder, name: Name, take copies: Copies) -> Bool {
   // Each decision rests on the latest look at the file, by the checksums of the record in hand.
   claim before mend(_, _, expected, found, _) { has_just_seen(found.seen, expected) }
   claim before complete_edit(_, _, expected, found) { has_just_seen(found.seen, expected) }
@@ -98,11 +100,12 @@ fn repair_master(collection: io.Folder, name: Name, take copies: Copies) {
   report.lines(name, findings.describe(Record { ..expected, intended: interrupted }, found.seen))
 
   verdict = evidence.judge(expected, found.seen)
+  if verdict.is_sound() { return stored is not :valid(_) }
   if verdict.is_damaged or verdict.outside_caption is not none {
     mended = mend(collection, name, expected, found, copies)
-    if mended.intended is none { return }
+    if mended.intended is none { return true }
     complete_edit(collection, name, mended, examine(collection, name, mended))
-    if mended.intended != interrupted { return }
+    if mended.intended != interrupted { return true }
   } else {
     complete_edit(collection, name, expected, found)
   }
@@ -110,6 +113,8 @@ fn repair_master(collection: io.Folder, name: Name, take copies: Copies) {
   if expected.intended is some(intended) {
     report.line(name, "repaired: completed the edit to {quote(intended)}")
   }
+
+  true
 }
 
 fn rebuild_record(collection: io.Folder, name: Name, copies: Copies, finding: Str) -> Record {
