@@ -101,16 +101,21 @@ fn repair_master(collection: io.Folder, name: Name, take copies: Copies) -> Bool
 
   verdict = evidence.judge(expected, found.seen)
   if verdict.is_sound() { return stored is not :valid(_) }
-  if verdict.is_damaged or verdict.outside_caption is not none {
+
+  completed = if verdict.is_damaged or verdict.outside_caption is not none {
     mended = mend(collection, name, expected, found, copies)
-    if mended.intended is none { return true }
-    complete_edit(collection, name, mended, examine(collection, name, mended))
-    if mended.intended != interrupted { return true }
+    if mended.intended is not none {
+      complete_edit(collection, name, mended, examine(collection, name, mended))
+    }
+
+    // Any other intention was for a spare's caption, which `mend` has reported.
+    if mended.intended == interrupted { interrupted } else { none }
   } else {
     complete_edit(collection, name, expected, found)
+    expected.intended
   }
 
-  if expected.intended is some(intended) {
+  if completed is some(intended) {
     report.line(name, "repaired: completed the edit to {quote(intended)}")
   }
 
