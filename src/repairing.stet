@@ -131,6 +131,10 @@ fn rebuild_record(collection: io.Folder, name: Name, copies: Copies, finding: St
   rebuilt = rebuilding.rebuild(file, copies) else fail Obstacle.no_evidence
   records.save(collection, name, rebuilt)
   report.line(name, "repaired: made a new record with the caption {quote(rebuilt.caption)}")
+  if rebuilt.intended is some(newer) {
+    report.line(name, "recorded an edit to a spare's newer caption {quote(newer)}")
+  }
+
   rebuilt
 }
 
