@@ -15,12 +15,22 @@
 - **What becomes of an interrupted edit whose file matches neither state?** If the file's caption
   is still the one from before or after the edit, the damage is repaired first, and the edit is
   completed once the file matches. Otherwise the edit is dropped, and its text is printed.
+- **Must an audit read the disk itself?** It reads through the system's cache, so it can miss decay
+  under a file that's cached. Stet has no call to go around that, short of linking C. Until then,
+  `dd if=MASTER iflag=nocache count=0` before the audit makes it read the disk.
+- **Should a master that has lost both its file and its record come back from a spare?** Here it
+  doesn't, even if it's named, since that's how a retired master looks. So an emptied collection
+  passes an audit, with 0 masters checked. Copy the spare's file in, and run `repair`. The
+  alternative is to list the spares too, which would bring retired masters back.
+- **Who should own a master that had vanished?** Here it's whoever runs `repair`. It gets its
+  spare's mode less the umask, and its folders get the default mode. The alternative is to copy the
+  spare's owner, group and modes, which is wrong if the spare's disk doesn't keep them.
 
 ## Rules that must always hold
 1. Editing a caption never changes a byte of the picture.
 2. Damaged pixels never get a fresh checksum.
 3. An edit that's interrupted, at any point, is never reported as damage or as an outside change,
-   and damage is never passed off as either of those.
+   and damage is never passed off as either of those. Nor does a repair cause an outside change.
 4. An interrupted edit is completed only when the file matches its recorded before or after state.
 5. A repair keeps the newest valid caption, however old the spare is.
 6. A repair puts in only picture blocks that match their recorded checksums, and never changes a
@@ -47,15 +57,13 @@
 - An I/O error in the header or the picture counts as damage. One in the caption or the record
   stops the check of that master, since the newest caption may be there. Move that file away to
   have it restored.
-- An audit reads through the system's cache, so it can miss decay under a file that's cached.
 - A new version keeps the master's mode, group and extended attributes, even if it's read-only. It's
-  a new file, so it needs room for a second copy, and other hard links keep the old version. A
-  master that had vanished gets its spare's mode.
+  a new file, so it needs room for a second copy, and other hard links keep the old version.
 - Commands take turns by an flock on the collection's folder, and by one on the master's own folder
   while it has a draft. A master that another program has open for writing, or has changed
   meanwhile, isn't replaced. A change in the instant of the rename can still be lost, unless that
   program takes one of those locks.
 - No symbolic link in a collection or a spare is followed, and `lost+found` is skipped.
-- Blocks are counted from 0. They're 1 MiB unless `enroll --block-size` says otherwise, up to 64 MiB.
-  A record that `repair` makes from a picture has blocks of 1 MiB.
+- Blocks are counted from 0. They're 1 MiB unless `enroll --block-size` says otherwise, up to 64
+  MiB. A record that `repair` makes from a picture has blocks of 1 MiB.
 - A caption is kept byte for byte, whatever its encoding, and may be empty.

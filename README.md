@@ -20,7 +20,8 @@ recaption scans show delft.scan         # Gezicht op Delft
 
 `enroll`, `audit` and `repair` cover the folder and those below it, or just the masters that you
 name. `--spare` can be repeated. The exit code is 0 if all is well, 1 if a mismatch remains or a
-master was refused, and 2 for a wrong command or a file that couldn't be read or written.
+master was refused, and 2 for a wrong command or a file that couldn't be read or written. It's
+101 if a report couldn't be printed, and 141 if its pipe was closed.
 
 | The audit says | When | Repair |
 |-|-|-|
@@ -86,7 +87,8 @@ Only tested:
   noticed. The proofs about reading a master compare it with what this program would write.
 - Finding and opening the masters in a folder, and naming their records, drafts and folders.
 - The wording of each line after its class, and printing it.
-- That all that's found in the spares is passed on to the choice of a caption.
+- That all that's found in the spares is passed on to the choice of a caption, that no spare is
+  skipped when only the spares have one, and that a caption which gives way is printed.
 - That a sound master is enrolled and edited, that `repair` mends all that it can and exits as it
   should, and that a record is rebuilt only from a spare of the same picture.
 - That a spare never changes. It's opened only for reading, and each run checks that it doesn't
@@ -95,5 +97,6 @@ Only tested:
 - Whole commands, by damaging each byte of a master in turn, and by comparing random histories with
   a model. Those have two spares, lost and damaged files and records, and stopped edits and repairs.
 - Locks, kills, power cuts, failing disks and commands at the same time, on a simulated machine.
-  Thirteen kinds of repair are stopped at each file operation. The built program is also killed at
-  each write, sync and rename of an edit and of three repairs.
+  That includes commands on a folder and on its subfolder, and a power cut after a kill and a second
+  run. Thirteen kinds of repair are stopped at each file operation. The built program is also killed
+  at each write, sync and rename of an edit and of three repairs.

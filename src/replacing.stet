@@ -76,7 +76,7 @@ pub fn replace_master(
     }
   }
 
-  // A master that has vanished gets its spare's mode.
+  // A master that has vanished gets its spare's mode, less the umask.
   var mode: Int? = none
   if was is none and sources.first() is some(spare) {
     mode = file_details.metadata_of(spare).mode & 0o777
