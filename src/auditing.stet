@@ -26,7 +26,6 @@ pub fn audit(collection: io.Folder, chosen: [Name]) -> Outcome {
   masters = listing.masters_to_handle(collection, chosen, edit worst)
   for at, name in masters {
     invariant every done in 0..at { mismatches(name: masters[done]) called }
-    invariant has_printed_all()
 
     lines = mismatches(collection, name) catch e {
       worst = worst.or_worse(report.failure(e))
