@@ -1,30 +1,15 @@
 # Notes
 
 ## Open questions about the spec
-- **Which container?** The spec names none, so README.md defines one. Its caption has a checksum
-  of its own, which is what tells an outside change from decay, and a revision, which is what
-  "newest" means. Its header has a digest of the picture, so a lost record can be made again
-  without trusting the pixels.
 - **Is the highest revision always the newest caption?** Here it is, but revisions only count edits.
   Say that a collection is restored from an old copy, or a picture is packed again, and it's then
   edited. An older spare can now have the higher revision, and its caption wins the next repair of
   that master. The caption that gives way is printed. The alternatives are to take revisions from
   the clock, or to use a spare's caption only where the collection has none.
-- **Should an outside caption change be accepted?** Here `repair` accepts it, unless its revision
-  is lower than the recorded one, as when an old copy was put back. Both captions are printed.
-- **What becomes of an interrupted edit whose file matches neither state?** If the file's caption
-  is still the one from before or after the edit, the damage is repaired first, and the edit is
-  completed once the file matches. Otherwise the edit is dropped, and its text is printed.
-- **Must an audit read the disk itself?** It reads through the system's cache, so it can miss decay
-  under a file that's cached. Stet has no call to go around that, short of linking C. Until then,
-  `dd if=MASTER iflag=nocache count=0` before the audit makes it read the disk.
 - **Should a master that has lost both its file and its record come back from a spare?** Here it
   doesn't, even if it's named, since that's how a retired master looks. So an emptied collection
   passes an audit, with 0 masters checked. Copy the spare's file in, and run `repair`. The
   alternative is to list the spares too, which would bring retired masters back.
-- **Who should own a master that had vanished?** Here it's whoever runs `repair`. It gets its
-  spare's mode less the umask, and its folders get the default mode. The alternative is to copy the
-  spare's owner, group and modes, which is wrong if the spare's disk doesn't keep them.
 
 ## Rules that must always hold
 1. Editing a caption never changes a byte of the picture.
@@ -37,6 +22,13 @@
    spare.
 
 ## Other rules that a user would notice
+- The container is the one in README.md. Its caption's checksum is what tells an outside change from
+  decay, and its header's digest lets a lost record be made again without trusting the pixels.
+- `repair` accepts an outside caption unless its revision is lower than the recorded one, as when an
+  old copy was put back. Both captions are printed.
+- An interrupted edit whose file matches neither state is dropped, and its text is printed. But if
+  the file's caption is still the one from before or after the edit, the damage is repaired first,
+  and the edit is completed once the file matches.
 - `edit` refuses a master that's damaged, unrecorded or changed outside. It does go ahead after an
   interrupted edit, from whichever state the file is in, and takes that edit's place, with a
   revision that's at least as high.
@@ -59,6 +51,9 @@
   have it restored.
 - A new version keeps the master's mode, group and extended attributes, even if it's read-only. It's
   a new file, so it needs room for a second copy, and other hard links keep the old version.
+- A master that had vanished belongs to whoever runs `repair`. It gets its spare's mode less the
+  umask, and its folders get the default mode.
+- An audit reads through the system's cache, with the limit that README.md gives.
 - Commands take turns by an flock on the collection's folder, and by one on the master's own folder
   while it has a draft. A master that another program has open for writing, or has changed
   meanwhile, isn't replaced. A change in the instant of the rename can still be lost, unless that

@@ -34,6 +34,10 @@ An edit copies the master to a draft, checking each block against the record. It
 caption that it intends, renames the draft over the master, and marks the edit as done. Each step
 is on the disk before the next begins. Records are kept in the folder's `.recaption`.
 
+## Limits
+- An audit reads through the system's cache, so it can miss decay under a file that's cached. To
+  make it read the disk, first run `dd if=MASTER iflag=nocache count=0` for each master.
+
 ## The container
 A master's name ends in `.scan`. Numbers are big-endian.
 
