@@ -5,7 +5,7 @@ import server/scenarios {
 }
 import ./museum {
   back_up, block, complained, contents, decay, is_sound, leave_intention, master_bytes, picture,
-  printed, put_master, recaption, with_master,
+  printed, put_master, recaption, with_empty_collection, with_master,
 }
 
 // Runs a repair, and returns what it says that it did, without the audit's lines.
@@ -187,6 +187,33 @@ test "the newest valid caption is kept, wherever it is" with scenarios {
     write_file("t/a.scan", master_bytes(picture, 4, "Gouda"))
     decay("c/a.scan", -1)
     expect repairs("--spare s --spare t").size == 1 and is_sound_with(4, "Gouda")
+  })
+}
+
+test "the latest edit outlasts a repair from an older spare that had more edits" with scenarios {
+  with_empty_collection(() => {
+    for command in ["pack a.scan picture One", "enroll --block-size 4"] {
+      expect recaption(command).exit_code == 0
+    }
+
+    back_up("old")
+    for caption in ["Two", "Three"] { expect recaption("edit a.scan {caption}").exit_code == 0 }
+    back_up("s")
+
+    // The collection is restored from the old copy, or its picture is packed again.
+    if each(false, true) {
+      for name in ["a.scan", ".recaption/a.scan"] { write_file("c/{name}", contents("old/{name}")) }
+    } else {
+      for name in ["a.scan", ".recaption/a.scan"] { remove_file("c/{name}") }
+      for command in ["pack a.scan picture Again", "enroll --block-size 4"] {
+        expect recaption(command).exit_code == 0
+      }
+    }
+
+    expect recaption("edit a.scan Latest").exit_code == 0
+    decay("c/a.scan", block(1))
+    expect repairs("--spare s") == [`repaired: restored with the caption "Latest" (revision 2)`]
+    expect is_sound_with(2, "Latest")
   })
 }
 
