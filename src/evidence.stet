@@ -96,14 +96,13 @@ pub fn newest_caption(in_file: Caption?, recorded: Caption, in_spares: [Caption]
 pub fn mended_record(expected: Record, seen: Observation, kept: Caption) -> Record {
   claim result.picture == expected.picture
 
-  // An old intention is kept only if the file has the caption from before or after it, and the only
-  // new one is from the file's caption to `kept`.
-  claim if seen.caption is some(own) and (own == expected.caption or own == expected.intended) {
-    (if own == kept { result == expected })
-      and if own.revision < kept.revision { result.caption == own and result.intended == kept }
-  } else {
-    result.caption == kept and result.intended is none
-  }
+  // It makes no intention, and keeps one just if the file has, and keeps, the caption from before
+  // or after it.
+  claim (result.intended is not none)
+    == (expected.intended is not none
+      and seen.caption == kept
+      and (seen.caption == expected.caption or seen.caption == expected.intended))
+  claim if result.intended is none { result.caption == kept } else { result == expected }
 
   // The mended file isn't blamed on another program.
   claim judge(result, Observation { faults: [], caption: kept }).outside_caption is none

@@ -317,10 +317,26 @@ fn Model.check_blame(self) {
   }
 }
 
+fn Holding.captions(self) -> List<Version> {
+  [@valid_caption(), @entry()?.version, @entry()?.intended].filter_map(found => found)
+}
+
+// Wherever a repair stops, it has started no edit, and has brought in no caption unless the
+// collection had none.
+fn Model.check_intrusions(self) {
+  before = @stages[0]
+  if not before.classes().has("interrupted edit") {
+    expect not recaption("audit").stdout.contains("interrupted edit")
+  }
+
+  had = before.captions()
+  if not had.is_empty() { expect @own.captions().all(version => had.has(version)) }
+}
+
 // Unless a repair completes an edit, it keeps or prints the captions that the collection had.
 fn Model.check_losses(self, output: Str) {
   before = @stages[0]
-  kept = [@own.valid_caption(), @own.entry()?.version, @own.entry()?.intended]
+  kept = @own.captions()
   intended = before.entry()?.intended
   if intended is not none and intended == @own.valid_caption() { return }
 
@@ -365,6 +381,7 @@ fn Model.play(edit self, event: Event) {
 
   is_command = event is :edit_caption(_) | :repair | :stop_edit(_, _) | :stop_repair(_)
   if is_command { @check_blame() } else { @write() }
+  if event is :repair | :stop_repair(_) { @check_intrusions() }
   @check()
 }
 
@@ -413,6 +430,7 @@ test "wherever a repair is stopped, the next one ends as it would have" with sce
       expect operation < max_operations
       model.find_stage()
       model.check_blame()
+      model.check_intrusions()
     }
 
     model.play(:repair)

@@ -15,25 +15,24 @@ spec fn can_trust(picture: Checksums, copies: Copies) -> Bool {
 pub fn rebuild(file: read io.File?, copies: Copies) -> Record? {
   claim if succeeds and result is some(rebuilt) { can_trust(rebuilt.picture, copies) }
 
-  // The new record has the newest valid caption. Its only intention is to go from the file's
-  // caption to a spare's.
+  // The new record has no intention that a repair could complete.
+  claim if succeeds and result is some(rebuilt) { rebuilt.intended is none }
+
+  // Its caption is the file's, or else the newest in the spares, all of which could be read.
   claim if succeeds and result is some(rebuilt) {
-    any Copies.captions(_, header, _) returned in_spares {
-      newest = rebuilt.intended else rebuilt.caption
-      is_in_file = master.read_caption(header: header) returned rebuilt.caption
-      header == rebuilt.picture.header
-        and (every other in in_spares { newest.revision >= other.revision })
-        and if rebuilt.intended is none {
-          is_in_file or in_spares.has(newest)
-        } else {
-          is_in_file and in_spares.has(newest)
-        }
-    }
+    master.read_caption(header: rebuilt.picture.header) returned rebuilt.caption
+      or any Copies.captions(_, header, may_skip) returned in_spares {
+        header == rebuilt.picture.header
+          and not may_skip
+          and in_spares.has(rebuilt.caption)
+          and every other in in_spares { rebuilt.caption.revision >= other.revision }
+      }
   }
 
   claim never uses files except [files.read]
 
-  // The file's own caption is the record's, so it won't be taken for an outside change.
+  // The file's own caption is the record's, so no spare's replaces it, and it won't be taken for an
+  // outside change.
   claim every contents: List<u8>, own: Caption {
     if succeeds
         and result is some(rebuilt)

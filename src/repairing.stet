@@ -82,6 +82,11 @@ fn repair_master(collection: io.Folder, name: Name, take copies: Copies) -> Bool
   claim before complete_edit(_, _, expected, _) { is_own(expected, name) }
   claim records.load.calls.size <= 1
 
+  // It never starts an edit. A record that it saves with an intention is the one that it loaded.
+  claim before records.save(_, _, next) {
+    next.intended is none or records.load(name: name) returned :valid(next)
+  }
+
   // No other code of a repair carries out an edit.
   claim never uses editing.carry_out except [complete_edit]
 
@@ -145,16 +150,12 @@ fn examine(collection: io.Folder, name: Name, expected: Record) -> Examined {
   Examined { was, sources: if take file is some(present) { [present] } else { [] }, seen }
 }
 
-// Whether this is one of the captions in the file, the record and the spares, and none is newer. An
-// intention doesn't count, and the file's own caption only gives way to a higher revision.
+// Whether this is the file's caption or the record's, and the other isn't newer. An intention
+// doesn't count, and the file's own caption only gives way to a higher revision.
 spec fn is_newest(caption: Caption, expected: Record, seen: Observation) -> Bool {
-  any Copies.captions(_, header, _) returned in_spares {
-    header == expected.picture.header
-      and (caption == seen.caption or caption == expected.caption or in_spares.has(caption))
-      and (every other in in_spares { caption.revision >= other.revision })
-      and caption.revision >= expected.caption.revision
-      and if seen.caption is some(own) { caption == own or caption.revision > own.revision }
-  }
+  (caption == seen.caption or caption == expected.caption)
+    and caption.revision >= expected.caption.revision
+    and if seen.caption is some(own) { caption == own or caption.revision > own.revision }
 }
 
 // Deals with damage and with an outside caption. Returns the master's new record.
@@ -165,7 +166,7 @@ fn mend(
   take found: Examined,
   take copies: Copies,
 ) -> Record {
-  // The file gets the newest caption, under the record that goes with it.
+  // The file gets the collection's newest caption, under the record that goes with it.
   claim before replacing.replace_master(_, _, _, _, next, caption) {
     next.picture == expected.picture
       and is_newest(caption, expected, (old found).seen)
