@@ -1,11 +1,6 @@
 # Notes
 
 ## Open questions about the spec
-- **Is the highest revision always the newest caption?** Here it is, but revisions only count edits.
-  Say that a collection is restored from an old copy, or a picture is packed again, and it's then
-  edited. An older spare can now have the higher revision, and its caption wins the next repair of
-  that master. The caption that gives way is printed. The alternatives are to take revisions from
-  the clock, or to use a spare's caption only where the collection has none.
 - **Should a master that has lost both its file and its record come back from a spare?** Here it
   doesn't, even if it's named, since that's how a retired master looks. So an emptied collection
   passes an audit, with 0 masters checked. Copy the spare's file in, and run `repair`. The
@@ -15,9 +10,10 @@
 1. Editing a caption never changes a byte of the picture.
 2. Damaged pixels never get a fresh checksum.
 3. An edit that's interrupted, at any point, is never reported as damage or as an outside change,
-   and damage is never passed off as either of those. Nor does a repair cause an outside change.
+   and damage is never passed off as either of those. However a repair is stopped, it leaves no
+   outside change or interrupted edit that wasn't there before.
 4. An interrupted edit is completed only when the file matches its recorded before or after state.
-5. A repair keeps the newest valid caption, however old the spare is.
+5. No spare, whatever its revisions, replaces a valid caption that the collection still has.
 6. A repair puts in only picture blocks that match their recorded checksums, and never changes a
    spare.
 
@@ -34,11 +30,12 @@
   revision that's at least as high.
 - An edit to the caption that's already there checks the picture, and keeps the revision.
 - An edit that fails after recording its intention is an interrupted edit, which `repair` completes.
-- At equal revisions the file's caption wins, then the record's, then a spare file's and then a
-  spare record's, each in the order given. An intention in a spare's record isn't a caption. Spares
-  are looked at only for a master that's damaged, changed outside or without a usable record.
-- A repair that takes a spare's newer caption in place of the one that the file and its record agree
-  on records that as an edit. So if it doesn't finish, the audit sees an interrupted edit.
+- A repair keeps the file's caption or the record's, whichever has the higher revision, and the
+  file's at a tie. It starts no edit of its own, and completes one that's in the record as usual.
+- Only if the collection has no valid caption left does the spares' highest revision win. At a tie a
+  spare file's comes before a spare record's, each in the order given. An intention in a spare's
+  record isn't a caption.
+- Spares are looked at only for a master that's damaged, changed outside or without a usable record.
 - A spare that can't be read is reported and skipped. But a master that has lost both its caption
   and its record isn't repaired until every spare that's given can be read.
 - `repair` refuses a spare that's the collection itself, is inside it or contains it.

@@ -27,7 +27,7 @@ master was refused, and 2 for a wrong command or a file that couldn't be read or
 |-|-|-|
 | interrupted edit | the record holds an edit that didn't finish | completes it, if the file matches its before or after state |
 | outside caption change | the caption is valid, but isn't one that the record knows | accepts it, or puts the newer one back if it's an older revision |
-| damage | a block, the header, the caption or the record fails its check, or the file is missing | takes good blocks from the file and the spares, and keeps the newest valid caption |
+| damage | a block, the header, the caption or the record fails its check, or the file is missing | takes good blocks from the file and the spares, and keeps the collection's newest valid caption, or a spare's if it has none |
 | unrecorded | the master has no record | makes one, from a picture that matches its own digest or from a spare |
 
 An edit copies the master to a draft, checking each block against the record. It then records the
@@ -35,6 +35,8 @@ caption that it intends, renames the draft over the master, and marks the edit a
 is on the disk before the next begins. Records are kept in the folder's `.recaption`.
 
 ## Limits
+- Revisions only count edits, so between spares the highest may not be the latest. That matters
+  when a master has no valid caption left, in its file or its record, and gets the spares' highest.
 - An audit reads through the system's cache, so it can miss decay under a file that's cached. To
   make it read the disk, first run `dd if=MASTER iflag=nocache count=0` for each master.
 
@@ -79,12 +81,12 @@ Proved:
   given, and exits with 0 only if all of them could be read and were sound.
 - **Interrupted edits.** `repair` completes an edit only from its before or after state, as it last
   saw the file, and a new edit starts only from one of those. When it mends a file, it keeps the
-  intention if the file has the caption of one of those states and no spare's is newer. The only
-  other that it records is to go from the file's caption to a spare's newer one. An intention in a
-  spare's record is never used. A record that's saved to mend a file, or to replace a lost one,
-  never turns the file's caption into an outside change.
-- **Captions.** When `repair` restores a file, accepts its caption or rebuilds its record, it keeps
-  a caption from the file, the record or the spares that it could read, and none of those is newer.
+  intention just if the file has the caption of one of those states. It never records an intention
+  of its own, or uses one in a spare's record. A record that's saved to mend a file, or to replace a
+  lost one, never turns the file's caption into an outside change.
+- **Captions.** When `repair` restores a file or accepts its caption, it keeps the file's or the
+  record's, and the other isn't newer. A record that it rebuilds has the file's caption if that's
+  valid. Otherwise it has one from the spares, and none of theirs is newer.
 
 Only tested:
 - That the formats' bytes are as laid out above, that a record reads back, and that a damaged one is
@@ -92,7 +94,8 @@ Only tested:
 - Finding and opening the masters in a folder, and naming their records, drafts and folders.
 - The wording of each line after its class, and printing it.
 - That all that's found in the spares is passed on to the choice of a caption, that no spare is
-  skipped when only the spares have one, and that a caption which gives way is printed.
+  skipped when only the spares have one, which of them wins a tie, and that a caption which gives
+  way is printed.
 - That a sound master is enrolled and edited, that `repair` mends all that it can and exits as it
   should, and that a record is rebuilt only from a spare of the same picture.
 - That a spare never changes. It's opened only for reading, and each run checks that it doesn't

@@ -82,7 +82,7 @@ fn check_and_edit(collection: io.Folder, name: Name, was: Stamp?, text: [u8]) {
     return records.save(collection, name, Record { picture, caption: current })
   }
 
-  // An edit that's being replaced may have been to a spare's caption, which mustn't seem newer.
+  // An edit that's being replaced mustn't seem newer than this one.
   raised = current.revision.checked_add(1) else fail Refusal.last_revision
   intended = Caption { revision: max(raised, expected.intended?.revision else raised), text }
   carry_out(collection, name, was, sources, expected, current, intended) catch NoGoodCopy(_) {

@@ -67,32 +67,32 @@ pub fn judge(expected: Record, seen: Observation) -> Verdict {
   }
 }
 
-// Returns the valid caption with the highest revision. At a tie the file's wins, so that a program
-// that doesn't raise the revision still keeps its change, and then the record's.
-pub fn newest_caption(in_file: Caption?, recorded: Caption, in_spares: [Caption]) -> Caption {
-  claim result == in_file or result == recorded or in_spares.has(result)
+// Returns the newer of the collection's valid captions. At a tie the file's wins, so that a program
+// that doesn't raise the revision still keeps its change.
+pub fn newest_caption(in_file: Caption?, recorded: Caption) -> Caption {
+  claim result == in_file or result == recorded
   claim result.revision >= recorded.revision
   claim if in_file is some(caption) { result.revision > caption.revision or result == caption }
-  claim every caption in in_spares { result.revision >= caption.revision }
 
-  // A spare that's no newer than the record never supplies the caption.
-  claim if every caption in in_spares { caption.revision <= recorded.revision } {
-    result == in_file or result == recorded
-  }
-
-  own = if in_file is some(caption) and caption.revision >= recorded.revision {
+  if in_file is some(caption) and caption.revision >= recorded.revision {
     caption
   } else {
     recorded
   }
+}
 
-  spare = in_spares.max_by(caption => caption.revision) else return own
-  if spare.revision > own.revision { spare } else { own }
+// Returns the first of the spares' captions that has their highest revision.
+pub fn highest_revision(in_spares: [Caption]) -> Caption? {
+  claim (result is none) == in_spares.is_empty()
+  claim if result is some(highest) {
+    in_spares.has(highest) and every other in in_spares { highest.revision >= other.revision }
+  }
+
+  in_spares.max_by(caption => caption.revision)
 }
 
 // Returns the record for a master that's being mended, and will then have the caption `kept`. An
-// interrupted edit stays open only if the file shows how far it got. Giving way to a spare's newer
-// caption is an edit too, so it's recorded as one.
+// interrupted edit stays open only if the file shows how far it got.
 pub fn mended_record(expected: Record, seen: Observation, kept: Caption) -> Record {
   claim result.picture == expected.picture
 
@@ -107,12 +107,9 @@ pub fn mended_record(expected: Record, seen: Observation, kept: Caption) -> Reco
   // The mended file isn't blamed on another program.
   claim judge(result, Observation { faults: [], caption: kept }).outside_caption is none
 
-  if seen.caption is some(own) and (own == expected.caption or own == expected.intended) {
-    if own == kept { return expected }
-    if own.revision < kept.revision {
-      return Record { picture: expected.picture, caption: own, intended: kept }
-    }
+  if seen.caption == kept and (kept == expected.caption or kept == expected.intended) {
+    expected
+  } else {
+    Record { picture: expected.picture, caption: kept }
   }
-
-  Record { picture: expected.picture, caption: kept }
 }

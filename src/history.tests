@@ -167,12 +167,8 @@ fn Model.complete_edit(edit self, entry: Entry) {
   @save_record(Entry { ..entry, version: intended, intended: none })
 }
 
-// Returns the first caption with the highest revision, of the file's, the record's and the spares'.
-fn Model.newest(self) -> Version? {
-  var found: List<Version?> = [@own.valid_caption(), @own.entry()?.version]
-  for spare in @spares { found.push(spare.valid_caption()) }
-  for spare in @spares { found.push(spare.entry()?.version) }
-
+// Returns the first caption with the highest revision.
+fn first_highest(found: [Version?]) -> Version? {
   var newest: Version? = none
   for candidate in found {
     some(version) = candidate else continue
@@ -183,15 +179,19 @@ fn Model.newest(self) -> Version? {
   newest
 }
 
-fn Model.rebuilt_entry(self) -> Entry? {
-  newest = try @newest()
-  version = @own.valid_caption() else newest
-  rebuilt = Entry {
-    version,
-    intended: if version == newest { none } else { newest },
-    is_one_block: true,
-  }
+fn Model.highest_in_spares(self) -> Version? {
+  first_highest(
+    @spares.map(spare => spare.valid_caption()) + @spares.map(spare => spare.entry()?.version)
+  )
+}
 
+// A spare's caption counts only if the collection has none left.
+fn Model.newest(self) -> Version? {
+  first_highest([@own.valid_caption(), @own.entry()?.version]) else @highest_in_spares()
+}
+
+fn Model.rebuilt_entry(self) -> Entry? {
+  rebuilt = Entry { version: try @newest(), is_one_block: true }
   if @own.file is some(scan) {
     if scan.vouches_for_itself() { return rebuilt }
 
@@ -221,9 +221,9 @@ fn Model.repair(edit self) -> Bool {
   @save_record(entry)
   if not @has_every_block(entry.is_one_block) { return false }
 
-  kept = (if @own.can_edit() { @own.valid_caption() } else { @newest() }) else panic("no caption")
-  mended = if @own.valid_caption() is some(version) and @own.has_known_caption() {
-    if version == kept { entry } else { Entry { ..entry, version, intended: kept } }
+  kept = @newest() else panic("no caption")
+  mended = if @own.has_known_caption() {
+    entry
   } else {
     Entry { ..entry, version: kept, intended: none }
   }

@@ -46,17 +46,13 @@ pub fn rebuild(file: read io.File?, copies: Copies) -> Record? {
   }
 
   picture = try find_checksums(file, copies)
-  in_file = if file is some(present) { master.read_caption(present, picture.header) } else { none }
-
-  // If the collection has no caption left, the newest may be in any spare.
-  in_spares = copies.captions(picture.header, may_skip: in_file is not none)
-  any_valid = if in_file is some(caption) { caption } else { try in_spares.first() }
-  newest = evidence.newest_caption(in_file, any_valid, in_spares)
-  if in_file is some(own) and own != newest {
-    Record { picture, caption: own, intended: newest }
-  } else {
-    Record { picture, caption: newest }
+  if file is some(present) and master.read_caption(present, picture.header) is some(caption) {
+    return Record { picture, caption }
   }
+
+  // The collection has no caption left, and the newest may be in any spare.
+  in_spares = copies.captions(picture.header, may_skip: false)
+  Record { picture, caption: try evidence.highest_revision(in_spares) }
 }
 
 fn find_checksums(file: read io.File?, copies: Copies) -> Checksums? {

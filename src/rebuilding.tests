@@ -28,19 +28,17 @@ test "an intact master gets its record back" with scenarios {
   })
 }
 
-test "a master without a record gets a spare's newer caption, and both are printed" with scenarios {
+test "a master without a record keeps its caption, whatever a spare has" with scenarios {
   with_master(() => {
     remove_file("c/.recaption/a.scan")
     write_file("s/a.scan", master_bytes(picture, 4, "Gouda"))
     expect recaption("repair --spare s") == printed(0, [
       "a.scan: unrecorded: it has no record",
       `a.scan: repaired: made a new record with the caption "Delft" (revision 2)`,
-      `a.scan: recorded an edit to a spare's newer caption "Gouda" (revision 4)`,
-      `a.scan: repaired: completed the edit to "Gouda" (revision 4)`,
       "1 master checked, 0 sound, 1 repaired",
     ])
 
-    expect contents("c/a.scan") == master_bytes(picture, 4, "Gouda") and is_sound()
+    expect is_restored()
   })
 }
 

@@ -99,10 +99,7 @@ fn repair_master(collection: io.Folder, name: Name, take copies: Copies) -> Bool
   }
 
   found = examine(collection, name, expected)
-
-  // An intention in a rebuilt record is this repair's own, so it wasn't interrupted.
-  interrupted = if stored is :valid(_) { expected.intended } else { none }
-  report.lines(name, findings.describe(Record { ..expected, intended: interrupted }, found.seen))
+  report.lines(name, findings.describe(expected, found.seen))
 
   verdict = evidence.judge(expected, found.seen)
   if verdict.is_sound() { return stored is not :valid(_) }
@@ -113,8 +110,7 @@ fn repair_master(collection: io.Folder, name: Name, take copies: Copies) -> Bool
       complete_edit(collection, name, mended, examine(collection, name, mended))
     }
 
-    // Any other intention was for a spare's caption, which `mend` has reported.
-    if mended.intended == interrupted { interrupted } else { none }
+    mended.intended
   } else {
     complete_edit(collection, name, expected, found)
     expected.intended
@@ -136,10 +132,6 @@ fn rebuild_record(collection: io.Folder, name: Name, copies: Copies, finding: St
   rebuilt = rebuilding.rebuild(file, copies) else fail Obstacle.no_evidence
   records.save(collection, name, rebuilt)
   report.line(name, "repaired: made a new record with the caption {quote(rebuilt.caption)}")
-  if rebuilt.intended is some(newer) {
-    report.line(name, "recorded an edit to a spare's newer caption {quote(newer)}")
-  }
-
   rebuilt
 }
 
@@ -196,18 +188,7 @@ fn mend(
   Examined { was, sources: own_file, seen } = take found
   if seen.faults.has(:other_picture) { fail Obstacle.other_picture }
 
-  kept = evidence.newest_caption(
-    seen.caption,
-    expected.caption,
-    copies.captions(expected.picture.header, may_skip: true),
-  )
-
-  // A higher revision can be the older text, so the user is told what gives way.
-  own_newest = evidence.newest_caption(seen.caption, expected.caption, [])
-  if kept != own_newest {
-    report.line(name, "a spare's caption is newer than {quote(own_newest)}")
-  }
-
+  kept = evidence.newest_caption(seen.caption, expected.caption)
   next = evidence.mended_record(expected, seen, kept)
   if seen.faults.is_empty() and seen.caption == kept {
     records.save(collection, name, next)
@@ -219,7 +200,7 @@ fn mend(
     report.line(name, "repaired: restored with the caption {quote(kept)}")
   }
 
-  if expected.intended is some(intended) and next != expected and kept != intended {
+  if expected.intended is some(intended) and next.intended is none {
     report.line(name, "dropped the interrupted edit to {quote(intended)}")
   }
 

@@ -177,7 +177,7 @@ test "blocks are gathered from copies that are each damaged" with scenarios {
   })
 }
 
-test "the newest valid caption is kept, wherever it is" with scenarios {
+test "the collection's newest valid caption is kept, wherever it is" with scenarios {
   with_master(() => {
     old_spare("s")
     put_master(3, "Leiden")
@@ -186,7 +186,7 @@ test "the newest valid caption is kept, wherever it is" with scenarios {
 
     write_file("t/a.scan", master_bytes(picture, 4, "Gouda"))
     decay("c/a.scan", -1)
-    expect repairs("--spare s --spare t").size == 1 and is_sound_with(4, "Gouda")
+    expect repairs("--spare s --spare t").size == 1 and is_sound_with(3, "Leiden")
   })
 }
 
@@ -217,23 +217,10 @@ test "the latest edit outlasts a repair from an older spare that had more edits"
   })
 }
 
-test "a caption that gives way to a spare's is printed" with scenarios {
-  with_master(() => {
-    write_file("s/a.scan", master_bytes(picture, 5, "Gouda"))
-    expect recaption("edit a.scan Leiden").exit_code == 0
-    decay("c/a.scan", block(0))
-    expect recaption("repair --spare s") == printed(0, [
-      "a.scan: damage: picture block 0",
-      `a.scan: a spare's caption is newer than "Leiden" (revision 3)`,
-      `a.scan: repaired: restored with the caption "Gouda" (revision 5)`,
-      "1 master checked, 0 sound, 1 repaired",
-    ])
-  })
-}
-
 test "a spare's caption isn't used if it's damaged, another picture's, or only as new"
     with scenarios {
   with_master(() => {
+    back_up("r")
     write_file("s/a.scan", master_bytes(picture, 9, "Gouda"))
     decay("s/a.scan", -1)
     write_file("t/a.scan", master_bytes("AAAABBBBCCCCXX", 9, "Leiden"))
@@ -241,6 +228,11 @@ test "a spare's caption isn't used if it's damaged, another picture's, or only a
     write_file("u/a.scan", master_bytes(picture, 2, "Haarlem"))
     remove_file("c/a.scan")
     expect repairs("--spare t --spare s --spare u").size == 1 and is_sound_with(2, "Delft")
+
+    // That holds too if the collection has no caption left.
+    for path in ["c/a.scan", "c/.recaption/a.scan"] { decay(path, -1) }
+    expect repairs("--spare t --spare s --spare r --spare u").size == 2
+    expect is_sound_with(2, "Delft")
   })
 }
 
@@ -255,21 +247,27 @@ test "an edit that only a spare's record intends is never completed" with scenar
   })
 }
 
-test "the newest caption is kept even if only a spare's record has it" with scenarios {
+test "a lost caption is replaced by the newest, even if only a spare's record has it"
+    with scenarios {
   with_master(() => {
     back_up("s")
     expect run_command("s edit a.scan Gouda").exit_code == 0
     if each(false, true) { leave_intention(4, "Leiden", "s") }
     decay("s/a.scan", -1)
-    decay("c/a.scan", block(1))
-    expect repairs("--spare s") == [`repaired: restored with the caption "Gouda" (revision 3)`]
+    old_spare("t")
+    for path in ["c/a.scan", "c/.recaption/a.scan"] { decay(path, -1) }
+    expect repairs("--spare t --spare s") == [
+      `repaired: made a new record with the caption "Gouda" (revision 3)`,
+      `repaired: restored with the caption "Gouda" (revision 3)`,
+    ]
+
     expect is_sound_with(3, "Gouda")
   })
 }
 
 test "an interrupted edit is completed once its picture is whole again" with scenarios {
   with_master(() => {
-    old_spare("s")
+    write_file("s/a.scan", master_bytes(picture, each(1, 3, 9), "Leiden"))
     leave_intention(3, "Gouda")
     if each(false, true) { put_master(3, "Gouda") }
     decay("c/a.scan", block(1))
@@ -321,21 +319,29 @@ test "whatever stops a repair from a spare, the newest caption isn't lost" with 
   })
 }
 
-test "a repair that's taking a spare's newer caption doesn't blame the old one on another program"
+test "whatever stops a repair, a spare's higher revision leaves no outside change and no edit"
     with scenarios {
   with_master(() => {
     write_file("s/a.scan", master_bytes(picture, 4, "Gouda"))
     if each(false, true) { remove_file("c/.recaption/a.scan") } else { decay("c/a.scan", block(1)) }
     first = simulate(() => recaption("repair --spare s"))
-    expect not first.stdout.contains("outside")
-      and not recaption("audit").stdout.contains("outside")
-    expect recaption("repair --spare s").exit_code == 0
-    expect is_sound_with(4, "Gouda")
-      or (first.stderr.contains("skipping a spare") and is_sound_with(2, "Delft"))
+    output = first.stdout + recaption("audit").stdout
+    expect not output.contains("outside") and not output.contains("interrupted")
+    expect recaption("repair --spare s").exit_code == 0 and is_sound_with(2, "Delft")
   })
 }
 
-test "an edit after a stopped repair isn't undone by the caption that the repair was taking"
+test "an edit to a spare's caption that's already in the record is completed" with scenarios {
+  with_master(() => {
+    write_file("s/a.scan", master_bytes(picture, 9, "Gouda"))
+    leave_intention(9, "Gouda")
+    if each(false, true) { decay("c/a.scan", block(1)) }
+    expect repairs("--spare s").last() == `repaired: completed the edit to "Gouda" (revision 9)`
+    expect is_sound_with(9, "Gouda")
+  })
+}
+
+test "an edit is at least as new as the one that it replaces, which a spare doesn't bring back"
     with scenarios {
   with_master(() => {
     write_file("s/a.scan", master_bytes(picture, 9, "Gouda"))
