@@ -35,6 +35,9 @@
 - Only if the collection has no valid caption left does the spares' highest revision win. At a tie a
   spare file's comes before a spare record's, each in the order given. An intention in a spare's
   record isn't a caption.
+- If a repair succeeds, and a spare that it looked at has a higher revision than the master ends
+  with, the master's last line is `NAME: kept its own caption, though a spare has "TEXT" (revision
+  N)`. It's printed once, for the spares' highest, and doesn't affect the exit code.
 - Spares are looked at only for a master that's damaged, changed outside or without a usable record.
 - A spare that can't be read is reported and skipped. But a master that has lost both its caption
   and its record isn't repaired until every spare that's given can be read.

@@ -30,6 +30,10 @@ master was refused, and 2 for a wrong command or a file that couldn't be read or
 | damage | a block, the header, the caption or the record fails its check, or the file is missing | takes good blocks from the file and the spares, and keeps the collection's newest valid caption, or a spare's if it has none |
 | unrecorded | the master has no record | makes one, from a picture that matches its own digest or from a spare |
 
+No spare replaces a caption that the collection still has. If a spare's revision is higher, a repair
+that looked at it says `kept its own caption, though a spare has "TEXT" (revision N)`. To take that
+text, `edit` it in.
+
 An edit copies the master to a draft, checking each block against the record. It then records the
 caption that it intends, renames the draft over the master, and marks the edit as done. Each step
 is on the disk before the next begins. Records are kept in the folder's `.recaption`.
@@ -95,7 +99,7 @@ Only tested:
 - The wording of each line after its class, and printing it.
 - That all that's found in the spares is passed on to the choice of a caption, that no spare is
   skipped when only the spares have one, which of them wins a tie, and that a caption which gives
-  way is printed.
+  way, or a spare's higher revision, is printed.
 - That a sound master is enrolled and edited, that `repair` mends all that it can and exits as it
   should, and that a record is rebuilt only from a spare of the same picture.
 - That a spare never changes. It's opened only for reading, and each run checks that it doesn't

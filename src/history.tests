@@ -346,6 +346,24 @@ fn Model.check_losses(self, output: Str) {
   }
 }
 
+// A repair that needed the spares, and succeeded, ends by naming their highest revision if that's
+// above the master's. No other repair names one.
+fn Model.check_mention(self, output: Str) {
+  has_looked = @stages[0].classes().any(class => class != "interrupted edit")
+  lines = output.lines()
+  mentions = lines.count(line => line.contains("kept its own caption"))
+  if has_looked
+      and @own.classes().is_empty()
+      and (@highest_in_spares(), @own.valid_caption()) is (some(highest), some(kept))
+      and highest.revision > kept.revision {
+    quoted = "\"{highest.text}\" (revision {highest.revision})"
+    expect lines[lines.size - 2] == "a.scan: kept its own caption, though a spare has {quoted}"
+    expect mentions == 1
+  } else {
+    expect mentions == 0
+  }
+}
+
 // Expects the collection to be in one of the command's stages, and goes on from that one.
 fn Model.find_stage(edit self) {
   stage = @stages.first_where(stage => stage.is_in("c"))
@@ -363,6 +381,7 @@ fn Model.play(edit self, event: Event) {
       result = recaption(repair_command)
       expect result.exit_code == if @repair() { 0 } else { 1 }
       @check_losses(result.stdout)
+      @check_mention(result.stdout)
     }
     :stop_edit(town, stop) => {
       _ = @edit_caption(town)

@@ -35,6 +35,7 @@ test "a master without a record keeps its caption, whatever a spare has" with sc
     expect recaption("repair --spare s") == printed(0, [
       "a.scan: unrecorded: it has no record",
       `a.scan: repaired: made a new record with the caption "Delft" (revision 2)`,
+      `a.scan: kept its own caption, though a spare has "Gouda" (revision 4)`,
       "1 master checked, 0 sound, 1 repaired",
     ])
 

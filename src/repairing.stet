@@ -102,22 +102,35 @@ fn repair_master(collection: io.Folder, name: Name, take copies: Copies) -> Bool
   report.lines(name, findings.describe(expected, found.seen))
 
   verdict = evidence.judge(expected, found.seen)
-  if verdict.is_sound() { return stored is not :valid(_) }
+  if verdict.is_sound() and stored is :valid(_) { return false }
 
-  completed = if verdict.is_damaged or verdict.outside_caption is not none {
+  // An edit that was only interrupted is completed without a look at the spares.
+  needs_mending = verdict.is_damaged or verdict.outside_caption is not none
+  in_spares = if needs_mending or stored is not :valid(_) {
+    copies.captions(expected.picture.header, may_skip: true)
+  } else {
+    []
+  }
+
+  settled = if needs_mending {
     mended = mend(collection, name, expected, found, copies)
     if mended.intended is not none {
       complete_edit(collection, name, mended, examine(collection, name, mended))
     }
 
-    mended.intended
+    mended
   } else {
     complete_edit(collection, name, expected, found)
-    expected.intended
+    expected
   }
 
-  if completed is some(intended) {
+  if settled.intended is some(intended) {
     report.line(name, "repaired: completed the edit to {quote(intended)}")
+  }
+
+  kept = settled.intended else settled.caption
+  if evidence.highest_revision(in_spares) is some(highest) and highest.revision > kept.revision {
+    report.line(name, "kept its own caption, though a spare has {quote(highest)}")
   }
 
   true

@@ -4,8 +4,8 @@ import server/scenarios {
   check_concurrent, main_host, power_loss, read_file_bytes, remove_file, run_command, write_file,
 }
 import ./museum {
-  back_up, block, complained, contents, decay, is_sound, leave_intention, master_bytes, picture,
-  printed, put_master, recaption, with_empty_collection, with_master,
+  back_up, block, complained, contents, decay, is_sound, leave_intention, make_folder, master_bytes,
+  picture, printed, put_master, recaption, with_empty_collection, with_master,
 }
 
 // Runs a repair, and returns what it says that it did, without the audit's lines.
@@ -217,6 +217,78 @@ test "the latest edit outlasts a repair from an older spare that had more edits"
   })
 }
 
+test "a master keeps its record's caption, and the spare's higher revision is printed"
+    with scenarios {
+  with_empty_collection(() => {
+    write_file("p.raw", "pixels of Delft")
+    make_folder("spare")
+    for command in [
+      "spare pack d.scan p.raw Untitled",
+      "spare enroll",
+      "spare edit d.scan Leiden",
+      "c pack d.scan p.raw 'Gezicht op Delft'",
+      "c enroll",
+    ] {
+      expect run_command(command).exit_code == 0
+    }
+
+    write_file("c/d.scan", "decay")
+    expect recaption("repair --spare spare") == printed(0, [
+      "d.scan: damage: the header has changed",
+      "d.scan: damage: picture block 0",
+      "d.scan: damage: the caption fails its checksum",
+      `d.scan: repaired: restored with the caption "Gezicht op Delft" (revision 1)`,
+      `d.scan: kept its own caption, though a spare has "Leiden" (revision 2)`,
+      "1 master checked, 0 sound, 1 repaired",
+    ])
+
+    expect contents("c/d.scan") == master_bytes("pixels of Delft", 1, "Gezicht op Delft")
+    expect is_sound()
+  })
+}
+
+// Runs a repair that succeeds, and returns the last thing that it says of the master.
+fn last_line(options: Str) -> Text {
+  result = recaption("repair {options}")
+  expect result.exit_code == 0 and result.stdout.count("kept its own") <= 1
+  [.., line, _totals] = result.stdout.lines() else panic("no lines")
+  line.trim_prefix("a.scan: ")
+}
+
+test "of the spares' highest revisions, the first that's in a file is printed" with scenarios {
+  with_master(() => {
+    for (folder, revision) in [("r", u64(5)), ("s", 4), ("t", 5), ("u", 5)] {
+      write_file("{folder}/a.scan", master_bytes(picture, revision, folder))
+    }
+
+    // Only the record of r has its caption, and v is of another picture.
+    expect run_command("r enroll").exit_code == 0
+    decay("r/a.scan", -1)
+    write_file("v/a.scan", master_bytes("another scan", 9, "v"))
+    if each(false, true) { decay("c/a.scan", block(0)) } else { put_master(3, "Leiden") }
+    if each(false, true) { remove_file("c/.recaption/a.scan") }
+    expect last_line("--spare v --spare r --spare s --spare t --spare u")
+      == `kept its own caption, though a spare has "t" (revision 5)`
+  })
+}
+
+test "a spare's revision is compared with the one that an interrupted edit ends with"
+    with scenarios {
+  with_master(() => {
+    completed = `repaired: completed the edit to "Gouda" (revision 3)`
+    kept = `kept its own caption, though a spare has "Leiden" (revision 4)`
+    revision: u64 = each(3, 4)
+    write_file("s/a.scan", master_bytes(picture, revision, "Leiden"))
+    leave_intention(3, "Gouda")
+
+    // With no damage, the spare isn't looked at.
+    is_damaged = each(false, true)
+    if is_damaged { decay("c/a.scan", block(1)) }
+    expect last_line("--spare s") == if is_damaged and revision == 4 { kept } else { completed }
+    expect is_sound_with(3, "Gouda")
+  })
+}
+
 test "a spare's caption isn't used if it's damaged, another picture's, or only as new"
     with scenarios {
   with_master(() => {
@@ -336,7 +408,7 @@ test "an edit to a spare's caption that's already in the record is completed" wi
     write_file("s/a.scan", master_bytes(picture, 9, "Gouda"))
     leave_intention(9, "Gouda")
     if each(false, true) { decay("c/a.scan", block(1)) }
-    expect repairs("--spare s").last() == `repaired: completed the edit to "Gouda" (revision 9)`
+    expect last_line("--spare s") == `repaired: completed the edit to "Gouda" (revision 9)`
     expect is_sound_with(9, "Gouda")
   })
 }
