@@ -3,8 +3,8 @@ import sha256
 import system { FakeDisk }
 import server/scenarios { CommandResult, main_host, remove_file, write_file }
 import ./museum {
-  block, complained, contents, decay, is_sound, leave_intention, master_bytes, picture, printed,
-  put_master, recaption, with_empty_collection, with_master,
+  block, complained, contents, decay, is_sound, leave_intention, make_folder, master_bytes, picture,
+  printed, put_master, recaption, with_empty_collection, with_master,
 }
 
 fn found(lines: [Str]) -> CommandResult {
@@ -94,6 +94,22 @@ test "a master that can't be checked fails the audit, which goes on" with scenar
       ..complained(2, `"c/0.scan": no such file or folder`),
       stdout: "1 master checked, 1 sound\n",
     }
+  })
+}
+
+test "an emptied collection fails an audit and a repair, but not enroll" with scenarios {
+  with_empty_collection(() => {
+    write_file("c/readme.txt", "An empty disk.\n")
+    if each(false, true) {
+      for path in ["c/maps", "c/.recaption"] { make_folder(path) }
+    }
+
+    write_file("s/a.scan", master_bytes(picture, 1, "Delft"))
+    failed = complained(2, "no masters were found")
+    expect recaption("audit") == CommandResult { ..failed, stdout: "0 masters checked, 0 sound\n" }
+    expect recaption(each("repair", "repair --spare s"))
+      == CommandResult { ..failed, stdout: "0 masters checked, 0 sound, 0 repaired\n" }
+    expect recaption("enroll") == printed(0, [])
   })
 }
 
