@@ -19,8 +19,8 @@ pub fn audit(collection: io.Folder, chosen: [Name]) -> Outcome {
 
   claim if succeeds { has_printed_all() }
 
-  // It passes only if all of them could be read, and none has a mismatch.
-  claim if succeeds and result == :fine { is_all_sound() }
+  // It passes only if it checked a master, all of them could be read, and none has a mismatch.
+  claim if succeeds and result == :fine { mismatches returned _ and is_all_sound() }
 
   var worst = Outcome.fine, checked = 0, sound = 0
   masters = listing.masters_to_handle(collection, chosen, edit worst)

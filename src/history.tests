@@ -101,6 +101,8 @@ fn Holding.valid_caption(self) -> Version? {
   if @file is some(scan) and not scan.has_bad_caption { scan.version } else { none }
 }
 
+fn Holding.is_gone(self) -> Bool { @file is none and @filing is :lost }
+
 fn Holding.has_sound_file(self) -> Bool {
   @file is some(scan) and scan.vouches_for_itself() and not scan.has_bad_caption
 }
@@ -213,13 +215,14 @@ fn Model.has_every_block(self, is_one_block: Bool) -> Bool {
   [0, 1, 2, 3].all(index => scans.any(scan => not scan.bad_blocks.has(index)))
 }
 
-// Returns false if a mismatch remains.
-fn Model.repair(edit self) -> Bool {
-  if @own.classes().is_empty() { return true }
+// Returns the exit code.
+fn Model.repair(edit self) -> Int {
+  if @own.is_gone() { return 2 }
+  if @own.classes().is_empty() { return 0 }
 
-  entry = @own.entry() else @rebuilt_entry() else return false
+  entry = @own.entry() else @rebuilt_entry() else return 1
   @save_record(entry)
-  if not @has_every_block(entry.is_one_block) { return false }
+  if not @has_every_block(entry.is_one_block) { return 1 }
 
   kept = @newest() else panic("no caption")
   mended = if @own.has_known_caption() {
@@ -230,7 +233,7 @@ fn Model.repair(edit self) -> Bool {
 
   @replace_file(mended, kept)
   @complete_edit(mended)
-  true
+  0
 }
 
 // Returns the exit code.
@@ -284,7 +287,7 @@ fn Model.check(self) {
   var classes = audit.stdout.lines().filter_map(line => line.split_text(": ").get(1))
   classes.dedup()
   expect classes.join(", ") == @own.classes().join(", ")
-  expect audit.exit_code == if classes.is_empty() { 0 } else { 1 }
+  expect audit.exit_code == if @own.is_gone() { 2 } else if classes.is_empty() { 0 } else { 1 }
 }
 
 const repair_command = "repair --spare s --spare t"
@@ -379,7 +382,7 @@ fn Model.play(edit self, event: Event) {
       expect recaption("edit a.scan {town.name}").exit_code == @edit_caption(town)
     :repair => {
       result = recaption(repair_command)
-      expect result.exit_code == if @repair() { 0 } else { 1 }
+      expect result.exit_code == @repair()
       @check_losses(result.stdout)
       @check_mention(result.stdout)
     }
@@ -419,6 +422,24 @@ test "any history matches the model" (history: History) with scenarios {
   with_master(() => _ = model_after(history + [Event.repair]))
 }
 
+// Chooses what one folder loses of its file, and of its record.
+fn each_loss() -> List<Mishap> {
+  of_file: Mishap? = each(none, :lose_file, :decay_caption, :decay_block(1))
+  of_record: Mishap? = each(none, :lose_record, :decay_record)
+  [of_file, of_record].filter_map(mishap => mishap)
+}
+
+// A random history seldom loses this much at once.
+test "any loss in both the collection and a spare matches the model" with scenarios {
+  set_time_limit(120s)
+  with_master(() => {
+    var history: List<Event> = [:suffer_in_spare(:t, each(:lose_file, :change_outside(:leiden)))]
+    for mishap in each_loss() { history.push(:suffer_in_spare(:s, mishap)) }
+    for mishap in each_loss() { history.push(:suffer(mishap)) }
+    _ = model_after(history + [Event.repair])
+  })
+}
+
 // Between them, these take a repair down each of its paths.
 const troubles: List<List<Event>> = [
   [:interrupt_edit(:gouda, false)],
@@ -441,7 +462,7 @@ test "wherever a repair is stopped, the next one ends as it would have" with sce
   with_master(() => {
     var model = model_after(each(troubles))
     model.stages = [model.own]
-    expect model.repair()
+    expect model.repair() == 0
     unstopped = copy model.own
 
     operation = each(1..=max_operations)

@@ -26,6 +26,8 @@ table Obstacle  | message: Str {
 type Examined { was: Stamp?, sources: List<io.File>, seen: Observation }
 
 pub fn repair(collection: io.Folder, spare_folders: [io.Folder], chosen: [Name]) -> Outcome {
+  claim if succeeds and result == :fine { auditing.mismatches called }
+
   var checked = 0, sound = 0, repaired = 0
   outcome = listing.for_each_master(collection, chosen, name => {
     drafts.remove_abandoned(collection, name)
