@@ -2,9 +2,8 @@
 
 ## Open questions about the spec
 - **Should a master that has lost both its file and its record come back from a spare?** Here it
-  doesn't, even if it's named, since that's how a retired master looks. So an emptied collection
-  passes an audit, with 0 masters checked. Copy the spare's file in, and run `repair`. The
-  alternative is to list the spares too, which would bring retired masters back.
+  doesn't, even if it's named, since that's how a retired master looks. Copy the spare's file in,
+  and run `repair`. The alternative is to list the spares too, which would bring retired masters back.
 
 ## Rules that must always hold
 1. Editing a caption never changes a byte of the picture.
@@ -16,6 +15,7 @@
 5. No spare, whatever its revisions, replaces a valid caption that the collection still has.
 6. A repair puts in only picture blocks that match their recorded checksums, and never changes a
    spare.
+7. An audit exits with 0 only if it checked at least one master, and all were sound.
 
 ## Other rules that a user would notice
 - The container is the one in README.md. Its caption's checksum is what tells an outside change from
@@ -41,6 +41,8 @@
 - Spares are looked at only for a master that's damaged, changed outside or without a usable record.
 - A spare that can't be read is reported and skipped. But a master that has lost both its caption
   and its record isn't repaired until every spare that's given can be read.
+- An `audit` or `repair` that's given no names, and finds no master and no record, prints its totals,
+  says "no masters were found" on standard error, and exits with 2. `enroll` exits with 0.
 - `repair` refuses a spare that's the collection itself, is inside it or contains it.
 - A master is restored whole or not at all, so give all the spares in one run.
 - A master of a different picture is reported as damage, but never overwritten. That's a file with

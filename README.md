@@ -20,8 +20,9 @@ recaption scans show delft.scan         # Gezicht op Delft
 
 `enroll`, `audit` and `repair` cover the folder and those below it, or just the masters that you
 name. `--spare` can be repeated. The exit code is 0 if all is well, 1 if a mismatch remains or a
-master was refused, and 2 for a wrong command or a file that couldn't be read or written. It's
-101 if a report couldn't be printed, and 141 if its pipe was closed.
+master was refused, and 2 for a wrong command or a file that couldn't be read or written. It's also
+2 if `audit` or `repair` finds no masters at all, as when the disk isn't mounted. It's 101 if a
+report couldn't be printed, and 141 if its pipe was closed.
 
 | The audit says | When | Repair |
 |-|-|-|
@@ -82,7 +83,7 @@ Proved:
 - **Classes.** Neither state of an interrupted edit is classed as damage or as an outside change,
   and an unfinished edit never hides damage. The audit's lines name just the classes that apply.
 - **The audit** only reads files and takes the lock. It checks each master that it listed or was
-  given, and exits with 0 only if all of them could be read and were sound.
+  given, and exits with 0 only if there was at least one, and all could be read and were sound.
 - **Interrupted edits.** `repair` completes an edit only from its before or after state, as it last
   saw the file, and a new edit starts only from one of those. When it mends a file, it keeps the
   intention just if the file has the caption of one of those states. It never records an intention

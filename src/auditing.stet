@@ -38,7 +38,7 @@ pub fn audit(collection: io.Folder, chosen: [Name]) -> Outcome {
   }
 
   Console.print(report.totals(checked, sound))
-  worst
+  if masters.is_empty() { report.no_masters() } else { worst }
 }
 
 spec fn has_printed_all() -> Bool {

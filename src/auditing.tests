@@ -113,6 +113,15 @@ test "an emptied collection fails an audit and a repair, but not enroll" with sc
   })
 }
 
+test "a collection whose only master can't be read isn't called empty" with scenarios {
+  with_master(() => {
+    main_host().run_function(() => file_details.chmod("c/a.scan", 0))
+    result = recaption(each("audit", "repair"))
+    expect result.exit_code == 2 and result.stdout.starts_with("0 masters checked")
+    expect result.stderr == "recaption: \"c/a.scan\": access is denied\n"
+  })
+}
+
 test "a folder that can't be listed fails the audit, which goes on" with scenarios {
   with_master(() => {
     write_file("c/maps/b.scan", master_bytes(picture, 1, "Gouda"))

@@ -28,8 +28,9 @@ type Examined { was: Stamp?, sources: List<io.File>, seen: Observation }
 pub fn repair(collection: io.Folder, spare_folders: [io.Folder], chosen: [Name]) -> Outcome {
   claim if succeeds and result == :fine { auditing.mismatches called }
 
-  var checked = 0, sound = 0, repaired = 0
+  var has_masters = false, checked = 0, sound = 0, repaired = 0
   outcome = listing.for_each_master(collection, chosen, name => {
+    has_masters = true
     drafts.remove_abandoned(collection, name)
 
     // Most masters are sound, and this first look doesn't keep edits waiting.
@@ -60,7 +61,7 @@ pub fn repair(collection: io.Folder, spare_folders: [io.Folder], chosen: [Name])
   })
 
   Console.print("{report.totals(checked, sound)}, {repaired.with_commas()} repaired")
-  outcome
+  if has_masters { outcome } else { report.no_masters() }
 }
 
 spec fn has_just_seen(seen: Observation, expected: Record) -> Bool {

@@ -34,6 +34,12 @@ pub fn failure(error: io.Error) -> Outcome {
   :failed
 }
 
+// An empty folder is what a disk looks like when it isn't mounted.
+pub fn no_masters() -> Outcome {
+  Log.line("recaption: no masters were found")
+  :failed
+}
+
 // Why a command left a master alone.
 pub table Refusal | message: Str {
   damaged         | "it's damaged, so run repair first"
