@@ -1,6 +1,7 @@
 import server/scenarios { main_host, read_file_bytes, remove_file, run_command, write_file }
 import ./museum {
-  back_up, block, contents, decay, is_sound, master_bytes, picture, printed, recaption, with_master,
+  back_up, block, contents, decay, is_sound, make_folder, master_bytes, picture, printed, recaption,
+  with_empty_collection, with_master,
 }
 
 fn lose_record() {
@@ -105,5 +106,26 @@ test "whatever fails while a lost caption is looked for, the newest is restored 
 
     _ = simulate(() => recaption("repair --spare s --spare t"))
     expect recaption("repair --spare s --spare t").exit_code == 0 and is_restored()
+  })
+}
+
+test "a master that's named comes back from a spare, though its record is gone too" with scenarios {
+  with_empty_collection(() => {
+    write_file("p.raw", "pixels of Delft")
+    write_file("c/readme.txt", "An empty disk.\n")
+    make_folder("spare")
+    for command in ["pack d.scan p.raw Untitled", "enroll", "edit d.scan Leiden"] {
+      expect run_command("spare {command}").exit_code == 0
+    }
+
+    expect recaption("repair --spare spare d.scan") == printed(0, [
+      "d.scan: unrecorded: it has no record",
+      `d.scan: repaired: made a new record with the caption "Leiden" (revision 2)`,
+      "d.scan: damage: the file is missing",
+      `d.scan: repaired: restored with the caption "Leiden" (revision 2)`,
+      "1 master checked, 0 sound, 1 repaired",
+    ])
+
+    expect contents("c/d.scan") == contents("spare/d.scan") and is_sound()
   })
 }
