@@ -31,9 +31,9 @@ type Event =
   | suffer_in_spare(Spare, Mishap)
   | back_up(Spare, with_record: Bool)
   | put_back(Spare, with_record: Bool)
-  | repair
+  | repair(is_named: Bool)
   | stop_edit(Town, Stop)
-  | stop_repair(Stop)
+  | stop_repair(Stop, is_named: Bool)
 
 data Version { revision: u64, text: Text }
 
@@ -216,9 +216,12 @@ fn Model.has_every_block(self, is_one_block: Bool) -> Bool {
 }
 
 // Returns the exit code.
-fn Model.repair(edit self) -> Int {
-  if @own.is_gone() { return 2 }
-  if @own.classes().is_empty() { return 0 }
+fn Model.repair(edit self, is_named: Bool) -> Int {
+  if @own.is_gone() {
+    if not is_named or @spares.all(spare => spare.is_gone()) { return 2 }
+  } else if @own.classes().is_empty() {
+    return 0
+  }
 
   entry = @own.entry() else @rebuilt_entry() else return 1
   @save_record(entry)
@@ -290,7 +293,9 @@ fn Model.check(self) {
   expect audit.exit_code == if @own.is_gone() { 2 } else if classes.is_empty() { 0 } else { 1 }
 }
 
-const repair_command = "repair --spare s --spare t"
+fn repair_command(is_named: Bool) -> Str {
+  if is_named { "repair --spare s --spare t a.scan" } else { "repair --spare s --spare t" }
+}
 
 // No command here has more file operations than this.
 const max_operations = 200
@@ -380,9 +385,9 @@ fn Model.play(edit self, event: Event) {
   match event {
     :edit_caption(town) =>
       expect recaption("edit a.scan {town.name}").exit_code == @edit_caption(town)
-    :repair => {
-      result = recaption(repair_command)
-      expect result.exit_code == @repair()
+    :repair(is_named) => {
+      result = recaption(repair_command(is_named))
+      expect result.exit_code == @repair(is_named)
       @check_losses(result.stdout)
       @check_mention(result.stdout)
     }
@@ -390,9 +395,9 @@ fn Model.play(edit self, event: Event) {
       _ = @edit_caption(town)
       if stop_at(1 + Sim.below(max_operations), stop, "edit a.scan {town.name}") { @find_stage() }
     }
-    :stop_repair(stop) => {
-      _ = @repair()
-      if stop_at(1 + Sim.below(max_operations), stop, repair_command) { @find_stage() }
+    :stop_repair(stop, is_named) => {
+      _ = @repair(is_named)
+      if stop_at(1 + Sim.below(max_operations), stop, repair_command(is_named)) { @find_stage() }
     }
     :interrupt_edit(town, is_renamed) => @interrupt_edit(town, is_renamed)
     :suffer(mishap) => @own.suffer(mishap)
@@ -401,9 +406,9 @@ fn Model.play(edit self, event: Event) {
     :put_back(spare, with_record) => @own.copy_from(@spares[Int(spare)], with_record)
   }
 
-  is_command = event is :edit_caption(_) | :repair | :stop_edit(_, _) | :stop_repair(_)
+  is_command = event is :edit_caption(_) | :repair(_) | :stop_edit(_, _) | :stop_repair(_, _)
   if is_command { @check_blame() } else { @write() }
-  if event is :repair | :stop_repair(_) { @check_intrusions() }
+  if event is :repair(_) | :stop_repair(_, _) { @check_intrusions() }
   @check()
 }
 
@@ -419,7 +424,7 @@ fn model_after(history: [Event]) -> Model {
 
 test "any history matches the model" (history: History) with scenarios {
   set_time_limit(120s)
-  with_master(() => _ = model_after(history + [Event.repair]))
+  with_master(() => _ = model_after(history + [Event.repair(false)]))
 }
 
 // Chooses what one folder loses of its file, and of its record.
@@ -436,7 +441,7 @@ test "any loss in both the collection and a spare matches the model" with scenar
     var history: List<Event> = [:suffer_in_spare(:t, each(:lose_file, :change_outside(:leiden)))]
     for mishap in each_loss() { history.push(:suffer_in_spare(:s, mishap)) }
     for mishap in each_loss() { history.push(:suffer(mishap)) }
-    _ = model_after(history + [Event.repair])
+    _ = model_after(history + [Event.repair(each(false, true))])
   })
 }
 
@@ -455,6 +460,7 @@ const troubles: List<List<Event>> = [
   [:suffer_in_spare(:t, :change_outside(:leiden)), :suffer(:lose_record)],
   [:edit_caption(:gouda), :suffer(:lose_record), :suffer(:decay_block(3))],
   [:edit_caption(:gouda), :back_up(:t, true), :suffer(:decay_record), :suffer(:lose_file)],
+  [:edit_caption(:gouda), :back_up(:t, true), :suffer(:lose_record), :suffer(:lose_file)],
 ]
 
 test "wherever a repair is stopped, the next one ends as it would have" with scenarios {
@@ -462,18 +468,19 @@ test "wherever a repair is stopped, the next one ends as it would have" with sce
   with_master(() => {
     var model = model_after(each(troubles))
     model.stages = [model.own]
-    expect model.repair() == 0
+    is_named = model.own.is_gone()
+    expect model.repair(is_named) == 0
     unstopped = copy model.own
 
     operation = each(1..=max_operations)
-    if stop_at(operation, each(Stop.all), repair_command) {
+    if stop_at(operation, each(Stop.all), repair_command(is_named)) {
       expect operation < max_operations
       model.find_stage()
       model.check_blame()
       model.check_intrusions()
     }
 
-    model.play(:repair)
+    model.play(:repair(is_named))
     power_loss()
     expect unstopped.is_in("c")
   })

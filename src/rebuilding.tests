@@ -1,7 +1,9 @@
-import server/scenarios { main_host, read_file_bytes, remove_file, run_command, write_file }
+import server/scenarios {
+  CommandResult, main_host, read_file_bytes, remove_file, run_command, write_file,
+}
 import ./museum {
-  back_up, block, contents, decay, is_sound, make_folder, master_bytes, picture, printed, recaption,
-  with_empty_collection, with_master,
+  back_up, block, complained, contents, decay, is_sound, make_folder, master_bytes, picture,
+  printed, recaption, with_empty_collection, with_master,
 }
 
 fn lose_record() {
@@ -127,5 +129,53 @@ test "a master that's named comes back from a spare, though its record is gone t
     ])
 
     expect contents("c/d.scan") == contents("spare/d.scan") and is_sound()
+  })
+}
+
+fn files() -> List<List<u8>?> {
+  ["c", "c/.recaption"].map(folder => read_file_bytes("{folder}/a.scan"))
+}
+
+test "a named master that's gone is repaired just as if its record had decayed" with scenarios {
+  with_master(() => {
+    back_up("s")
+    make_folder("t")
+    remove_file("c/a.scan")
+
+    // The spare has at least one of the two, in any state.
+    both = ["s/a.scan", "s/.recaption/a.scan"]
+    lost = each(none, both[0], both[1])
+    for path in both {
+      if path == lost { remove_file(path) } else if each(false, true) { decay(path, -1) }
+    }
+
+    if each(false, true) {
+      main_host().edit_disk(disk => disk.denied = both.map(path => "{path}"))
+    }
+
+    write_file("c/.recaption/a.scan", "rotten")
+    decayed = recaption("repair --spare t --spare s a.scan")
+    wanted = files().map(bytes => if bytes == "rotten".bytes { none } else { bytes })
+    for path in ["c/a.scan", "c/.recaption/a.scan"] {
+      if read_file_bytes(path) is not none { remove_file(path) }
+    }
+
+    (_, some(rest)) = decayed.stdout.cut('\n') else panic("no lines")
+    expect recaption("repair --spare t --spare s a.scan")
+      == CommandResult { ..decayed, stdout: "a.scan: unrecorded: it has no record\n{rest}" }
+    expect files() == wanted
+  })
+}
+
+test "a name that no spare has fails, and nothing is written" with scenarios {
+  with_empty_collection(() => {
+    write_file("s/a.scan", master_bytes(picture, 1, "Delft"))
+    if each(false, true) { make_folder("s/maps/a.scan") }
+    expect recaption("repair {each("", "--spare s")} maps/a.scan") == CommandResult {
+      ..complained(2, `"c/maps/a.scan": no such file or folder`),
+      stdout: "0 masters checked, 0 sound, 0 repaired\n",
+    }
+
+    main_host().run_function(() => expect io.list_names("c").is_empty())
   })
 }
