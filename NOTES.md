@@ -1,9 +1,7 @@
 # Notes
 
 ## Open questions about the spec
-- **Should a master that has lost both its file and its record come back from a spare?** Here it
-  doesn't, even if it's named, since that's how a retired master looks. Copy the spare's file in,
-  and run `repair`. The alternative is to list the spares too, which would bring retired masters back.
+None.
 
 ## Rules that must always hold
 1. Editing a caption never changes a byte of the picture.
@@ -41,6 +39,11 @@
 - Spares are looked at only for a master that's damaged, changed outside or without a usable record.
 - A spare that can't be read is reported and skipped. But a master that has lost both its caption
   and its record isn't repaired until every spare that's given can be read.
+- A master that has lost both its file and its record comes back only if `repair` is given its name,
+  since it may have been retired. It's then treated like a missing master whose record has decayed,
+  except that its first line is `NAME: unrecorded: it has no record`. If no spare has a file or a
+  record of that name, it fails with 2 and writes nothing. A spare that can't be read counts as one
+  that may have it.
 - An `audit` or `repair` that's given no names, and finds no master and no record, prints its totals,
   says "no masters were found" on standard error, and exits with 2. `enroll` exits with 0.
 - `repair` refuses a spare that's the collection itself, is inside it or contains it.

@@ -35,6 +35,9 @@ No spare replaces a caption that the collection still has. If a spare's revision
 that looked at it says `kept its own caption, though a spare has "TEXT" (revision N)`. To take that
 text, `edit` it in.
 
+A master that has lost both its file and its record may have been retired, so it comes back only if
+you name it, as in `recaption scans repair --spare spare delft.scan`.
+
 An edit copies the master to a draft, checking each block against the record. It then records the
 caption that it intends, renames the draft over the master, and marks the edit as done. Each step
 is on the disk before the next begins. Records are kept in the folder's `.recaption`.
@@ -103,6 +106,7 @@ Only tested:
   way, or a spare's higher revision, is printed.
 - That a sound master is enrolled and edited, that `repair` mends all that it can and exits as it
   should, and that a record is rebuilt only from a spare of the same picture.
+- That a master with no file and no record comes back just if it's named.
 - That a spare never changes. It's opened only for reading, and each run checks that it doesn't
   overlap the collection. The limits in package.stet also refuse, as the program runs, any write
   outside the collection.
@@ -110,5 +114,5 @@ Only tested:
   a model. Those have two spares, lost and damaged files and records, and stopped edits and repairs.
 - Locks, kills, power cuts, failing disks and commands at the same time, on a simulated machine.
   That includes commands on a folder and on its subfolder, and a power cut after a kill and a second
-  run. Thirteen kinds of repair are stopped at each file operation. The built program is also killed
+  run. Fourteen kinds of repair are stopped at each file operation. The built program is also killed
   at each write, sync and rename of an edit and of three repairs.

@@ -28,13 +28,19 @@ type Examined { was: Stamp?, sources: List<io.File>, seen: Observation }
 pub fn repair(collection: io.Folder, spare_folders: [io.Folder], chosen: [Name]) -> Outcome {
   claim if succeeds and result == :fine { auditing.mismatches called }
 
+  is_named = not chosen.is_empty()
   var has_masters = false, checked = 0, sound = 0, repaired = 0
   outcome = listing.for_each_master(collection, chosen, name => {
     has_masters = true
     drafts.remove_abandoned(collection, name)
 
     // Most masters are sound, and this first look doesn't keep edits waiting.
-    is_sound = auditing.mismatches(collection, name).is_empty()
+    is_sound = auditing.mismatches(collection, name).is_empty() catch e {
+      // With neither a file nor a record it may have been retired, so it has to be asked for.
+      if not (e.reason is :missing and is_named and spares.may_have(spare_folders, name)) { fail e }
+      false
+    }
+
     checked += 1
     if is_sound {
       // An earlier run may have been stopped between a rename and its sync.

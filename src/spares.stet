@@ -19,6 +19,18 @@ pub fn open(spare: Path, collection: Path) -> io.Folder {
   io.Folder.open_to_read(spare)
 }
 
+// Whether a spare has a file or a record of this master, in any state. One that can't be read may.
+pub fn may_have(spares: [io.Folder], name: Name) -> Bool {
+  for spare in spares {
+    for path in [name, names.record(name)] {
+      found = spare.stat(path) catch _ { return true }
+      if found is some(stat) and stat.kind != :folder { return true }
+    }
+  }
+
+  false
+}
+
 pub fn find(spares: [io.Folder], name: Name) -> Copies {
   claim every saved in result.records {
     any records.load(_, _) returned stored { stored == :valid(saved) }

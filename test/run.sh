@@ -27,6 +27,14 @@ rm -rf c/maps
 cmp c/maps/a.scan expected
 test "$(stat -c %a c/maps/a.scan)" = 440
 
+# With its record gone too, the collection is empty, and a master comes back only by its name.
+mkdir new
+if "$PROGRAM" new repair --spare c > /dev/null 2> errors; then exit 1; fi
+grep -q 'no masters were found' errors
+"$PROGRAM" new repair --spare c maps/a.scan > /dev/null
+cmp new/maps/a.scan expected
+"$PROGRAM" new audit > /dev/null
+
 # A spare inside the collection is refused, even by way of a link.
 ln -s c/maps link
 if "$PROGRAM" c repair --spare link 2> errors; then exit 1; fi
