@@ -1,3 +1,4 @@
+import sim
 import server/scenarios {
   CommandResult, main_host, read_file_bytes, remove_file, run_command, write_file,
 }
@@ -178,4 +179,28 @@ test "a name that no spare has fails, and nothing is written" with scenarios {
 
     main_host().run_function(() => expect io.list_names("c").is_empty())
   })
+}
+
+test "a master that's retired during a repair doesn't come back" with scenarios {
+  with_master(() => {
+    back_up("s")
+    decay(each("c/a.scan", "c/.recaption/a.scan"), -1)
+    operation = each(1..=200)
+    (_, retired) = sim.pause_at_file_operation(
+      operation,
+      1s,
+      () => recaption("repair --spare s"),
+      _ => main_host().run_function(() => retire() catch e { panic("{e}") }),
+    )
+
+    if retired is none { return }
+    expect operation < 200 and files() == [none, none]
+  })
+}
+
+// Deletes a.scan and its record, taking its turn as a command would.
+fn retire() {
+  _lock = io.lock("c/")
+  io.remove("c/a.scan")
+  io.remove("c/.recaption/a.scan")
 }
