@@ -51,7 +51,7 @@ pub fn repair(collection: io.Folder, spare_folders: [io.Folder], chosen: [Name])
     }
 
     copies = spares.find(spare_folders, name)
-    is_repaired = repair_master(collection, name, copies) catch failure {
+    is_repaired = repair_master(collection, name, is_named, copies) catch failure {
       reason = match failure {
         io.Error(error) => fail error
         Obstacle(obstacle) => "{obstacle.message}"
@@ -81,7 +81,7 @@ spec fn is_own(expected: Record, name: Name) -> Bool {
 }
 
 // Returns false if there was nothing to do, as when another repair got there first.
-fn repair_master(collection: io.Folder, name: Name, take copies: Copies) -> Bool {
+fn repair_master(collection: io.Folder, name: Name, is_named: Bool, take copies: Copies) -> Bool {
   // Each decision rests on the latest look at the file, by the checksums of the record in hand.
   claim before mend(_, _, expected, found, _) { has_just_seen(found.seen, expected) }
   claim before complete_edit(_, _, expected, found) { has_just_seen(found.seen, expected) }
@@ -103,6 +103,8 @@ fn repair_master(collection: io.Folder, name: Name, take copies: Copies) -> Bool
   stored = records.load(collection, name)
   expected = match stored {
     :valid(saved) => saved
+    // It has been retired since it was listed.
+    :absent if not is_named and not collection.exists(name) => fail collection.error(name, :missing)
     :absent => rebuild_record(collection, name, copies, findings.no_record)
     :decayed => rebuild_record(collection, name, copies, findings.decayed_record)
   }
