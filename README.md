@@ -93,8 +93,9 @@ Proved:
   of its own, or uses one in a spare's record. A record that's saved to mend a file, or to replace a
   lost one, never turns the file's caption into an outside change.
 - **Captions.** When `repair` restores a file or accepts its caption, it keeps the file's or the
-  record's, and the other isn't newer. A record that it rebuilds has the file's caption if that's
-  valid. Otherwise it has one from the spares, and none of theirs is newer.
+  record's, and the other isn't newer. It rebuilds only a record that's lost or decayed, and gives
+  it the file's caption if that's valid. Otherwise it takes one from the spares, and none of theirs
+  is newer.
 
 Only tested:
 - That the formats' bytes are as laid out above, that a record reads back, and that a damaged one is

@@ -20,7 +20,9 @@ pub fn rebuild(file: read io.File?, copies: Copies) -> Record? {
 
   // Its caption is the file's, or else the newest in the spares, all of which could be read.
   claim if succeeds and result is some(rebuilt) {
-    master.read_caption(header: rebuilt.picture.header) returned rebuilt.caption
+    (any master.read_caption(source, header) returned found {
+      source.name == file?.name and header == rebuilt.picture.header and found == rebuilt.caption
+    })
       or any Copies.captions(_, header, may_skip) returned in_spares {
         header == rebuilt.picture.header
           and not may_skip

@@ -26,6 +26,7 @@ table Obstacle  | message: Str {
 type Examined { was: Stamp?, sources: List<io.File>, seen: Observation }
 
 pub fn repair(collection: io.Folder, spare_folders: [io.Folder], chosen: [Name]) -> Outcome {
+  // It doesn't pass without looking at a master.
   claim if succeeds and result == :fine { auditing.mismatches called }
 
   is_named = not chosen.is_empty()
@@ -90,6 +91,11 @@ fn repair_master(collection: io.Folder, name: Name, is_named: Bool, take copies:
   claim before mend(_, _, expected, _, _) { is_own(expected, name) }
   claim before complete_edit(_, _, expected, _) { is_own(expected, name) }
   claim records.load.calls.size <= 1
+
+  // A valid record is never rebuilt, so no spare's caption takes the place of its own.
+  claim before rebuild_record(_, _, _, _) {
+    any records.load(_, asked) returned stored { asked == name and stored is not :valid(_) }
+  }
 
   // It never starts an edit. A record that it saves with an intention is the one that it loaded.
   claim before records.save(_, _, next) {
