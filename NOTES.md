@@ -1,7 +1,11 @@
 # Notes
 
 ## Open questions about the spec
-None.
+- **Is a caption that a failed repair took from a spare now the collection's own?** Here it is. A
+  repair saves the record that it rebuilds before it restores the picture, and that record stays if
+  a block is lacking or the repair is stopped. A second run with more spares keeps its caption, and
+  only prints a higher revision that one of them has. The alternative is to save no record until
+  every block has been found, which would change the lines of a repair that fails.
 
 ## Rules that must always hold
 1. Editing a caption never changes a byte of the picture.
