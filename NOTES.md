@@ -1,11 +1,10 @@
 # Notes
 
 ## Open questions about the spec
-- **Is a caption that a failed repair took from a spare now the collection's own?** Here it is. A
-  repair saves the record that it rebuilds before it restores the picture, and that record stays if
-  a block is lacking or the repair is stopped. A second run with more spares keeps its caption, and
-  only prints a higher revision that one of them has. The alternative is to save no record until
-  every block has been found, which would change the lines of a repair that fails.
+- **Should an edit that's made during a refresh change its exit code?** Here it doesn't. Edits can't
+  be kept waiting, so rule 10 holds for each master as it was when its turn came. An edit after that
+  counts as one made after the refresh, and the next refresh copies it. The alternative is a last
+  look at every master, with a line and an exit code that the ticket doesn't give.
 
 ## Rules that must always hold
 1. Editing a caption never changes a byte of the picture.
@@ -18,6 +17,13 @@
 6. A repair puts in only picture blocks that match their recorded checksums, and never changes a
    spare.
 7. An audit exits with 0 only if it checked at least one master, and all were sound.
+8. A refresh never puts a damaged block in a spare, never loses a good one, and never changes the
+   collection.
+9. However a refresh is stopped, each master in the spare is the old file or the new one, the
+   spare's audit shows no damage or outside change that wasn't there before, and running it again
+   finishes the job.
+10. A refresh exits with 0 only if every master that it covers is sound, and the same, in both
+    folders.
 
 ## Other rules that a user would notice
 - The container is the one in README.md. Its caption's checksum is what tells an outside change from
@@ -37,6 +43,7 @@
 - Only if the collection has no valid caption left does the spares' highest revision win. At a tie a
   spare file's comes before a spare record's, each in the order given. An intention in a spare's
   record isn't a caption.
+- A caption that a failed or stopped repair took from a spare is the collection's own from then on.
 - If a repair succeeds, and a spare that it looked at has a higher revision than the master ends
   with, the master's last line is `NAME: kept its own caption, though a spare has "TEXT" (revision
   N)`. It's printed once, for the spares' highest, and doesn't affect the exit code.
@@ -50,7 +57,7 @@
   that may have it.
 - An `audit` or `repair` that's given no names, and finds no master and no record, prints its totals,
   says "no masters were found" on standard error, and exits with 2. `enroll` exits with 0.
-- `repair` refuses a spare that's the collection itself, is inside it or contains it.
+- `repair` and `refresh` refuse a spare that's the collection itself, is inside it or contains it.
 - A master is restored whole or not at all, so give all the spares in one run.
 - A master of a different picture is reported as damage, but never overwritten. That's a file with
   another header, which its pixels or its caption still match. Any other file under a master's name
@@ -62,6 +69,23 @@
   a new file, so it needs room for a second copy, and other hard links keep the old version.
 - A master that had vanished belongs to whoever runs `repair`. It gets its spare's mode less the
   umask, and its folders get the default mode.
+- A refresh covers the named masters, or all that have a file or a record in either folder, in the
+  audit's order. It deletes no master, and copies no other file. It leaves the spare's copy alone if
+  the master is only in the spare, if it isn't sound in the collection, if the spare's file or valid
+  record is of another picture, or if either has a different caption whose revision isn't lower.
+  Each of those exits with 1. `--overrule` skips the last, and needs named masters.
+- A spare's copy is up to date if it would pass an audit there with the collection's caption,
+  whatever its block size. Any other gets the collection's file and record, with modes and owners
+  as for a repair.
+- A refresh writes nothing, prints no totals and exits with 2 if the collection has no master or
+  record, or if the spare has none and `--new` isn't given. That holds even if masters are named.
+- A master that a refresh can't read, in either folder, isn't copied or counted as checked. One that
+  it can't write is counted. Both exit with 2, as does a named master that's in neither folder.
+- A block that decays between a refresh's check and its copy makes the master one that isn't sound.
+- A refresh that's stopped can leave an interrupted edit or an unrecorded master in the spare, and a
+  draft, which the next one removes.
+- A refresh has the spare's lock while it checks and replaces the spare's copy of a master. It has
+  the collection's only to open that master, and never while it waits for the spare's.
 - An audit reads through the system's cache, with the limit that README.md gives.
 - Commands take turns by an flock on the collection's folder, and by one on the master's own folder
   while it has a draft. A master that another program has open for writing, or has changed
