@@ -5,6 +5,10 @@ import ./record { DecodeError, Record }
 
 pub type Stored = valid(Record) | absent | decayed
 
+pub fn Stored.record(self) -> Record? {
+  if self is :valid(saved) { saved } else { none }
+}
+
 pub fn load(collection: io.Folder, name: Name) -> Stored {
   path = names.record(name)
   saved = collection.read(path) catch io.Error { reason: :missing, .. } { return :absent }

@@ -1,0 +1,53 @@
+// Decides what a refresh does with a spare's copy of a master that's sound in the collection. It
+// uses no ports.
+import ./container { Caption }
+import ./evidence { Observation }
+import ./record { Record }
+import ./records { Stored }
+
+// Why a master is copied.
+pub table Need | message: Str {
+  new          | "it's new"
+  damaged      | "the spare's was damaged"
+  out_of_date  | "the spare's was out of date"
+}
+
+pub type Decision =
+  | other_picture
+  | other_caption(Caption)
+  | up_to_date
+  | replace(Need, dropped: Caption?)
+
+// `original` is the collection's record, and `stored` is the spare's. `seen` is the spare's file,
+// as judged by the spare's record, or by the collection's if that isn't valid.
+pub fn decide(original: Record, stored: Stored, seen: Observation, overrule: Bool) -> Decision {
+  saved = stored.record()
+  if seen.faults.has(:other_picture) { return :other_picture }
+  if saved is some(own) and own.picture.header != original.picture.header { return :other_picture }
+
+  rival = rival_caption(original.caption, seen.caption, saved?.caption)
+  if rival is some(caption) and not overrule { return :other_caption(caption) }
+
+  match stored {
+    :valid(own) => {
+      verdict = evidence.judge(own, seen)
+      if verdict.is_sound() and own.caption == original.caption { return :up_to_date }
+      :replace(if verdict.is_damaged { :damaged } else { :out_of_date }, rival)
+    }
+    :decayed => :replace(:damaged, rival)
+    :absent => :replace(if seen.faults.has(:missing) { :new } else { :out_of_date }, rival)
+  }
+}
+
+// Returns the spare's newest caption, the file's at a tie, of those that differ from `original`
+// and may have been written after it.
+fn rival_caption(original: Caption, in_file: Caption?, recorded: Caption?) -> Caption? {
+  of_file = if_rival(in_file, original)
+  some(of_record) = if_rival(recorded, original) else return of_file
+  evidence.newest_caption(of_file, of_record)
+}
+
+fn if_rival(found: Caption?, original: Caption) -> Caption? {
+  caption = try found
+  if caption != original and caption.revision >= original.revision { caption } else { none }
+}
