@@ -51,3 +51,20 @@ fn if_rival(found: Caption?, original: Caption) -> Caption? {
   caption = try found
   if caption != original and caption.revision >= original.revision { caption } else { none }
 }
+
+// Returns what the spare's record has to be while its file, whose caption is `in_file`, is replaced
+// by one with `caption`. An audit then finds no new damage or outside change in either file.
+pub fn interim_record(stored: Stored, in_file: Caption?, caption: Caption) -> Stored {
+  // Without a valid record nothing is blamed on the file, so the new record comes last.
+  :valid(saved) = stored else return stored
+  if caption == saved.caption or caption == saved.intended or caption == in_file { return stored }
+
+  // The spare keeps its own checksums, so that its damage is named by the same blocks.
+  picture = saved.picture
+  own = in_file else return :valid(Record { picture, caption })
+  known = if own == saved.intended { own } else { saved.caption }
+
+  // An edit only ever raises the revision, so no record explains a caption being overruled.
+  if caption.revision <= known.revision { return :absent }
+  :valid(Record { picture, caption: known, intended: caption })
+}

@@ -1,5 +1,6 @@
 import sha256
 import ./container { Header }
+import ./findings
 import ./record { Checksums }
 
 fn caption(revision: u64, text: Str) -> Caption { Caption { revision, text: text.bytes } }
@@ -66,4 +67,29 @@ test "a copy is new, damaged or out of date as an audit there would have it" {
   expect decision(:absent, file_with(each(none, older, delft()))) == :replace(:out_of_date, none)
   expect decision(:valid(record_of(older)), file_with(each(older, delft())))
     == :replace(:out_of_date, none)
+}
+
+// Returns the audit's lines about damage and outside changes.
+fn blame(stored: Stored, seen: Observation) -> List<Text> {
+  match stored {
+    :valid(saved) => findings.describe(saved, seen).filter(line => not line.starts_with("interr"))
+    :decayed => [findings.decayed_record]
+    :absent => []
+  }
+}
+
+fn each_caption() -> Caption { caption(each(1, 2, 3), each("Delft", "Gouda")) }
+
+test "the interim record blames neither the old file nor the new one for anything new" {
+  saved = record_of(each_caption())
+  pending = Record { ..saved, intended: caption(saved.caption.revision + 1, "Delft") }
+  stored: Stored = each(:absent, :decayed, :valid(saved), :valid(pending))
+  seen = each(no_file(), file_with(none), file_with(each_caption()))
+  before = blame(stored, seen)
+
+  interim = interim_record(stored, seen.caption, delft())
+  expect (blame(interim, seen) + blame(interim, file_with(delft()))).all(line => before.has(line))
+  if interim is :absent and stored is not :absent {
+    expect decision(stored, seen) is :other_caption(_) and seen.caption is not none
+  }
 }
