@@ -64,17 +64,21 @@ pub fn mismatches(collection: io.Folder, name: Name) -> List<Text> {
   }
 
   (stored, file) = open_together(collection, name)
+  if stored is :absent and file is none { fail collection.error(name, :missing) }
+  compare(stored, file)
+}
+
+pub fn compare(stored: Stored, file: read io.File?) -> List<Text> {
   match stored {
     :valid(expected) => findings.describe(expected, master.observe(file, expected.picture))
     :decayed => [findings.decayed_record]
-    :absent if file is none => fail collection.error(name, :missing)
     :absent => [findings.no_record]
   }
 }
 
 // The lock keeps a running edit from looking like an interrupted one. It isn't held while the
 // picture is read, since an edit replaces the file and leaves the open one as it was.
-fn open_together(collection: io.Folder, name: Name) -> (Stored, io.File?) {
+pub fn open_together(collection: io.Folder, name: Name) -> (Stored, io.File?) {
   _lock = collection.lock(shared: true)
   (records.load(collection, name), master.open_if_present(collection, name))
 }

@@ -76,6 +76,21 @@ pub fn replace_master(
     }
   }
 
+  swap_in(collection, name, was, sources, announced.picture, caption, () => {
+    records.save(collection, name, announced)
+  })
+}
+
+// Writes and syncs a draft, calls `prepare_record`, and then renames the draft over the master.
+fn swap_in(
+  collection: io.Folder,
+  name: Name,
+  was: Stamp?,
+  sources: [io.File],
+  picture: Checksums,
+  caption: Caption,
+  prepare_record: fn() fails io.Error,
+) {
   // A master that has vanished gets its spare's mode, less the umask.
   var mode: Int? = none
   if was is none and sources.first() is some(spare) {
@@ -83,13 +98,13 @@ pub fn replace_master(
   }
 
   drafts.with_draft(collection, name, mode, draft => {
-    write_master(draft, sources, announced.picture, caption)
+    write_master(draft, sources, picture, caption)
     draft.sync()
 
     // The first check leaves no intention behind if it fails. The second covers the time that
     // saving the record takes.
     check_untouched(collection, name, was)
-    records.save(collection, name, announced)
+    prepare_record()
     check_untouched(collection, name, was)
     collection.rename(names.draft(name), name, durable: false)
   })
