@@ -13,6 +13,7 @@ import ./names { Name }
 import ./packing
 import ./record { BlockSize }
 import ./records
+import ./refreshing
 import ./repairing
 import ./replacing
 import ./report { Outcome, Refusal }
@@ -34,6 +35,7 @@ claim never uses files except [
   drafts.remove_abandoned,
   packing.pack,
   records.save,
+  replacing.copy_master,
   replacing.replace_master,
 ]
 
@@ -47,6 +49,7 @@ type Command =
   | change(name: Name, caption: Text)  // replace a master's caption
   | audit(masters: List<Name>)  // compare masters with their records, and change nothing
   | repair(masters: List<Name>, Repair)  // audit, and repair what the evidence supports
+  | refresh(masters: List<Name>, Refresh)  // bring FOLDER, a spare, up to date with sound masters
 
 data Enroll {
   block_size: BlockSize = record.default_block_size,  // how many bytes each checksum covers
@@ -56,7 +59,12 @@ data Repair {
   spares: List<cli.File>,  // a copy of the folder, of any age, which is only read
 }
 
+data Refresh {
+  from: cli.File,  // the collection, which is only read
+}
+
 Repair is cli.Cli { spares as "--spare FOLDER" }
+Refresh is cli.Cli { from as "--from COLLECTION" }
 Command is cli.Cli { change as "edit" }
 Options is cli.Cli { folder as "FOLDER", command as "COMMAND" }
 
@@ -104,11 +112,17 @@ fn run(options: Options) -> Outcome {
     :audit(chosen) => auditing.audit(io.Folder.open_to_read(folder), chosen)
     :repair(chosen, repair) => {
       opened = repair.spares.map(spare => spares.open(spare.path(), folder)) catch Overlap(_) {
-        Log.line("recaption: a spare has to be apart from the collection, so that it never changes")
-        return :failed
+        return report.overlap()
       }
 
       repairing.repair(io.Folder.open_to_edit(folder), opened, chosen)
+    }
+    :refresh(chosen, refresh) => {
+      collection = spares.open(refresh.from.path(), folder) catch Overlap(_) {
+        return report.overlap()
+      }
+
+      refreshing.refresh(io.Folder.open_to_edit(folder), collection, chosen)
     }
   }
 }

@@ -1,4 +1,4 @@
-// Loads and saves the records of a collection.
+// Loads, saves and removes the records of a collection.
 import io
 import ./names { Name }
 import ./record { DecodeError, Record }
@@ -42,4 +42,11 @@ pub fn save(collection: io.Folder, name: Name, next: Record) {
   path = names.record(name)
   collection.make_folders(names.parent(path))
   collection.save(path, next.encode())
+}
+
+// The record stays gone after a power cut, even if it was an earlier run that removed it.
+pub fn remove(collection: io.Folder, name: Name) {
+  path = names.record(name)
+  if collection.exists(path) { collection.remove(path, durable: false) }
+  collection.sync(names.parent(path))
 }

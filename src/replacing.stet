@@ -8,7 +8,7 @@ import ./drafts
 import ./master
 import ./names { Name }
 import ./record { Checksums, Record }
-import ./records
+import ./records { Stored }
 
 // None of the sources has this block as it was recorded.
 pub data NoGoodCopy { block: Size }
@@ -79,6 +79,28 @@ pub fn replace_master(
   swap_in(collection, name, was, sources, announced.picture, caption, () => {
     records.save(collection, name, announced)
   })
+}
+
+// Gives a spare the master that `original` describes, and then that record. Each block comes from
+// `source`, if it's intact there. `interim` is the spare's record while its file changes.
+pub fn copy_master(
+  spare: io.Folder,
+  name: Name,
+  was: Stamp?,
+  take source: io.File,
+  original: Record,
+  interim: Stored,
+) {
+  swap_in(spare, name, was, [source], original.picture, original.caption, () => {
+    // This is done even if it changes nothing, since a run that was stopped may not have synced it.
+    match interim {
+      :valid(saved) => records.save(spare, name, saved)
+      :absent => records.remove(spare, name)
+      :decayed => spare.sync(names.parent(names.record(name)))
+    }
+  })
+
+  records.save(spare, name, original)
 }
 
 // Writes and syncs a draft, calls `prepare_record`, and then renames the draft over the master.

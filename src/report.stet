@@ -40,6 +40,11 @@ pub fn no_masters() -> Outcome {
   :failed
 }
 
+pub fn overlap() -> Outcome {
+  Log.line("recaption: a spare has to be apart from the collection, so that it never changes")
+  :failed
+}
+
 // Why a command left a master alone.
 pub table Refusal | message: Str {
   damaged         | "it's damaged, so run repair first"

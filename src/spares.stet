@@ -13,19 +13,21 @@ pub data Copies { files: List<io.File>, records: List<Record>, failure: io.Error
 // One of a spare and the collection is inside the other, or they're the same folder.
 pub data Overlap {}
 
-// A spare that overlaps the collection is refused, since its files could be repaired as masters.
-pub fn open(spare: Path, collection: Path) -> io.Folder {
-  if io.is_within(spare, collection) or io.is_within(collection, spare) { fail Overlap {} }
-  io.Folder.open_to_read(spare)
+// Opens the folder that a repair or a refresh only reads. It's refused if it overlaps the one
+// that's written, since its files could be replaced as masters of that one.
+pub fn open(source: Path, written: Path) -> io.Folder {
+  if io.is_within(source, written) or io.is_within(written, source) { fail Overlap {} }
+  io.Folder.open_to_read(source)
 }
 
 // Whether a spare has a file or a record of this master, in any state. One that can't be read may.
 pub fn may_have(spares: [io.Folder], name: Name) -> Bool {
-  for spare in spares {
-    for path in [name, names.record(name)] {
-      found = spare.stat(path) catch _ { return true }
-      if found is some(stat) and stat.kind != :folder { return true }
-    }
+  spares.any(spare => has(spare, name) catch _ { true })
+}
+
+pub fn has(spare: io.Folder, name: Name) -> Bool {
+  for path in [name, names.record(name)] {
+    if spare.stat(path) is some(stat) and stat.kind != :folder { return true }
   }
 
   false

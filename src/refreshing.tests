@@ -1,0 +1,184 @@
+import file_details
+import server/scenarios {
+  CommandResult, main_host, read_file_bytes, remove_file, run_command, write_file,
+}
+import ./museum {
+  back_up, block, complained, contents, decay, leave_intention, master_bytes, picture, printed,
+  put_master, recaption, with_master,
+}
+
+// Runs a test on `with_master`'s collection, and on a copy of it in the folder s.
+fn with_spare(scene: fn()) {
+  with_master(() => {
+    back_up("s")
+    scene()
+  })
+}
+
+fn refreshed(options: Str = "") -> CommandResult { run_command("s refresh --from c {options}") }
+
+fn files(folder: Str, name: Str = "a.scan") -> (List<u8>?, List<u8>?) {
+  (read_file_bytes("{folder}/{name}"), read_file_bytes("{folder}/.recaption/{name}"))
+}
+
+// Expects a refresh to print these lines about a.scan, and to change neither folder.
+fn expect_left(lines: [Str], options: Str = "") {
+  before = (files("c"), files("s"))
+  stdout = lines.map(line => "a.scan: {line}\n").join("")
+  expect refreshed(options)
+    == CommandResult { exit_code: 1, stdout: "{stdout}1 master checked, 0 up to date, 0 copied\n" }
+  expect (files("c"), files("s")) == before
+}
+
+fn expect_copied(reason: Str) {
+  before = files("c")
+  expect refreshed()
+    == printed(0, ["a.scan: copied: {reason}", "1 master checked, 0 up to date, 1 copied"])
+  expect files("c") == before and files("s") == before
+  expect run_command("s audit").exit_code == 0
+}
+
+test "a copy that's up to date isn't rewritten, whatever its block size" with scenarios {
+  with_spare(() => {
+    remove_file("s/.recaption/a.scan")
+    expect run_command("s enroll --block-size {each(4, 5)}").exit_code == 0
+    before = files("s")
+    write_file("s/.recaption-draft", "half a scan")
+    main_host().run_function(() => file_details.chmod("s/.recaption", 0o555))
+    expect refreshed() == printed(0, ["1 master checked, 1 up to date, 0 copied"])
+    expect files("s") == before and read_file_bytes("s/.recaption-draft") is none
+  })
+}
+
+test "a master with any damaged byte isn't copied over its spare" with scenarios {
+  with_spare(() => {
+    expect recaption("edit a.scan Gouda").exit_code == 0
+    decay("c/a.scan", each(0..contents("c/a.scan").size))
+    audit = recaption("audit").stdout
+    expect_left([audit.lines()[0].trim_prefix("a.scan: "), "not copied: it isn't sound"])
+  })
+}
+
+test "a spare with any damaged byte is replaced" with scenarios {
+  with_spare(() => {
+    decay("s/a.scan", each(0..contents("s/a.scan").size))
+    expect_copied("the spare's was damaged")
+  })
+}
+
+test "a master that's lost with its record is noticed, and stays in the spare" with scenarios {
+  with_spare(() => {
+    write_file("c/b.scan", master_bytes("another scan", 1, "Gouda"))
+    for path in ["c/a.scan", "c/.recaption/a.scan"] { remove_file(path) }
+    if each(none, "s/a.scan", "s/.recaption/a.scan") is some(path) { remove_file(path) }
+    expect_left(["only in the spare"], "a.scan")
+  })
+}
+
+test "an interrupted edit or an outside change isn't copied" with scenarios {
+  with_spare(() => {
+    put_master(3, "Gouda")
+    change = `outside caption change: from "Delft" (revision 2) to "Gouda" (revision 3)`
+    expect_left([change, "not copied: it isn't sound"])
+
+    leave_intention(3, "Gouda")
+    interrupted = `interrupted edit: to "Gouda" (revision 3), and the file already has it`
+    expect_left([interrupted, "not copied: it isn't sound"])
+  })
+}
+
+test "a spare's file or record of another picture is kept" with scenarios {
+  with_spare(() => {
+    write_file("s/a.scan", master_bytes("another scan", 1, "Gouda"))
+    if each(false, true) { remove_file("s/.recaption/a.scan") }
+    if each(false, true) { decay("s/a.scan", each(block(0), -1)) }
+    expect_left(["not copied: the spare has a different picture"])
+
+    write_file("s/a.scan", master_bytes("another scan", 1, "Gouda"))
+    if files("s").1 is not none { remove_file("s/.recaption/a.scan") }
+    expect run_command("s enroll").exit_code == 0
+    if each(false, true) {
+      write_file("s/a.scan", each("decay".bytes, contents("c/a.scan")[..]))
+    }
+
+    expect_left(["not copied: the spare has a different picture"])
+  })
+}
+
+test "a spare's newer caption is kept, even if only its record or a damaged file has it"
+    with scenarios {
+  with_spare(() => {
+    expect run_command("s edit a.scan Gouda").exit_code == 0
+    decay(each("s/a.scan", "s/.recaption/a.scan"), each(0, block(1), -1))
+    expect_left([`not copied: the spare has the caption "Gouda" (revision 3)`])
+  })
+}
+
+test "an older or an unrecorded copy is out of date" with scenarios {
+  with_spare(() => {
+    expect recaption("edit a.scan Gouda").exit_code == 0
+    expect_copied("the spare's was out of date")
+    remove_file("s/.recaption/a.scan")
+    expect_copied("the spare's was out of date")
+    leave_intention(9, "Leiden", "s")
+    expect_copied("the spare's was out of date")
+  })
+}
+
+test "the masters of both folders are covered in order, or just those named" with scenarios {
+  with_spare(() => {
+    for name in ["z.scan", "maps/old/b.scan"] {
+      expect recaption("pack {name} picture Gouda").exit_code == 0
+    }
+
+    expect recaption("enroll").exit_code == 0
+    write_file("c/readme.txt", "Not a master.")
+    write_file("s/k.scan", "lost")
+    expect refreshed("z.scan b.scan a.scan z.scan") == CommandResult {
+      ..complained(2, `"c/b.scan": no such file or folder`),
+      stdout: "z.scan: copied: it's new\n2 masters checked, 1 up to date, 1 copied\n",
+    }
+
+    expect refreshed() == printed(1, [
+      "k.scan: only in the spare",
+      "maps/old/b.scan: copied: it's new",
+      "4 masters checked, 2 up to date, 1 copied",
+    ])
+
+    expect files("s", "maps/old/b.scan") == files("c", "maps/old/b.scan")
+    expect read_file_bytes("s/readme.txt") is none
+  })
+}
+
+test "a master that can't be read or written fails the refresh, which goes on" with scenarios {
+  with_spare(() => {
+    write_file("c/z.scan", master_bytes(picture, 1, "Leiden"))
+    for command in ["enroll", "edit a.scan Gouda"] { expect recaption(command).exit_code == 0 }
+    before = files("s")
+    path: Path = each("c/a.scan", "c/.recaption/a.scan", "s/a.scan", "s/.recaption/a.scan")
+    main_host().run_function(() => file_details.chmod(path, 0))
+    expect refreshed() == CommandResult {
+      ..complained(2, "\"{path.display()}\": access is denied"),
+      stdout: "z.scan: copied: it's new\n1 master checked, 0 up to date, 1 copied\n",
+    }
+
+    main_host().run_function(() => file_details.chmod(path, 0o644))
+    main_host().run_function(() => file_details.chmod("s", 0o555))
+    result = refreshed()
+    expect result.exit_code == 2 and result.stdout == "2 masters checked, 1 up to date, 0 copied\n"
+    expect files("s") == before
+  })
+}
+
+test "folders that overlap are refused" with scenarios {
+  with_spare(() => {
+    back_up("c/backup")
+    main_host().run_function(() => file_details.make_symlink("c/backup", "link"))
+    decay("c/backup/a.scan", -1)
+    before = (files("c"), files("c/backup"))
+    (spare, from) = each(("c/backup", "c"), ("link", "c"), ("c", "c/"), ("c", "link"), (".", "c"))
+    expect run_command("{spare} refresh --from {from}")
+      == complained(2, "a spare has to be apart from the collection, so that it never changes")
+    expect (files("c"), files("c/backup")) == before
+  })
+}
