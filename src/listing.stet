@@ -27,11 +27,7 @@ pub fn masters_to_handle(collection: io.Folder, chosen: [Name], edit worst: Outc
 
   var masters = copy chosen
   if chosen.is_empty() {
-    // A master that has vanished is known only by its record.
-    masters = masters_below(collection, "", edit worst)
-    if collection.exists(names.records_folder) {
-      masters.append(masters_below(collection, names.records_folder, edit worst))
-    }
+    masters = all_masters(collection, failure => worst = worst.or_worse(report.failure(failure)))
   }
 
   masters.sort()
@@ -39,11 +35,30 @@ pub fn masters_to_handle(collection: io.Folder, chosen: [Name], edit worst: Outc
   masters
 }
 
-fn masters_below(collection: io.Folder, folder: Str, edit worst: Outcome) -> List<Name> {
+// Whether there's any master or record. A folder that can't be listed is reported only if there's
+// none, since that may be why.
+pub fn has_masters(collection: io.Folder) -> Bool {
+  var failures = List<io.Error>()
+  if not all_masters(collection, failure => failures.push(failure)).is_empty() { return true }
+  for failure in failures { _ = report.failure(failure) }
+  false
+}
+
+fn all_masters(collection: io.Folder, on_failure: fn(io.Error)) -> List<Name> {
+  // A master that has vanished is known only by its record.
+  var masters = masters_below(collection, "", on_failure)
+  if collection.exists(names.records_folder) {
+    masters.append(masters_below(collection, names.records_folder, on_failure))
+  }
+
+  masters
+}
+
+fn masters_below(collection: io.Folder, folder: Str, on_failure: fn(io.Error)) -> List<Name> {
   entries = collection.walk(
     folder,
     enter: below => names.may_hold_masters(below),
-    on_failure: (_, failure) => worst = worst.or_worse(report.failure(failure)),
+    on_failure: (_, failure) => on_failure(failure),
   )
 
   entries.filter(entry => entry.stat.kind != :folder).filter_map(entry => Name.of(entry.name))

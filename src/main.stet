@@ -61,6 +61,7 @@ data Repair {
 
 data Refresh {
   from: cli.File,  // the collection, which is only read
+  new: Bool,       // go ahead even if the spare has no masters yet
 }
 
 Repair is cli.Cli { spares as "--spare FOLDER" }
@@ -122,7 +123,7 @@ fn run(options: Options) -> Outcome {
         return report.overlap()
       }
 
-      refreshing.refresh(io.Folder.open_to_edit(folder), collection, chosen)
+      refreshing.refresh(io.Folder.open_to_edit(folder), collection, chosen, refresh.new)
     }
   }
 }

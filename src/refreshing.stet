@@ -16,7 +16,14 @@ import ./spares
 
 type Totals { checked: Int = 0, up_to_date: Int = 0, copied: Int = 0 }
 
-pub fn refresh(spare: io.Folder, collection: io.Folder, chosen: [Name]) -> Outcome {
+pub fn refresh(spare: io.Folder, collection: io.Folder, chosen: [Name], is_new: Bool) -> Outcome {
+  // Either disk may not be mounted.
+  if not listing.has_masters(collection) { return report.no_masters() }
+  if not is_new and not listing.has_masters(spare) {
+    Log.line("recaption: the spare has no masters, so give --new to start it")
+    return :failed
+  }
+
   var worst = Outcome.fine, totals = Totals {}
   var masters = listing.masters_to_handle(collection, chosen, edit worst)
   masters.append(listing.masters_to_handle(spare, chosen, edit worst))

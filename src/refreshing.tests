@@ -3,8 +3,8 @@ import server/scenarios {
   CommandResult, main_host, read_file_bytes, remove_file, run_command, write_file,
 }
 import ./museum {
-  back_up, block, complained, contents, decay, leave_intention, master_bytes, picture, printed,
-  put_master, recaption, with_master,
+  back_up, block, complained, contents, decay, leave_intention, make_folder, master_bytes, picture,
+  printed, put_master, recaption, with_empty_collection, with_master,
 }
 
 // Runs a test on `with_master`'s collection, and on a copy of it in the folder s.
@@ -180,5 +180,74 @@ test "folders that overlap are refused" with scenarios {
     expect run_command("{spare} refresh --from {from}")
       == complained(2, "a spare has to be apart from the collection, so that it never changes")
     expect (files("c"), files("c/backup")) == before
+  })
+}
+
+const give_new = "the spare has no masters, so give --new to start it"
+
+test "a folder with no masters may not be mounted, so nothing is written" with scenarios {
+  with_master(() => {
+    write_file("s/.recaption-draft", "half a scan")
+    make_folder("empty")
+    named = each("", "a.scan")
+    expect refreshed(named) == complained(2, give_new)
+    expect run_command("{each("c", "s")} refresh --from empty {each("", "--new")} {named}")
+      == complained(2, "no masters were found")
+    expect files("s") == (none, none) and read_file_bytes("s/.recaption-draft") is not none
+
+    // --new doesn't make the folder, and a record is enough to show that a disk is there.
+    expect run_command("t refresh --from c --new") == complained(2, `"t": no such file or folder`)
+    write_file("s/.recaption/old.scan", "rotten")
+    expect refreshed("a.scan").exit_code == 0
+    expect refreshed("--new a.scan") == printed(0, ["1 master checked, 1 up to date, 0 copied"])
+  })
+}
+
+test "a folder that can't be listed fails a refresh, unless masters are named" with scenarios {
+  with_spare(() => {
+    folder: Path = each("c/maps", "s/maps")
+    make_folder(folder.display())
+    main_host().run_function(() => file_details.chmod(folder, 0))
+    denied = complained(2, "\"{folder.display()}\": access is denied")
+    totals = "1 master checked, 1 up to date, 0 copied"
+    expect refreshed() == CommandResult { ..denied, stdout: "{totals}\n" }
+    expect refreshed("a.scan") == printed(0, [totals])
+  })
+}
+
+test "a spare is started, keeps its master through a swap, and is healed" with scenarios {
+  with_empty_collection(() => {
+    write_file("p.raw", "pixels of Delft")
+    write_file("s/readme.txt", "A new disk.\n")
+    expect recaption("pack d.scan p.raw Untitled") == printed(0, [])
+    expect recaption("enroll") == printed(0, ["d.scan: enrolled"])
+    expect refreshed() == complained(2, give_new)
+    expect refreshed("--new")
+      == printed(0, ["d.scan: copied: it's new", "1 master checked, 0 up to date, 1 copied"])
+
+    expect recaption("edit d.scan 'Gezicht op Delft'") == printed(0, [])
+    expect recaption("refresh --from s") == printed(1, [
+      `d.scan: not copied: the spare has the caption "Gezicht op Delft" (revision 2)`,
+      "1 master checked, 0 up to date, 0 copied",
+    ])
+
+    write_file("s/d.scan", "decay")
+    write_file("s/old.scan", "a master that was lost")
+    expect refreshed() == printed(1, [
+      "d.scan: copied: the spare's was damaged",
+      "old.scan: only in the spare",
+      "2 masters checked, 0 up to date, 1 copied",
+    ])
+
+    write_file("c/d.scan", "decay")
+    expect refreshed("d.scan") == printed(1, [
+      "d.scan: damage: the header has changed",
+      "d.scan: damage: picture block 0",
+      "d.scan: damage: the caption fails its checksum",
+      "d.scan: not copied: it isn't sound",
+      "1 master checked, 0 up to date, 0 copied",
+    ])
+
+    expect contents("s/d.scan") == master_bytes("pixels of Delft", 2, "Gezicht op Delft")
   })
 }

@@ -91,7 +91,7 @@ pub fn copy_master(
   original: Record,
   interim: Stored,
 ) {
-  swap_in(spare, name, was, [source], original.picture, original.caption, () => {
+  swap_in(spare, name, was, [take source], original.picture, original.caption, () => {
     // This is done even if it changes nothing, since a run that was stopped may not have synced it.
     match interim {
       :valid(saved) => records.save(spare, name, saved)
