@@ -49,7 +49,7 @@ type Command =
   | change(name: Name, caption: Text)  // replace a master's caption
   | audit(masters: List<Name>)  // compare masters with their records, and change nothing
   | repair(masters: List<Name>, Repair)  // audit, and repair what the evidence supports
-  | refresh(masters: List<Name>, Refresh)  // bring FOLDER, a spare, up to date with sound masters
+  | refresh(Refresh)  // bring FOLDER, a spare, up to date with sound masters
 
 data Enroll {
   block_size: BlockSize = record.default_block_size,  // how many bytes each checksum covers
@@ -60,12 +60,14 @@ data Repair {
 }
 
 data Refresh {
+  masters: List<Name>,
   from: cli.File,  // the collection, which is only read
   new: Bool,       // go ahead even if the spare has no masters yet
-}
+  overrule: Bool,  // replace a caption in the spare even if its revision isn't lower
+} where not (overrule and masters.is_empty()), "--overrule needs named masters"
 
 Repair is cli.Cli { spares as "--spare FOLDER" }
-Refresh is cli.Cli { from as "--from COLLECTION" }
+Refresh is cli.Cli { masters as "MASTERS", from as "--from COLLECTION" }
 Command is cli.Cli { change as "edit" }
 Options is cli.Cli { folder as "FOLDER", command as "COMMAND" }
 
@@ -118,12 +120,13 @@ fn run(options: Options) -> Outcome {
 
       repairing.repair(io.Folder.open_to_edit(folder), opened, chosen)
     }
-    :refresh(chosen, refresh) => {
+    :refresh(refresh) => {
       collection = spares.open(refresh.from.path(), folder) catch Overlap(_) {
         return report.overlap()
       }
 
-      refreshing.refresh(io.Folder.open_to_edit(folder), collection, chosen, refresh.new)
+      spare = io.Folder.open_to_edit(folder)
+      refreshing.refresh(spare, collection, refresh.masters, refresh.new, refresh.overrule)
     }
   }
 }

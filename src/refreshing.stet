@@ -16,7 +16,13 @@ import ./spares
 
 type Totals { checked: Int = 0, up_to_date: Int = 0, copied: Int = 0 }
 
-pub fn refresh(spare: io.Folder, collection: io.Folder, chosen: [Name], is_new: Bool) -> Outcome {
+pub fn refresh(
+  spare: io.Folder,
+  collection: io.Folder,
+  chosen: [Name],
+  is_new: Bool,
+  overrule: Bool,
+) -> Outcome {
   // Either disk may not be mounted.
   if not listing.has_masters(collection) { return report.no_masters() }
   if not is_new and not listing.has_masters(spare) {
@@ -30,7 +36,10 @@ pub fn refresh(spare: io.Folder, collection: io.Folder, chosen: [Name], is_new: 
   masters.sort()
   masters.dedup()
   for name in masters {
-    outcome = refresh_master(spare, collection, name, edit totals) catch e { report.failure(e) }
+    outcome = refresh_master(spare, collection, name, overrule, edit totals) catch e {
+      report.failure(e)
+    }
+
     worst = worst.or_worse(outcome)
   }
 
@@ -44,6 +53,7 @@ fn refresh_master(
   spare: io.Folder,
   collection: io.Folder,
   name: Name,
+  overrule: Bool,
   edit totals: Totals,
 ) -> Outcome {
   drafts.remove_abandoned(spare, name)
@@ -58,7 +68,7 @@ fn refresh_master(
   }
 
   if mismatches.is_empty() and stored is :valid(original) and take file is some(source) {
-    return update(spare, name, original, source, edit totals)
+    return update(spare, name, original, source, overrule, edit totals)
   }
 
   totals.checked += 1
@@ -71,6 +81,7 @@ fn update(
   name: Name,
   original: Record,
   take source: io.File,
+  overrule: Bool,
   edit totals: Totals,
 ) -> Outcome {
   was = replacing.stamp(spare, name)
@@ -79,7 +90,7 @@ fn update(
   seen = master.observe(master.open_if_present(spare, name), picture)
   totals.checked += 1
 
-  match comparing.decide(original, stored, seen, overrule: false) {
+  match comparing.decide(original, stored, seen, overrule) {
     :other_picture => leave(name, "not copied: the spare has a different picture")
     :other_caption(caption) => leave(name, "not copied: the spare has the caption {quote(caption)}")
     :up_to_date => {
@@ -89,7 +100,7 @@ fn update(
       totals.up_to_date += 1
       :fine
     }
-    :replace(need, _) => {
+    :replace(need, dropped) => {
       interim = comparing.interim_record(stored, seen.caption, original.caption)
       replacing.copy_master(spare, name, was, source, original, interim) catch NoGoodCopy(lost) {
         // It has decayed since it was checked.
@@ -98,6 +109,10 @@ fn update(
       }
 
       report.line(name, "copied: {need.message}")
+      if dropped is some(caption) {
+        report.line(name, "dropped the spare's caption {quote(caption)}")
+      }
+
       totals.copied += 1
       :fine
     }

@@ -251,3 +251,39 @@ test "a spare is started, keeps its master through a swap, and is healed" with s
     expect contents("s/d.scan") == master_bytes("pixels of Delft", 2, "Gezicht op Delft")
   })
 }
+
+test "--overrule drops the caption of a master that's named, and prints it" with scenarios {
+  with_spare(() => {
+    expect run_command("s edit a.scan Leiden").exit_code == 0
+    if each(false, true) { expect recaption("edit a.scan Gouda").exit_code == 0 }
+    is_damaged = each(false, true)
+    if is_damaged { decay("s/a.scan", each(block(0), -1)) }
+    before = files("s")
+    wrong = refreshed("--overrule")
+    expect wrong.exit_code == 2 and wrong.stdout == "" and files("s") == before
+    expect wrong.stderr.contains("--overrule needs named masters")
+
+    expect refreshed("--overrule a.scan") == printed(0, [
+      "a.scan: copied: the spare's was {if is_damaged { "damaged" } else { "out of date" }}",
+      `a.scan: dropped the spare's caption "Leiden" (revision 3)`,
+      "1 master checked, 0 up to date, 1 copied",
+    ])
+
+    expect files("s") == files("c")
+  })
+}
+
+test "--overrule changes no other rule" with scenarios {
+  with_spare(() => {
+    expect recaption("edit a.scan Gouda").exit_code == 0
+    expect refreshed("--overrule a.scan") == printed(0, [
+      "a.scan: copied: the spare's was out of date",
+      "1 master checked, 0 up to date, 1 copied",
+    ])
+
+    write_file("s/a.scan", master_bytes("another scan", 9, "Leiden"))
+    expect_left(["not copied: the spare has a different picture"], "--overrule a.scan")
+    decay("c/a.scan", block(2))
+    expect_left(["damage: picture block 2", "not copied: it isn't sound"], "--overrule a.scan")
+  })
+}
