@@ -57,9 +57,19 @@ fn refresh_master(
   edit totals: Totals,
 ) -> Outcome {
   drafts.remove_abandoned(spare, name)
-  (stored, file) = auditing.open_together(collection, name)
-  mismatches = auditing.compare(stored, file)
-  _lock = spare.lock()
+
+  // The picture is read before the spare is locked, so that commands there get their turns.
+  was = replacing.stamp(collection, name)
+  (first_stored, first_file) = auditing.open_together(collection, name)
+  first_mismatches = auditing.compare(first_stored, first_file)
+
+  // What's copied is the master as it is once the spare is locked, or a refresh that had to wait
+  // could undo a later one.
+  (_spare_lock, collection_lock) = lock_both(spare, collection)
+  (stored, file) = (records.load(collection, name), master.open_if_present(collection, name))
+  _ = take collection_lock
+  is_unchanged = stored == first_stored and replacing.stamp(collection, name) == was
+  mismatches = if is_unchanged { first_mismatches } else { auditing.compare(stored, file) }
 
   if stored is :absent and file is none {
     if not spares.has(spare, name) { fail collection.error(name, :missing) }
@@ -73,6 +83,23 @@ fn refresh_master(
 
   totals.checked += 1
   leave_unsound(name, mismatches)
+}
+
+// Returns the spare's lock, and a shared one on the collection. It never waits long for one while
+// it has the other, since a refresh in the opposite direction may be doing the same. The wait is
+// random so that two of those don't keep giving way together.
+fn lock_both(spare: io.Folder, collection: io.Folder) -> (io.Lock, io.Lock) {
+  loop {
+    spare_lock = spare.lock()
+    wait = 1ms * Random.below(20)
+    collection_lock = collection.lock(wait, shared: true) catch io.Error { reason: :busy, .. } {
+      _ = take spare_lock
+      _waited_for = collection.lock(shared: true)
+      continue
+    }
+
+    return (spare_lock, collection_lock)
+  }
 }
 
 // `source` has been found to be just as `original` says. The caller holds the spare's lock.

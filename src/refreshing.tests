@@ -1,6 +1,9 @@
 import file_details
+import io
+import sim
+import tasks
 import server/scenarios {
-  CommandResult, main_host, read_file_bytes, remove_file, run_command, write_file,
+  CommandResult, check_concurrent, main_host, read_file_bytes, remove_file, run_command, write_file,
 }
 import ./museum {
   back_up, block, complained, contents, decay, leave_intention, make_folder, master_bytes, picture,
@@ -285,5 +288,101 @@ test "--overrule changes no other rule" with scenarios {
     expect_left(["not copied: the spare has a different picture"], "--overrule a.scan")
     decay("c/a.scan", block(2))
     expect_left(["damage: picture block 2", "not copied: it isn't sound"], "--overrule a.scan")
+  })
+}
+
+test "a refresh and a command on either folder act as if they took turns" with scenarios {
+  set_time_limit(120s)
+  with_spare(() => {
+    expect recaption("edit a.scan Gouda").exit_code == 0
+    ours = "s refresh --from c"
+    other = each(
+      ours,
+      "c refresh --from s",
+      "c edit a.scan Leiden",
+      "s edit a.scan Leiden",
+      "s audit",
+      "s repair --spare c",
+    )
+
+    if each(false, true) { check_concurrent(ours, other) } else { check_concurrent(other, ours) }
+  })
+}
+
+test "refreshes in opposite directions don't hang, and don't exchange captions" with scenarios {
+  with_spare(() => {
+    expect recaption("edit a.scan Gouda").exit_code == 0
+    (there, back) = simulate(
+      only: [],
+      () => tasks.all(
+        () => refreshed("--overrule a.scan"),
+        () => recaption("refresh --from s --overrule a.scan"),
+      ),
+    )
+
+    expect there.exit_code == 0 and back.exit_code == 0 and files("s") == files("c")
+  })
+}
+
+test "an edit goes ahead while a refresh waits for the spare, and is then copied" with scenarios {
+  with_spare(() => {
+    (result, _) = tasks.all(
+      () => {
+        _ = tasks.sleep(1s)
+        refreshed()
+      },
+      () => main_host().run_function(() => {
+        _lock = io.lock("s/")
+        _ = tasks.sleep(2s)
+        expect recaption("edit a.scan Gouda").exit_code == 0
+      }),
+    )
+
+    expect result.exit_code == 0 and files("s") == files("c")
+  })
+}
+
+const max_operations = 300
+
+// Calls `meanwhile` before one of the file operations of a refresh.
+fn refresh_around(meanwhile: concurrent fn()) -> CommandResult {
+  operation = each(1..=max_operations)
+  (result, paused) = sim.pause_at_file_operation(operation, 5s, () => refreshed(), _ => meanwhile())
+  if operation == max_operations { expect paused is none }
+  result
+}
+
+test "an edit doesn't wait for a picture that's being copied" with scenarios {
+  with_spare(() => {
+    decay("s/a.scan", block(1))
+    result = refresh_around(() => {
+      if read_file_bytes("s/.recaption-draft") is none { return }
+      start = Clock.monotonic()
+      expect recaption("edit a.scan Gouda").exit_code == 0 and Clock.monotonic() - start < 1s
+    })
+
+    expect result.exit_code == 0 and run_command("s audit").exit_code == 0
+    expect contents("s/a.scan") == master_bytes(picture, 2, "Delft")
+  })
+}
+
+test "a block that decays during a refresh isn't copied" with scenarios {
+  with_spare(() => {
+    expect recaption("edit a.scan Gouda").exit_code == 0
+    (before, sound) = (files("s"), files("c"))
+    result =
+      refresh_around(() => main_host().edit_disk(disk => { disk.files["c/a.scan"][block(2)] ^= 1 }))
+
+    if result.exit_code == 0 {
+      expect files("s") == sound
+      return
+    }
+
+    expect files("s") == before and read_file_bytes("s/.recaption-draft") is none
+    expect result == printed(1, [
+      "a.scan: damage: picture block 2",
+      "a.scan: not copied: it isn't sound",
+      "1 master checked, 0 up to date, 0 copied",
+    ])
   })
 }
