@@ -3,7 +3,9 @@
 import io
 import sha256
 import sim
-import server/scenarios { main_host, power_loss, read_file_bytes, remove_file, write_file }
+import server/scenarios {
+  main_host, power_loss, read_file_bytes, remove_file, run_command, write_file,
+}
 import ./container { Caption, Header }
 import ./museum { block, master_bytes, picture, recaption, with_master }
 import ./record { Checksums, Record }
@@ -34,6 +36,8 @@ type Event =
   | repair(is_named: Bool)
   | stop_edit(Town, Stop)
   | stop_repair(Stop, is_named: Bool)
+  | refresh(Spare, overrule: Bool)
+  | stop_refresh(Spare, Stop, overrule: Bool)
 
 data Version { revision: u64, text: Text }
 
@@ -254,6 +258,40 @@ fn Model.edit_caption(edit self, town: Town) -> Int {
   0
 }
 
+fn Version.quoted(self) -> Text { "\"{@text}\" (revision {@revision})" }
+
+// Returns the exit code, and the lines about the master that aren't the audit's.
+fn Model.refresh(edit self, spare: Spare, overrule: Bool) -> (Int, List<Text>) {
+  if @own.is_gone() { return (2, []) }
+  if not @own.classes().is_empty() { return (1, ["not copied: it isn't sound"]) }
+
+  version = @own.valid_caption() else panic("no caption")
+  theirs = copy @spares[Int(spare)]
+  rival = first_highest([theirs.valid_caption(), theirs.entry()?.version].filter(found => {
+    found is some(other) and other != version and other.revision >= version.revision
+  }))
+
+  if rival is some(other) and not overrule {
+    return (1, ["not copied: the spare has the caption {other.quoted()}"])
+  }
+
+  passes = not theirs.is_gone() and theirs.classes().is_empty()
+  if passes and theirs.valid_caption() == version { return (0, []) }
+
+  @spares[Int(spare)] = @own
+  reason: Str = if theirs.is_gone() {
+    "it's new"
+  } else if theirs.classes().has("damage") {
+    "the spare's was damaged"
+  } else {
+    "the spare's was out of date"
+  }
+
+  var lines: List<Text> = ["copied: {reason}"]
+  if rival is some(other) { lines.push("dropped the spare's caption {other.quoted()}") }
+  (0, lines)
+}
+
 fn Model.interrupt_edit(edit self, town: Town, is_renamed: Bool) {
   (some(scan), some(entry)) = (@own.file, @own.entry()) else return
   if not @own.can_edit() { return }
@@ -297,20 +335,25 @@ fn repair_command(is_named: Bool) -> Str {
   if is_named { "repair --spare s --spare t a.scan" } else { "repair --spare s --spare t" }
 }
 
+fn Model.refresh_command(self, spare: Spare, overrule: Bool) -> Text {
+  start = if @spares[Int(spare)].is_gone() { "--new" } else { "" }
+  "refresh --from c {start} {if overrule { "--overrule a.scan" } else { "" }}"
+}
+
 // No command here has more file operations than this.
 const max_operations = 200
 
 // Stops a command before one of its file operations. Returns false if it had ended by then.
-fn stop_at(operation: Int, stop: Stop, command: Str) -> Bool {
+fn stop_at(operation: Int, stop: Stop, command: Str, folder: Str = "c") -> Bool {
   // An earlier kill may have left changes that a power cut would undo too.
   if stop == :power_cut {
-    main_host().run_function(() => io.sync_tree("c") catch e { panic("{e}") })
+    main_host().run_function(() => io.sync_tree("./{folder}") catch e { panic("{e}") })
   }
 
   (_, stopped) = sim.pause_at_file_operation(
     operation,
     1m,
-    () => recaption(command),
+    () => run_command("{folder} {command}"),
     caller => if stop == :kill { sim.kill(caller) } else { power_loss() },
   )
 
@@ -350,7 +393,7 @@ fn Model.check_losses(self, output: Str) {
 
   latest = before.valid_caption() else before.entry()?.version
   for version in [latest, intended].filter_map(found => found) {
-    expect kept.has(version) or output.contains("\"{version.text}\" (revision {version.revision})")
+    expect kept.has(version) or output.contains(version.quoted())
   }
 }
 
@@ -364,7 +407,7 @@ fn Model.check_mention(self, output: Str) {
       and @own.classes().is_empty()
       and (@highest_in_spares(), @own.valid_caption()) is (some(highest), some(kept))
       and highest.revision > kept.revision {
-    quoted = "\"{highest.text}\" (revision {highest.revision})"
+    quoted = highest.quoted()
     expect lines[lines.size - 2] == "a.scan: kept its own caption, though a spare has {quoted}"
     expect mentions == 1
   } else {
@@ -377,6 +420,54 @@ fn Model.find_stage(edit self) {
   stage = @stages.first_where(stage => stage.is_in("c"))
   expect stage is not none
   @own = stage else @own
+}
+
+fn Model.check_refresh(edit self, spare: Spare, overrule: Bool, command: Str) {
+  audit = recaption("audit").stdout
+  result = run_command("{spare.name} {command}")
+  (exit_code, lines) = @refresh(spare, overrule)
+  expect result.exit_code == exit_code
+  expect result.stdout.lines().filter_map(line => line.strip_prefix("a.scan: ")).join("\n")
+    == (
+      audit.lines().filter_map(line => line.strip_prefix("a.scan: ")).map(line => "{line}") + lines
+    ).join("\n")
+}
+
+// Returns the audit's lines about damage and outside changes.
+fn blame_in(folder: Str) -> List<Text> {
+  audit = run_command("{folder} audit").stdout
+  audit.lines()
+    .filter(line => line.contains(": damage: ") or line.contains(": outside caption change: "))
+    .map(line => "{line}")
+}
+
+fn version_of(caption: Caption) -> Version {
+  Version { revision: caption.revision, text: caption.text.utf8_lossy() }
+}
+
+fn filing_in(folder: Str) -> Filing {
+  bytes = read_file_bytes("{folder}/.recaption/a.scan") else return :lost
+  saved = record.decode(bytes) catch _ { return :decayed }
+  :valid(Entry {
+    version: version_of(saved.caption),
+    intended: saved.intended.map(caption => version_of(caption)),
+    is_one_block: saved.picture.blocks.size == 1,
+  })
+}
+
+// Calls `stop`, which runs a part of a refresh. The spare then has the old file or the new one, and
+// its audit blames nothing new. The model goes on from whichever record it has.
+fn Model.check_stopped_refresh(edit self, spare: Spare, overrule: Bool, stop: fn()) {
+  before = copy @spares[Int(spare)]
+  blamed = blame_in(spare.name)
+  _ = @refresh(spare, overrule)
+  stop()
+  expect blame_in(spare.name).all(line => blamed.has(line))
+
+  edit holding = @spares[Int(spare)]
+  holding.filing = filing_in(spare.name)
+  if not holding.is_in(spare.name) { holding.file = before.file }
+  expect holding.is_in(spare.name)
 }
 
 // Applies the event to the model and to the machine.
@@ -399,6 +490,13 @@ fn Model.play(edit self, event: Event) {
       _ = @repair(is_named)
       if stop_at(1 + Sim.below(max_operations), stop, repair_command(is_named)) { @find_stage() }
     }
+    :refresh(spare, overrule) => @check_refresh(spare, overrule, @refresh_command(spare, overrule))
+    :stop_refresh(spare, stop, overrule) => {
+      command = @refresh_command(spare, overrule)
+      @check_stopped_refresh(spare, overrule, () => {
+        _ = stop_at(1 + Sim.below(max_operations), stop, command, spare.name)
+      })
+    }
     :interrupt_edit(town, is_renamed) => @interrupt_edit(town, is_renamed)
     :suffer(mishap) => @own.suffer(mishap)
     :suffer_in_spare(spare, mishap) => @spares[Int(spare)].suffer(mishap)
@@ -407,7 +505,8 @@ fn Model.play(edit self, event: Event) {
   }
 
   is_command = event is :edit_caption(_) | :repair(_) | :stop_edit(_, _) | :stop_repair(_, _)
-  if is_command { @check_blame() } else { @write() }
+  is_refresh = event is :refresh(_, _) | :stop_refresh(_, _, _)
+  if is_command { @check_blame() } else if not is_refresh { @write() }
   if event is :repair(_) | :stop_repair(_, _) { @check_intrusions() }
   @check()
 }
@@ -483,5 +582,109 @@ test "wherever a repair is stopped, the next one ends as it would have" with sce
     model.play(:repair(is_named))
     power_loss()
     expect unstopped.is_in("c")
+  })
+}
+
+test "a refresh after any loss in the spare matches the model" with scenarios {
+  set_time_limit(120s)
+  with_master(() => {
+    var history = List<Event>()
+    if each(false, true) { history.push(:edit_caption(:gouda)) }
+    if each(false, true) { history.push(:suffer_in_spare(:s, :change_outside(:leiden))) }
+    for mishap in each_loss() { history.push(:suffer_in_spare(:s, mishap)) }
+    _ = model_after(history + [Event.refresh(:s, each(false, true))])
+  })
+}
+
+// Between them, these take a refresh of the spare s down each of its paths. The last four leave it
+// with a caption that has to be overruled.
+const stale_spares: List<List<Event>> = [
+  [:edit_caption(:gouda)],
+  [:suffer_in_spare(:s, :lose_file), :suffer_in_spare(:s, :lose_record)],
+  [:suffer_in_spare(:s, :decay_block(1))],
+  [:edit_caption(:gouda), :suffer_in_spare(:s, :lose_file)],
+  [:suffer_in_spare(:s, :lose_file), :suffer_in_spare(:s, :decay_record)],
+  [:suffer_in_spare(:s, :decay_block(1)), :suffer_in_spare(:s, :lose_record)],
+  [
+    :edit_caption(:gouda),
+    :suffer(:lose_record),
+    :repair(false),
+    :suffer_in_spare(:s, :decay_block(1)),
+  ],
+  [:interrupt_edit(:gouda, true), :back_up(:s, true), :edit_caption(:leiden)],
+  [:edit_caption(:gouda), :back_up(:s, false)],
+  [:edit_caption(:gouda), :suffer_in_spare(:s, :change_outside(:leiden))],
+  [:back_up(:t, true), :edit_caption(:gouda), :back_up(:s, true), :put_back(:t, true)],
+  [
+    :back_up(:t, true),
+    :edit_caption(:gouda),
+    :back_up(:s, true),
+    :put_back(:t, true),
+    :edit_caption(:leiden),
+  ],
+  [
+    :back_up(:t, true),
+    :edit_caption(:gouda),
+    :back_up(:s, true),
+    :put_back(:t, true),
+    :suffer_in_spare(:s, :lose_file),
+  ],
+]
+
+// Calls `stop` with the command that refreshes a stale spare, and then runs that command again.
+fn finish_stopped_refresh(stop: fn(Str)) {
+  at = each(0..stale_spares.size)
+  overrule = at >= stale_spares.size - 4
+  var model = model_after(stale_spares[at])
+  command = model.refresh_command(:s, overrule)
+  model.check_stopped_refresh(:s, overrule, () => stop(command))
+  model.check_refresh(:s, overrule, command)
+  main_host().edit_disk(disk => disk.restart(0))  // This seed loses all that wasn't synced.
+  expect model.own.is_in("c") and model.own.is_in("s")
+  expect read_file_bytes("s/.recaption-draft") is none
+}
+
+test "wherever a refresh is stopped, the next one finishes the job" with scenarios {
+  set_time_limit(240s)
+  with_master(() => finish_stopped_refresh(command => {
+    operation = each(1..=max_operations)
+    if stop_at(operation, each(Stop.all), command, "s") { expect operation < max_operations }
+  }))
+}
+
+test "whatever fails during two refreshes, the next one finishes the job" with scenarios {
+  set_time_limit(240s)
+  with_master(() => finish_stopped_refresh(command => simulate(() => {
+    for _ in 0..2 { _ = run_command("s {command}") }
+  })))
+}
+
+test "a power cut doesn't take back the record that a killed refresh left for the next"
+    with scenarios {
+  set_time_limit(240s)
+  with_master(() => {
+    overrule = each(false, true)
+    var model = model_after(stale_spares[if overrule { stale_spares.size - 2 } else { 0 }])
+    command = model.refresh_command(:s, overrule)
+    before = copy model.spares[0]
+
+    // The kill comes as soon as the record has changed, and so before that's synced.
+    var operation = 1
+    while before.is_in("s") {
+      expect stop_at(operation, :kill, command, "s")
+      operation += 1
+    }
+
+    _ = sim.pause_at_file_operation(
+      each(1..=max_operations),
+      1m,
+      () => run_command("s {command}"),
+      caller => sim.kill(caller),
+    )
+
+    // The file's name reaches the disk, and nothing else that wasn't synced does.
+    main_host().run_function(() => io.sync("s") catch e { panic("{e}") })
+    main_host().edit_disk(disk => disk.restart(0))
+    expect blame_in("s").is_empty()
   })
 }
