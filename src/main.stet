@@ -90,6 +90,10 @@ fn run(options: Options) -> Outcome {
     any auditing.audit(_, asked) returned outcome { asked == chosen and outcome == result }
   }
 
+  claim if succeeds and options.command is :refresh(_) and result == :fine {
+    refreshing.refresh returned :fine
+  }
+
   folder = options.folder.path()
   match options.command {
     :pack(name, picture, caption) => {
@@ -134,6 +138,10 @@ fn run(options: Options) -> Outcome {
 pub fn main() -> u8 {
   claim every auditing.audit(_, _) returned outcome { (result == 0) == (outcome == :fine) }
   claim if result == 0 { auditing.audit never failed }
+  claim if result == 0 {
+    refreshing.refresh never failed
+      and every refreshing.refresh returned outcome { outcome == :fine }
+  }
 
   options = cli.read<Options>("recaption") catch e { return cli.report(e) }
   outcome = run(options) catch e { report.failure(e) }

@@ -46,6 +46,9 @@ pub fn save(collection: io.Folder, name: Name, next: Record) {
 
 // The record stays gone after a power cut, even if it was an earlier run that removed it.
 pub fn remove(collection: io.Folder, name: Name) {
+  claim before io.Folder.remove(_, path, _) { path == names.record(name) }
+  claim never uses files except [files.read, io.Folder.remove, io.Folder.sync]
+
   path = names.record(name)
   if collection.exists(path) { collection.remove(path, durable: false) }
   collection.sync(names.parent(path))

@@ -23,6 +23,24 @@ pub fn refresh(
   is_new: Bool,
   overrule: Bool,
 ) -> Outcome {
+  // All that it writes, it writes in the spare.
+  claim before replacing.copy_master(folder, _, _, _, _, _) { folder.name == spare.name }
+  claim before drafts.remove_abandoned(folder, _) { folder.name == spare.name }
+  claim never uses files except [
+    files.read,
+    io.Folder.lock,
+    io.Folder.sync,
+    drafts.remove_abandoned,
+    replacing.copy_master,
+  ]
+
+  // It passes only if it listed both folders, and all that either has passed.
+  claim if succeeds and result == :fine {
+    any masters_in_either(_, _, asked, _) returned listed {
+      asked == chosen and refresh_each(masters: listed) returned :fine
+    }
+  }
+
   // Either disk may not be mounted.
   if not listing.has_masters(collection) { return report.no_masters() }
   if not is_new and not listing.has_masters(spare) {
@@ -30,14 +48,51 @@ pub fn refresh(
     return :failed
   }
 
-  var worst = Outcome.fine, totals = Totals {}
+  var worst = Outcome.fine
+  masters = masters_in_either(spare, collection, chosen, edit worst)
+  worst.or_worse(refresh_each(spare, collection, masters, overrule))
+}
+
+fn masters_in_either(
+  spare: io.Folder,
+  collection: io.Folder,
+  chosen: [Name],
+  edit worst: Outcome,
+) -> List<Name> {
+  claim if succeeds {
+    has_all_of(result, collection.name, chosen) and has_all_of(result, spare.name, chosen)
+  }
+
   var masters = listing.masters_to_handle(collection, chosen, edit worst)
   masters.append(listing.masters_to_handle(spare, chosen, edit worst))
   masters.sort()
   masters.dedup()
-  for name in masters {
+  masters
+}
+
+spec fn has_all_of(masters: [Name], folder_name: Str, chosen: [Name]) -> Bool {
+  any listing.masters_to_handle(folder, asked, _) returned listed {
+    folder.name == folder_name and asked == chosen and every name in listed { masters.has(name) }
+  }
+}
+
+fn refresh_each(
+  spare: io.Folder,
+  collection: io.Folder,
+  masters: [Name],
+  overrule: Bool,
+) -> Outcome {
+  claim every name in masters { refresh_master(name: name) called }
+  claim if result == :fine { have_all_passed() }
+
+  var worst = Outcome.fine, totals = Totals {}
+  for at, name in masters {
+    invariant every done in 0..at { refresh_master(name: masters[done]) called }
+    invariant if worst == :fine { have_all_passed() }
+
     outcome = refresh_master(spare, collection, name, overrule, edit totals) catch e {
-      report.failure(e)
+      worst = worst.or_worse(report.failure(e))
+      continue
     }
 
     worst = worst.or_worse(outcome)
@@ -49,6 +104,11 @@ pub fn refresh(
   worst
 }
 
+spec fn have_all_passed() -> Bool {
+  refresh_master never failed
+    and every refresh_master(_, _, _, _, _) returned outcome { outcome == :fine }
+}
+
 fn refresh_master(
   spare: io.Folder,
   collection: io.Folder,
@@ -56,6 +116,18 @@ fn refresh_master(
   overrule: Bool,
   edit totals: Totals,
 ) -> Outcome {
+  // Only a master that was seen to be sound gets as far as the spare's copy, or passes.
+  claim if succeeds and result == :fine { update(name: name) returned :fine }
+  claim before update(_, _, original, _, _, _) {
+    original.intended is none
+      and any records.load(folder, asked) returned stored {
+        folder.name == collection.name and asked == name and stored == :valid(original)
+      }
+      and any master.observe(_, picture) returned seen {
+        picture == original.picture and evidence.holds_exactly(seen, original.caption)
+      }
+  }
+
   drafts.remove_abandoned(spare, name)
 
   // The picture is read before the spare is locked, so that commands there get their turns.
@@ -111,6 +183,25 @@ fn update(
   overrule: Bool,
   edit totals: Totals,
 ) -> Outcome {
+  // The spare's copy is replaced only as `decide` and `interim_record` say, from what's there now.
+  claim before replacing.copy_master(_, copied, _, _, next, interim) {
+    copied == name and next == original and any records.load(folder, asked) returned stored {
+      folder.name == spare.name and asked == name and any master.observe(_, _) returned seen {
+        comparing.decide(original, stored, seen, overrule) is :replace(_, _)
+          and interim == comparing.interim_record(stored, seen.caption, original.caption)
+      }
+    }
+  }
+
+  // It passes only if the spare's copy was just written, or was seen to be sound and the same.
+  claim if succeeds and result == :fine {
+    replacing.copy_master returned _ or any records.load(folder, asked) returned stored {
+      folder.name == spare.name and asked == name and any master.observe(_, picture) returned seen {
+        picture == stored.record()?.picture and comparing.is_same(original, stored, seen)
+      }
+    }
+  }
+
   was = replacing.stamp(spare, name)
   stored = records.load(spare, name)
   picture = stored.record()?.picture else original.picture

@@ -91,6 +91,59 @@ pub fn copy_master(
   original: Record,
   interim: Stored,
 ) {
+  // The file is replaced by a whole, synced draft, once the interim record is in place.
+  claim before io.Folder.rename(folder, from, to, _, _) {
+    folder.name == spare.name
+      and from == names.draft(name)
+      and to == name
+      and write_master(picture: original.picture, caption: original.caption) returned _
+      and io.File.sync returned _
+      and match interim {
+        :valid(saved) => records.save(name: name, next: saved) returned _
+        :absent => records.remove(name: name) returned _
+        :decayed => true
+      }
+  }
+
+  claim before io.File.sync(_) { write_master returned _ }
+  claim never uses io.File.add except [write_master]
+  claim write_master.calls.size <= 1
+  claim before write_master(draft, _, _, _) {
+    any io.Folder.create_new(path: path) returned made {
+      path == names.draft(name) and made.name == draft.name
+    }
+  }
+
+  // The record is touched only once every block has been found, and is the collection's at the end.
+  claim before records.remove(_, _) { interim is :absent and write_master returned _ }
+  claim before records.save(_, _, next) {
+    write_master returned _
+      and if io.Folder.rename returned _ { next == original } else { interim == :valid(next) }
+  }
+
+  claim if succeeds {
+    io.Folder.rename returned _
+      and after io.Folder.rename returned _ { records.save(name: name, next: original) returned _ }
+  }
+
+  // It changes nothing but the draft, the record and, by that rename, the master.
+  claim before io.Folder.remove(_, path, _) {
+    path == names.draft(name) or path == names.record(name)
+  }
+
+  claim never uses files except [
+    files.read,
+    io.Folder.lock,
+    io.Folder.make_folders,
+    io.Folder.remove,
+    io.Folder.create_new,
+    io.File.add,
+    io.File.sync,
+    records.save,
+    io.Folder.rename,
+    io.Folder.sync,
+  ]
+
   swap_in(spare, name, was, [take source], original.picture, original.caption, () => {
     // This is done even if it changes nothing, since a run that was stopped may not have synced it.
     match interim {
