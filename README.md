@@ -6,16 +6,17 @@ that an interrupted edit is never confused with damage.
 Build it with `stet build`, which writes tmp/main, and install that as `recaption`. It's for Linux.
 
 ```sh
-mkdir scans && head -c 3000000 /dev/urandom > picture.raw
+mkdir scans spare && head -c 3000000 /dev/urandom > picture.raw
 recaption scans pack delft.scan picture.raw 'Untitled'   # make a master
 recaption scans enroll                                   # record its block checksums
-cp -a scans spare
+recaption spare refresh --from scans --new               # start a spare
 recaption scans edit delft.scan 'Gezicht op Delft'
 
 printf decay | dd of=scans/delft.scan bs=1 seek=2000000 conv=notrunc status=none
 recaption scans audit                   # delft.scan: damage: picture block 1
 recaption scans repair --spare spare    # takes that block from the older copy
 recaption scans show delft.scan         # Gezicht op Delft
+recaption spare refresh --from scans    # delft.scan: copied: the spare's was out of date
 ```
 
 `enroll`, `audit` and `repair` cover the folder and those below it, or just the masters that you
@@ -42,7 +43,36 @@ An edit copies the master to a draft, checking each block against the record. It
 caption that it intends, renames the draft over the master, and marks the edit as done. Each step
 is on the disk before the next begins. Records are kept in the folder's `.recaption`.
 
+## Refreshing a spare
+`recaption SPARE refresh --from COLLECTION [--new] [--overrule] [MASTERS...]` copies sound masters
+to a spare, with their records, and writes nowhere else. It covers the masters that you name, or all
+that either folder has. A spare that was made by `cp -a` works too. Each master gets the first of
+these that fits, and the first four leave the spare's copy alone and exit with 1.
+
+| It says | When |
+|-|-|
+| only in the spare | the collection has neither its file nor its record |
+| not copied: it isn't sound | it fails the collection's audit, whose lines come first |
+| not copied: the spare has a different picture | the spare's file or valid record is of another picture |
+| not copied: the spare has the caption "TEXT" (revision N) | the spare's file or record has a different caption, whose revision isn't lower |
+| nothing | the spare's copy would pass an audit there, with the same caption |
+| copied: it's new | the spare has no file or record of it |
+| copied: the spare's was damaged | an audit there would say damage |
+| copied: the spare's was out of date | otherwise |
+
+`--overrule` replaces the spare's caption anyway, and prints the one that it dropped. It needs named
+masters. Since a disk may not be mounted, a refresh writes nothing and exits with 2 if the
+collection has no masters, or if the spare has none and `--new` isn't given.
+
+A refresh that's stopped can leave an interrupted edit or an unrecorded master in the spare. Run it
+again to finish.
+
 ## Limits
+- Only revisions guard against swapping a refresh's two folders by mistake. A swapped refresh leaves
+  a caption alone if its revision isn't lower than the spare's. Otherwise it replaces it, even if it
+  was written later, and it brings back masters that were retired.
+- A refresh takes each master as it is when its turn comes. An edit after that isn't kept waiting,
+  and is left for the next refresh.
 - Revisions only count edits, so between spares the highest may not be the latest. That matters
   when a master has no valid caption left, in its file or its record, and gets the spares' highest.
 - An audit reads through the system's cache, so it can miss decay under a file that's cached. To
@@ -68,15 +98,15 @@ calls do what they say. Those about what a file holds also take it that the file
 while it's read.
 
 Proved:
-- **Pictures.** The file that an edit or a repair writes is the recorded header, then blocks that
-  each match their recorded checksum, in order, and then the caption. No other code replaces a
-  master, and `pack` only takes a name that's free.
+- **Pictures.** The file that an edit, a repair or a refresh writes is the recorded header, then
+  blocks that each match their recorded checksum, in order, and then the caption. No other code
+  replaces a master, and `pack` only takes a name that's free.
 - **Checksums.** Every checksum that any command saves was either taken from pixels that match their
   header's digest, or read from an existing record, which may be a spare's. An edit saves none but
   those that it loaded.
-- **Order.** A master is replaced only after its draft was synced and its record was saved, and an
-  edit is marked as done only after that. A record is saved only after its master and the folders
-  above it were synced.
+- **Order.** A master is replaced only after its draft was synced. An edit or a repair also saves
+  its record first, and an edit is marked as done only after that. A record is saved only after its
+  master and the folders above it were synced.
 - **Reading.** A master is seen as undamaged just if it is, byte for byte, the recorded header and
   blocks and then a valid caption, though a failed read can count as damage too. Damage elsewhere
   doesn't hide a valid caption, unless the file is a master of another picture.
@@ -96,6 +126,14 @@ Proved:
   record's, and the other isn't newer. It rebuilds only a record that's lost or decayed, and gives
   it the file's caption if that's valid. Otherwise it takes one from the spares, and none of theirs
   is newer.
+- **A refresh** writes only in the spare, and copies only a master that it has seen to be sound. It
+  replaces nothing that it takes for another picture, and without `--overrule` no different caption
+  whose revision isn't lower. It exits with 0 only if it saw each master that it listed in either
+  folder, or was given, to be sound, and either copied it or saw the spare's to be sound and the
+  same.
+- **A stopped refresh.** It touches the spare's record only once the whole draft is written. While
+  the file is replaced, the spare has its own checksums or no valid record, and neither file is an
+  outside change unless the old one was, with that caption. The collection's record comes last.
 
 Only tested:
 - That the formats' bytes are as laid out above, that a record reads back, and that a damaged one is
@@ -108,12 +146,16 @@ Only tested:
 - That a sound master is enrolled and edited, that `repair` mends all that it can and exits as it
   should, and that a record is rebuilt only from a spare of the same picture.
 - That a master with no file and no record comes back just if it's named.
-- That a spare never changes. It's opened only for reading, and each run checks that it doesn't
-  overlap the collection. The limits in package.stet also refuse, as the program runs, any write
-  outside the collection.
+- That a repair never changes a spare. It's opened only for reading, and each run checks that it
+  doesn't overlap the collection. The limits in package.stet also refuse, as the program runs, any
+  write outside the folder that's named first.
+- That a refresh reads each file from the right folder, notices a master that changed while it
+  waited, copies all that it should, names the file's caption at a tie, and refuses an empty folder.
 - Whole commands, by damaging each byte of a master in turn, and by comparing random histories with
-  a model. Those have two spares, lost and damaged files and records, and stopped edits and repairs.
+  a model. Those have two spares, lost and damaged files and records, and stopped edits, repairs and
+  refreshes.
 - Locks, kills, power cuts, failing disks and commands at the same time, on a simulated machine.
   That includes commands on a folder and on its subfolder, and a power cut after a kill and a second
-  run. Fourteen kinds of repair are stopped at each file operation. The built program is also killed
-  at each write, sync and rename of an edit and of three repairs.
+  run. Fourteen kinds of repair and thirteen of refresh are stopped at each file operation. The
+  built program is also killed at each write, sync and rename of an edit, three repairs and four
+  refreshes.
