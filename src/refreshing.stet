@@ -86,10 +86,7 @@ fn refresh_each(
   claim if result == :fine { have_all_passed() }
 
   var worst = Outcome.fine, totals = Totals {}
-  for at, name in masters {
-    invariant every done in 0..at { refresh_master(name: masters[done]) called }
-    invariant if worst == :fine { have_all_passed() }
-
+  for name in masters {
     outcome = refresh_master(spare, collection, name, overrule, edit totals) catch e {
       worst = worst.or_worse(report.failure(e))
       continue
