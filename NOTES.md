@@ -83,7 +83,8 @@
   it can't write is counted. Both exit with 2, as does a named master that's in neither folder.
 - A block that decays between a refresh's check and its copy makes the master one that isn't sound.
 - A refresh that's stopped can leave an interrupted edit or an unrecorded master in the spare, and a
-  draft, which the next one removes.
+  draft, which the next one removes. If it had already dropped a caption by `--overrule`, the next
+  one doesn't print that.
 - A refresh has the spare's lock while it checks and replaces the spare's copy of a master. It has
   the collection's only to open that master, and never while it waits for the spare's.
 - An audit reads through the system's cache, with the limit that README.md gives.

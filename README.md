@@ -68,9 +68,9 @@ A refresh that's stopped can leave an interrupted edit or an unrecorded master i
 again to finish.
 
 ## Limits
-- Only revisions guard against swapping a refresh's two folders by mistake. A swapped refresh leaves
-  a caption alone if its revision isn't lower than the spare's. Otherwise it replaces it, even if it
-  was written later, and it brings back masters that were retired.
+- Only revisions guard against swapping a refresh's two folders by mistake. A swapped refresh
+  replaces the collection's caption if the spare's revision is higher, even if the collection's was
+  written later. It also brings back masters that were retired.
 - A refresh takes each master as it is when its turn comes. An edit after that isn't kept waiting,
   and is left for the next refresh.
 - Revisions only count edits, so between spares the highest may not be the latest. That matters

@@ -19,7 +19,7 @@ printf 'some rotten bytes' | dd of=c/maps/a.scan bs=1M seek=200 conv=notrunc sta
 grep -qx 'maps/a.scan: damage: picture block 199' report
 "$PROGRAM" c repair --spare s > /dev/null
 
-# Each refresh may come before the edit or after it. The one that's the wrong way round does no harm.
+# Each refresh may come before the edit or after it. The swapped one does no harm.
 "$PROGRAM" c edit maps/a.scan Gouda & edit=$!
 { "$PROGRAM" c refresh --from s > swapped || test $? = 1; } & swapped=$!
 "$PROGRAM" s refresh --from c > /dev/null

@@ -1,6 +1,6 @@
 #!/bin/sh
-# Kills a real refresh at each of its writes, syncs, renames and removals in turn. The spare then has
-# the old file or the new one, its audit blames nothing new, and the next refresh finishes the job.
+# Kills a real refresh at each of its writes, syncs, renames and removals in turn. The spare then
+# has the old file or the new one, its audit blames nothing new, and the next refresh finishes.
 set -eu
 
 if ! strace -o /dev/null true 2> /dev/null; then
