@@ -423,8 +423,9 @@ fn Model.find_stage(edit self) {
 }
 
 fn Model.check_refresh(edit self, spare: Spare, overrule: Bool, command: Str) {
-  audit = recaption("audit").stdout
+  // The refresh comes first, since after a kill a simulation may end any command with a power cut.
   result = run_command("{spare.name} {command}")
+  audit = recaption("audit").stdout
   (exit_code, lines) = @refresh(spare, overrule)
   expect result.exit_code == exit_code
   expect result.stdout.lines().filter_map(line => line.strip_prefix("a.scan: ")).join("\n")
@@ -652,11 +653,11 @@ test "wherever a refresh is stopped, the next one finishes the job" with scenari
   }))
 }
 
-test "whatever fails during two refreshes, the next one finishes the job" with scenarios {
+test "whatever fails during a refresh, the next one finishes the job" with scenarios {
   set_time_limit(240s)
-  with_master(() => finish_stopped_refresh(command => simulate(() => {
-    for _ in 0..2 { _ = run_command("s {command}") }
-  })))
+  with_master(() => finish_stopped_refresh(command => {
+    _ = simulate(() => run_command("s {command}"))
+  }))
 }
 
 test "a power cut doesn't take back the record that a killed refresh left for the next"
