@@ -1,10 +1,10 @@
 # Notes
 
 ## Open questions about the spec
-- **Should an edit that's made during a refresh change its exit code?** Here it doesn't. Edits can't
-  be kept waiting, so rule 10 holds for each master as it was when its turn came. An edit after that
-  counts as one made after the refresh, and the next refresh copies it. The alternative is a last
-  look at every master, with a line and an exit code that the ticket doesn't give.
+- **Should `enroll --block-size` refuse a master whose only mismatch is outside its pixels?** That's
+  a damaged header or caption, an outside change or an interrupted edit. Here it goes ahead, since
+  only rule 2 stands against the ticket. The record keeps its captions, so the audit goes on
+  reporting the mismatch. The alternative is to ask for a repair first, as `edit` does for most.
 
 ## Rules that must always hold
 1. Editing a caption never changes a byte of the picture.
@@ -23,7 +23,11 @@
    spare's audit shows no damage or outside change that wasn't there before, and running it again
    finishes the job.
 10. A refresh exits with 0 only if every master that it covers is sound, and the same, in both
-    folders.
+    folders. That holds for each master as it was at its turn: a later edit doesn't change the exit
+    code, and the next refresh copies it.
+11. Changing the block size never writes to a master's file.
+12. However a change of block size is stopped, each record has the old size or the new one, and
+    running it again finishes the job.
 
 ## Other rules that a user would notice
 - The container is the one in README.md. Its caption's checksum is what tells an outside change from
@@ -95,4 +99,9 @@
 - No symbolic link in a collection or a spare is followed, and `lost+found` is skipped.
 - Blocks are counted from 0. They're 1 MiB unless `enroll --block-size` says otherwise, up to 64
   MiB. A record that `repair` makes from a picture has blocks of 1 MiB.
+- `enroll --block-size N` also gives a record of another size new checksums, and changes nothing
+  else in it. Without the option, or if the record has that size, the master isn't checked.
+- A block size isn't changed unless the file still has the recorded picture's pixels, by rule 2.
+  Such a master is refused as damaged, with 1, and so is one whose record has decayed. One whose
+  file is missing, or is written while it's read, fails with 2.
 - A caption is kept byte for byte, whatever its encoding, and may be empty.
