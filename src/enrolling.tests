@@ -1,7 +1,9 @@
+import file_details
 import sha256
-import server/scenarios { read_file_bytes, write_file }
+import server/scenarios { main_host, read_file_bytes, remove_file, run_command, write_file }
 import ./museum {
-  complained, contents, decay, master_bytes, picture, printed, recaption, with_empty_collection,
+  back_up, block, complained, contents, decay, is_sound, leave_intention, master_bytes, picture,
+  printed, put_master, recaption, with_empty_collection, with_master,
 }
 
 test "enroll records each block and the caption, in every folder" with scenarios {
@@ -61,5 +63,153 @@ test "enrolling again doesn't replace a record" with scenarios {
     expect recaption("enroll") == printed(0, [])
     expect contents("c/.recaption/a.scan") == saved
     expect recaption("enroll b.scan") == complained(2, `"c/b.scan": no such file or folder`)
+  })
+}
+
+test "--block-size applies to enrolled masters too, but only if it's given" with scenarios {
+  with_empty_collection(() => {
+    write_file("p.raw", "0123456789".repeat(4))
+    expect recaption("pack a.scan p.raw Delft") == printed(0, [])
+    expect recaption("enroll") == printed(0, ["a.scan: enrolled"])
+    expect recaption("pack maps/b.scan p.raw Leiden") == printed(0, [])
+    expect recaption("enroll --block-size 16")
+      == printed(0, ["a.scan: block size changed from 1048576 to 16", "maps/b.scan: enrolled"])
+    expect recaption("enroll") == printed(0, [])
+    expect recaption("enroll --block-size 1048576 maps/b.scan")
+      == printed(0, ["maps/b.scan: block size changed from 16 to 1048576"])
+    expect recaption("enroll --block-size 16")
+      == printed(0, ["maps/b.scan: block size changed from 1048576 to 16"])
+
+    write_file("c/a.scan", "rubbish\n")
+    expect recaption("audit") == printed(1, [
+      "a.scan: damage: the header has changed",
+      "a.scan: damage: picture blocks 0-2",
+      "a.scan: damage: the caption fails its checksum",
+      "2 masters checked, 1 sound",
+    ])
+  })
+}
+
+test "--help says what --block-size does to enrolled masters" with scenarios {
+  with_empty_collection(() => {
+    help = recaption("enroll --help").stdout.words().list().join(" ")
+    expect help.contains("changes the block size of masters that are already enrolled")
+    expect help.contains("new ones get {record.default_block_size}")
+  })
+}
+
+fn files() -> (List<u8>?, List<u8>?) {
+  (read_file_bytes("c/a.scan"), read_file_bytes("c/.recaption/a.scan"))
+}
+
+// Expects a.scan to go from blocks of 4 bytes to this size, and nothing else about it to change.
+fn expect_changed(block_size: BlockSize) {
+  (file, audit) = (contents("c/a.scan"), recaption("audit"))
+  before = record.decode(contents("c/.recaption/a.scan"))
+  expect recaption("enroll --block-size {block_size}")
+    == printed(0, ["a.scan: block size changed from 4 to {block_size}"])
+
+  blocks = picture.bytes.chunks(block_size).map(pixels => sha256.sha256(pixels))
+  checksums = record.Checksums { header: before.picture.header, block_size, blocks }
+  expect record.decode(contents("c/.recaption/a.scan")) == Record { ..before, picture: checksums }
+  expect contents("c/a.scan") == file and recaption("audit") == audit
+}
+
+test "a read-only master gets a checksum for each block of the new size" with scenarios {
+  with_master(() => {
+    main_host().run_function(() => file_details.chmod("c/a.scan", 0o444))
+    expect_changed(each(1, 3, 7, 14, 15, 1 << 26))
+    expect is_sound()
+  })
+}
+
+test "a record that has the size already isn't rewritten, even if its master is damaged"
+    with scenarios {
+  with_master(() => {
+    if each(false, true) { decay("c/a.scan", block(1)) }
+    before = files()
+    main_host().run_function(() => file_details.chmod("c/.recaption", 0o555))
+    expect recaption("enroll --block-size 4") == printed(0, [])
+    expect files() == before
+  })
+}
+
+const damaged = "a.scan: it's damaged, so run repair first"
+
+test "a damaged pixel keeps the old block size, and no other damage is hidden" with scenarios {
+  with_master(() => {
+    at = each(0..contents("c/a.scan").size)
+    decay("c/a.scan", at)
+    if not (block(0) <= at < block(0) + picture.size) { return expect_changed(3) }
+
+    before = files()
+    expect recaption("enroll --block-size 3") == complained(1, damaged)
+    expect files() == before
+  })
+}
+
+test "a new block size doesn't accept another picture, or replace a decayed record" with scenarios {
+  with_master(() => {
+    if each(false, true) {
+      write_file("c/a.scan", master_bytes(each("", "AAAABBBBCCCCEE"), 2, "Delft"))
+    } else {
+      decay("c/.recaption/a.scan", 40)
+    }
+
+    before = files()
+    expect recaption("enroll") == printed(0, [])
+    expect recaption("enroll --block-size 3") == complained(1, damaged)
+    expect files() == before
+  })
+}
+
+test "a new block size leaves outside changes and interrupted edits for a repair" with scenarios {
+  with_master(() => {
+    if each(false, true) { leave_intention(3, "Gouda") }
+    (revision, text) = each((u64(1), "Untitled"), (2, "Delft"), (3, "Gouda"), (7, "Leiden"))
+    put_master(revision, text)
+    expect_changed(3)
+    expect recaption("repair").exit_code == 0 and is_sound()
+  })
+}
+
+test "a master that's refused or missing doesn't keep the others from changing" with scenarios {
+  with_master(() => {
+    write_file("c/b.scan", contents("c/a.scan"))
+    expect recaption("enroll").exit_code == 0
+    is_missing = each(false, true)
+    if is_missing { remove_file("c/a.scan") } else { decay("c/a.scan", block(0)) }
+
+    before = files()
+    var expected = if is_missing {
+      complained(2, `"c/a.scan": no such file or folder`)
+    } else {
+      complained(1, damaged)
+    }
+
+    expected.stdout = "b.scan: block size changed from 1048576 to 3\n"
+    expect recaption("enroll --block-size 3") == expected
+    expect files() == before
+  })
+}
+
+test "edits and repairs use the new size, with a spare that has the old one" with scenarios {
+  with_master(() => {
+    back_up("s")
+    expect_changed(1)
+    expect run_command("s refresh --from c")
+      == printed(0, ["1 master checked, 1 up to date, 0 copied"])
+    expect record.decode(contents("s/.recaption/a.scan")).picture.block_size == 4
+    expect recaption("edit a.scan Gouda") == printed(0, [])
+
+    // At the old size, neither copy would have this block intact.
+    decay("c/a.scan", block(1))
+    decay("s/a.scan", block(1) + 3)
+    expect recaption("repair --spare s") == printed(0, [
+      "a.scan: damage: picture block 4",
+      `a.scan: repaired: restored with the caption "Gouda" (revision 3)`,
+      "1 master checked, 0 sound, 1 repaired",
+    ])
+    expect contents("c/a.scan") == master_bytes(picture, 3, "Gouda") and is_sound()
   })
 }

@@ -44,7 +44,7 @@ data Options { folder: cli.File, command: Command }
 
 type Command =
   | pack(name: Name, picture: cli.File, caption: Text)  // make a new master from a picture
-  | enroll(masters: List<Name>, Enroll)  // record the checksums of masters that have none
+  | enroll(masters: List<Name>, Enroll)  // record checksums, or change their block size
   | show(name: Name)  // print a master's caption
   | change(name: Name, caption: Text)  // replace a master's caption
   | audit(masters: List<Name>)  // compare masters with their records, and change nothing
@@ -52,7 +52,10 @@ type Command =
   | refresh(Refresh)  // bring FOLDER, a spare, up to date with sound masters
 
 data Enroll {
-  block_size: BlockSize = record.default_block_size,  // how many bytes each checksum covers
+  // how many bytes each checksum covers. It also changes the block size of
+  // masters that are already enrolled. Without it, those are left alone, and
+  // new ones get 1048576
+  block_size: BlockSize?,
 }
 
 data Repair {
