@@ -38,6 +38,8 @@ type Event =
   | stop_repair(Stop, is_named: Bool)
   | refresh(Spare, overrule: Bool)
   | stop_refresh(Spare, Stop, overrule: Bool)
+  | change_block_size(is_one_block: Bool)
+  | stop_block_size_change(Stop, is_one_block: Bool)
 
 data Version { revision: u64, text: Text }
 
@@ -79,6 +81,10 @@ fn Scan.bytes(self) -> List<u8> {
 
 fn Scan.vouches_for_itself(self) -> Bool { not @has_bad_header and @bad_blocks.is_empty() }
 
+fn block_size_for(is_one_block: Bool) -> Int {
+  if is_one_block { 1 << 20 } else { 4 }
+}
+
 fn Filing.bytes(self) -> List<u8>? {
   entry = match self {
     :valid(valid) => valid
@@ -86,7 +92,7 @@ fn Filing.bytes(self) -> List<u8>? {
     :lost => return none
   }
 
-  block_size = if entry.is_one_block { 1 << 20 } else { 4 }
+  block_size = block_size_for(entry.is_one_block)
   checksums = Checksums {
     header: Header { picture_size: picture.size, picture_digest: sha256.sha256(picture) },
     block_size,
@@ -258,6 +264,25 @@ fn Model.edit_caption(edit self, town: Town) -> Int {
   0
 }
 
+// Returns the exit code, and what's printed.
+fn Model.enroll(edit self, is_one_block: Bool) -> (Int, Text) {
+  if @own.is_gone() { return (0, "") }
+  if @own.filing is :lost {
+    if not @own.has_sound_file() { return (1, "") }
+    @save_record(Entry { version: @own.valid_caption() else panic("no caption"), is_one_block })
+    return (0, "a.scan: enrolled\n")
+  }
+
+  entry = @own.entry() else return (1, "")
+  if entry.is_one_block == is_one_block { return (0, "") }
+  scan = @own.file else return (2, "")
+  if not scan.bad_blocks.is_empty() { return (1, "") }
+
+  @save_record(Entry { ..entry, is_one_block })
+  (from, to) = (block_size_for(entry.is_one_block), block_size_for(is_one_block))
+  (0, "a.scan: block size changed from {from} to {to}\n")
+}
+
 fn Version.quoted(self) -> Text { "\"{@text}\" (revision {@revision})" }
 
 // Returns the exit code, and the lines about the master that aren't the audit's.
@@ -333,6 +358,10 @@ fn Model.check(self) {
 
 fn repair_command(is_named: Bool) -> Str {
   if is_named { "repair --spare s --spare t a.scan" } else { "repair --spare s --spare t" }
+}
+
+fn enroll_command(is_one_block: Bool) -> Text {
+  "enroll --block-size {block_size_for(is_one_block)}"
 }
 
 fn Model.refresh_command(self, spare: Spare, overrule: Bool) -> Text {
@@ -498,6 +527,16 @@ fn Model.play(edit self, event: Event) {
         _ = stop_at(1 + Sim.below(max_operations), stop, command, spare.name)
       })
     }
+    :change_block_size(is_one_block) => {
+      result = recaption(enroll_command(is_one_block))
+      expect (result.exit_code, result.stdout) == @enroll(is_one_block)
+    }
+    :stop_block_size_change(stop, is_one_block) => {
+      _ = @enroll(is_one_block)
+      if stop_at(1 + Sim.below(max_operations), stop, enroll_command(is_one_block)) {
+        @find_stage()
+      }
+    }
     :interrupt_edit(town, is_renamed) => @interrupt_edit(town, is_renamed)
     :suffer(mishap) => @own.suffer(mishap)
     :suffer_in_spare(spare, mishap) => @spares[Int(spare)].suffer(mishap)
@@ -506,6 +545,7 @@ fn Model.play(edit self, event: Event) {
   }
 
   is_command = event is :edit_caption(_) | :repair(_) | :stop_edit(_, _) | :stop_repair(_, _)
+    or event is :change_block_size(_) | :stop_block_size_change(_, _)
   is_refresh = event is :refresh(_, _) | :stop_refresh(_, _, _)
   if is_command { @check_blame() } else if not is_refresh { @write() }
   if event is :repair(_) | :stop_repair(_, _) { @check_intrusions() }
@@ -583,6 +623,18 @@ test "wherever a repair is stopped, the next one ends as it would have" with sce
     model.play(:repair(is_named))
     power_loss()
     expect unstopped.is_in("c")
+  })
+}
+
+test "a new block size after any trouble matches the model, and so does the repair" with scenarios {
+  with_master(() => {
+    history = if each(false, true) {
+      copy each(troubles)
+    } else {
+      each_loss().map(mishap => Event.suffer(mishap))
+    }
+
+    _ = model_after(history + [Event.change_block_size(true), Event.repair(true)])
   })
 }
 
