@@ -1,6 +1,9 @@
 import file_details
 import sha256
-import server/scenarios { main_host, read_file_bytes, remove_file, run_command, write_file }
+import sim
+import server/scenarios {
+  check_concurrent, main_host, power_loss, read_file_bytes, remove_file, run_command, write_file,
+}
 import ./museum {
   back_up, block, complained, contents, decay, is_sound, leave_intention, master_bytes, picture,
   printed, put_master, recaption, with_empty_collection, with_master,
@@ -211,5 +214,80 @@ test "edits and repairs use the new size, with a spare that has the old one" wit
       "1 master checked, 0 sound, 1 repaired",
     ])
     expect contents("c/a.scan") == master_bytes(picture, 3, "Gouda") and is_sound()
+  })
+}
+
+test "whatever stops a change, each record is the old or the new, and the next run finishes"
+    with scenarios {
+  set_time_limit(120s)
+  with_master(() => {
+    file = contents("c/a.scan")
+    write_file("c/maps/b.scan", file)
+    expect recaption("enroll --block-size 3").exit_code == 0
+    new_record = contents("c/.recaption/a.scan")
+    expect recaption("enroll --block-size 4").exit_code == 0
+    old_record = contents("c/.recaption/a.scan")
+
+    first = simulate(() => recaption("enroll --block-size 3"))
+    if each(false, true) { power_loss() }
+
+    masters = ["a.scan", "maps/b.scan"]
+    unchanged = masters.filter(name => contents("c/.recaption/{name}") != new_record)
+    expect unchanged.all(name => contents("c/.recaption/{name}") == old_record)
+    if first.exit_code == 0 { expect unchanged.is_empty() }
+
+    second = recaption("enroll --block-size 3")
+    expect second.exit_code == 0
+    expect second.stdout
+      == unchanged.map(name => "{name}: block size changed from 4 to 3\n").join("")
+
+    main_host().edit_disk(disk => disk.restart(0))  // This seed loses all that wasn't synced.
+    expect masters.all(name => contents("c/{name}") == file)
+    expect masters.all(name => contents("c/.recaption/{name}") == new_record)
+    expect recaption("audit") == printed(0, ["2 masters checked, 2 sound"])
+  })
+}
+
+test "a change of block size and another command at the same time act as if they took turns"
+    with scenarios {
+  set_time_limit(120s)
+  with_master(() => {
+    change = "c enroll --block-size 3"
+    other = each("c enroll --block-size 5", "c edit a.scan Gouda", "c audit", "c repair")
+    if other == "c repair" { leave_intention(3, "Gouda") }
+    if each(false, true) {
+      check_concurrent(change, other)
+    } else {
+      check_concurrent(other, change)
+    }
+  })
+}
+
+test "a master that's written while it's read keeps its block size" with scenarios {
+  with_master(() => {
+    saved = contents("c/.recaption/a.scan")
+    var operation = 1, has_noticed = false
+    loop {
+      put_master(2, "Delft")
+      write_file("c/.recaption/a.scan", saved)
+      (result, written) = sim.pause_at_file_operation(
+        operation,
+        1m,
+        () => recaption("enroll --block-size 3"),
+        _ => main_host()
+          .run_function(() => io.open_to_write("c/a.scan").add("more") catch e { panic("{e}") }),
+      )
+
+      if written is none { break }
+      if result.exit_code != 0 {
+        expect result == complained(2, `"c/a.scan": it has changed since it was read`)
+        expect contents("c/.recaption/a.scan") == saved
+        has_noticed = true
+      }
+
+      operation += 1
+    }
+
+    expect has_noticed
   })
 }

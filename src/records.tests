@@ -62,13 +62,16 @@ test "a power cut doesn't take back a record that enroll was run again for" with
   })
 }
 
-type Command = pack | pack_in_new_folders | enroll | change | rebuild | restore
+type Command = pack | pack_in_new_folders | enroll | change_block_size | change | rebuild | restore
 
 // Sets the collection up for the command to write two folders deep, and returns its arguments.
 fn prepare(command: Command) -> Text {
   bytes = master_bytes(picture, 1, "Delft")
   write_file("s/maps/old/a.scan", bytes)
-  if command is :enroll | :change | :rebuild { write_file("c/maps/old/a.scan", bytes) }
+  if command is :enroll | :change_block_size | :change | :rebuild {
+    write_file("c/maps/old/a.scan", bytes)
+  }
+
   match command {
     :pack => "pack maps/old/a.scan picture Delft"
     :pack_in_new_folders => {
@@ -76,6 +79,10 @@ fn prepare(command: Command) -> Text {
       "pack maps/old/a.scan picture Delft"
     }
     :enroll => "enroll"
+    :change_block_size => {
+      expect recaption("enroll").exit_code == 0
+      "enroll --block-size 4"
+    }
     :rebuild => "repair"
     :change => {
       expect recaption("enroll").exit_code == 0

@@ -30,3 +30,10 @@ mv record c/.recaption/a.scan
 "$PROGRAM" c repair --spare spare > /dev/null
 test "$("$PROGRAM" c show a.scan)" = "$caption"
 cmp -i 48:0 -n $size c/a.scan picture
+
+# With smaller blocks, a master and a spare that have decayed in the same MiB still make a whole.
+test "$("$PROGRAM" c enroll --block-size 4096)" = 'a.scan: block size changed from 1048576 to 4096'
+printf 'some rotten bytes' | dd of=c/a.scan bs=4096 seek=1 conv=notrunc status=none
+printf 'some rotten bytes' | dd of=spare/a.scan bs=4096 seek=200 conv=notrunc status=none
+"$PROGRAM" c repair --spare spare > /dev/null
+cmp -i 48:0 -n $size c/a.scan picture
