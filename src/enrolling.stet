@@ -8,6 +8,17 @@ import ./report { Outcome }
 
 // Without a block size, a master that has a record is left alone, whatever state either is in.
 pub fn enroll(collection: io.Folder, name: Name, block_size: BlockSize?) -> Outcome {
+  // All that it writes is this master's record, in one step. So it never changes a master.
+  claim never uses files except [files.read, io.Folder.lock, io.Folder.sync, records.save]
+  claim records.save.calls.size <= 1
+  claim before records.save(_, saved_name, _) { saved_name == name }
+
+  // A record that's there is replaced only to change its block size, and only if that's asked for.
+  claim before records.save(_, _, next) {
+    io.Folder.exists(path: names.record(name)) returned false
+      or (next.picture.block_size == block_size and records.load(name: name) returned _)
+  }
+
   _lock = collection.lock()
   if collection.exists(names.record(name)) {
     // An earlier run may have been stopped between the record's rename and its sync.
@@ -35,6 +46,32 @@ fn first_record(file: io.File, block_size: BlockSize) -> Record? {
 // The picture's header and the captions come from the record and not from the file, so an audit
 // finds the same mismatches afterward. The caller holds the collection's lock.
 fn change_block_size(collection: io.Folder, name: Name, block_size: BlockSize) -> Outcome {
+  // A record of another size gets the new size's checksums, of the same picture, undamaged.
+  claim before records.save(_, _, next) {
+    next.picture.block_size == block_size
+      and record.is_genuine(next.picture)
+      and any records.load(_, asked) returned stored {
+        asked == name
+          and stored is :valid(saved)
+          and saved.picture.block_size != block_size
+          and next.picture.header == saved.picture.header
+      }
+  }
+
+  // No caption is lost or accepted, and no interrupted edit is dropped or started.
+  claim before records.save(_, _, next) {
+    any records.load(_, _) returned stored {
+      stored is :valid(saved) and next.caption == saved.caption and next.intended == saved.intended
+    }
+  }
+
+  // It passes only if the record has that size now.
+  claim if succeeds and result == :fine {
+    records.save returned _ or any records.load(_, asked) returned stored {
+      asked == name and stored is :valid(saved) and saved.picture.block_size == block_size
+    }
+  }
+
   :valid(saved) = records.load(collection, name) else return report.refusal(name, :damaged)
   if saved.picture.block_size == block_size { return :fine }
 
