@@ -43,6 +43,20 @@ An edit copies the master to a draft, checking each block against the record. It
 caption that it intends, renames the draft over the master, and marks the edit as done. Each step
 is on the disk before the next begins. Records are kept in the folder's `.recaption`.
 
+## Changing the block size
+A repair needs one good copy of each block, so smaller blocks let it mend more. They're 1 MiB at
+first. `recaption scans enroll --block-size 4096` changes that for all masters, or for those that
+you name, with a line such as `delft.scan: block size changed from 1048576 to 4096`. It writes only
+records, and if it's stopped, you can run it again to finish. Spares can have any block size.
+
+Do this before there's decay. Damaged pixels get no new checksums, so such a master keeps its old
+size, and is refused until it's repaired. So is one whose record has decayed. Any other mismatch
+doesn't stand in the way, and is still there for `audit` and `repair`.
+
+A record takes 34 bytes for each block, and is held in memory. With blocks of 4096 bytes, a 2 GiB
+scan has a record of 17 MiB. A record that `repair` has to make again from a picture has blocks of
+1 MiB, and so does a master that's enrolled later without the option.
+
 ## Refreshing a spare
 `recaption SPARE refresh --from COLLECTION [--new] [--overrule] [MASTERS...]` copies sound masters
 to a spare, with their records, and writes nowhere else. It covers the masters that you name, or all
@@ -104,6 +118,10 @@ Proved:
 - **Checksums.** Every checksum that any command saves was either taken from pixels that match their
   header's digest, or read from an existing record, which may be a spare's. An edit saves none but
   those that it loaded.
+- **Block sizes.** `enroll` writes nothing but a master's record, once at most. It replaces one that
+  it found only if a size is given that the record doesn't have. The new one has that size's
+  checksums of the same picture, undamaged, and the same caption and intention. A change succeeds
+  only if the record had that size or was saved with it.
 - **Order.** A master is replaced only after its draft was synced. An edit or a repair also saves
   its record first, and an edit is marked as done only after that. A record is saved only after its
   master and the folders above it were synced.
@@ -143,8 +161,9 @@ Only tested:
 - That all that's found in the spares is passed on to the choice of a caption, that no spare is
   skipped when only the spares have one, which of them wins a tie, and that a caption which gives
   way, or a spare's higher revision, is printed.
-- That a sound master is enrolled and edited, that `repair` mends all that it can and exits as it
-  should, and that a record is rebuilt only from a spare of the same picture.
+- That a sound master is enrolled and edited, that an intact picture gets a new block size, that
+  `repair` mends all that it can and exits as it should, and that a record is rebuilt only from a
+  spare of the same picture.
 - That a master with no file and no record comes back just if it's named.
 - That a repair never changes a spare. It's opened only for reading, and each run checks that it
   doesn't overlap the collection. The limits in package.stet also refuse, as the program runs, any
@@ -152,10 +171,10 @@ Only tested:
 - That a refresh reads each file from the right folder, notices a master that changed while it
   waited, copies all that it should, names the file's caption at a tie, and refuses an empty folder.
 - Whole commands, by damaging each byte of a master in turn, and by comparing random histories with
-  a model. Those have two spares, lost and damaged files and records, and stopped edits, repairs and
-  refreshes.
+  a model. Those have two spares, lost and damaged files and records, and stopped edits, repairs,
+  refreshes and changes of block size.
 - Locks, kills, power cuts, failing disks and commands at the same time, on a simulated machine.
   That includes commands on a folder and on its subfolder, and a power cut after a kill and a second
   run. Fourteen kinds of repair and thirteen of refresh are stopped at each file operation. The
-  built program is also killed at each write, sync and rename of an edit, three repairs and four
-  refreshes.
+  built program is also killed at each write, sync and rename of an edit, a change of block size,
+  three repairs and four refreshes.
