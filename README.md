@@ -111,6 +111,9 @@ The proofs take it that different bytes have different SHA-256 digests, and that
 calls do what they say. Those about what a file holds also take it that the file doesn't change
 while it's read.
 
+Each proof covers the code that decides or writes. That a command hands that code the right files
+and options is mostly only tested. REVIEWS.md has the bugs that are known.
+
 Proved:
 - **Pictures.** The file that an edit, a repair or a refresh writes is the recorded header, then
   blocks that each match their recorded checksum, in order, and then the caption. No other code
@@ -118,40 +121,40 @@ Proved:
 - **Checksums.** Every checksum that any command saves was either taken from pixels that match their
   header's digest, or read from an existing record, which may be a spare's. An edit saves none but
   those that it loaded.
-- **Block sizes.** `enroll` writes nothing but a master's record, once at most. It replaces one that
-  it found only if a size is given that the record doesn't have. The new one has that size's
-  checksums of the same picture, undamaged, and the same caption and intention. A change succeeds
-  only if the record had that size or was saved with it.
+- **Block sizes.** `enroll` never writes to a master. It saves each record once at most, and
+  replaces one only with a record of the size that was asked for. A change of size takes its
+  checksums from the same picture, undamaged, and keeps the caption and any interrupted edit.
 - **Order.** A master is replaced only after its draft was synced. An edit or a repair also saves
   its record first, and an edit is marked as done only after that. A record is saved only after its
   master and the folders above it were synced.
 - **Reading.** A master is seen as undamaged just if it is, byte for byte, the recorded header and
   blocks and then a valid caption, though a failed read can count as damage too. Damage elsewhere
   doesn't hide a valid caption, unless the file is a master of another picture.
-- **Other pictures.** A file is taken for another picture just if it has a header that isn't the
-  recorded one, and its pixels or its caption match that header, unless a read fails. `repair`
-  doesn't mend a file that it takes for one.
-- **Classes.** Neither state of an interrupted edit is classed as damage or as an outside change,
-  and an unfinished edit never hides damage. The audit's lines name just the classes that apply.
+- **Other pictures.** `repair` doesn't overwrite a master of another picture, if that file's header
+  is intact, its pixels or its caption match that header, and no read fails. Any other file under a
+  master's name can be taken for decay, and overwritten.
+- **Classes.** The file from before or after an interrupted edit is never called damage or an
+  outside change, and an unfinished edit never hides damage. The audit's lines name just the classes
+  that apply. But if the record is lost or decayed, it says only that, and doesn't check the file.
 - **The audit** only reads files and takes the lock. It checks each master that it listed or was
   given, and exits with 0 only if there was at least one, and all could be read and were sound.
-- **Interrupted edits.** `repair` completes an edit only from its before or after state, as it last
-  saw the file, and a new edit starts only from one of those. When it mends a file, it keeps the
-  intention just if the file has the caption of one of those states. It never records an intention
-  of its own, or uses one in a spare's record. A record that's saved to mend a file, or to replace a
-  lost one, never turns the file's caption into an outside change.
-- **Captions.** When `repair` restores a file or accepts its caption, it keeps the file's or the
-  record's, and the other isn't newer. It rebuilds only a record that's lost or decayed, and gives
-  it the file's caption if that's valid. Otherwise it takes one from the spares, and none of theirs
-  is newer.
+- **Interrupted edits.** `repair` completes an edit only if it has just seen the file in its before
+  or after state, and a new edit also starts only from one of those. If the file needs mending, the
+  edit is kept just if the file has its old or its new caption. `repair` never starts an edit, or
+  takes one from a spare's record, and never turns the file's caption into an outside change.
+- **Captions.** After damage or an outside change, `repair` keeps the file's caption or the
+  record's, whichever has the higher revision. It makes a new record only if the old one is lost or
+  decayed, and gives it the file's caption if that's valid. Otherwise it takes the highest revision
+  that the spares have for that picture. If the spares have different pictures, it may choose the
+  wrong one.
 - **A refresh** writes only in the spare, and copies only a master that it has seen to be sound. It
-  replaces nothing that it takes for another picture, and without `--overrule` no different caption
-  whose revision isn't lower. It exits with 0 only if it saw each master that it listed in either
-  folder, or was given, to be sound, and either copied it or saw the spare's to be sound and the
-  same.
-- **A stopped refresh.** It touches the spare's record only once the whole draft is written. While
-  the file is replaced, the spare has its own checksums or no valid record, and neither file is an
-  outside change unless the old one was, with that caption. The collection's record comes last.
+  leaves the spare's copy alone if it recognizes another picture there. Unless it's overruled, it
+  also leaves a different caption with the same or a higher revision. It exits with 0 only if it saw
+  each master that it listed in either folder to be sound, and either copied it or saw the spare's
+  to be sound and the same.
+- **A stopped refresh** leaves the spare with the old file or the whole new one. Until the new file
+  is in place, the spare keeps its own checksums, or has no valid record. Neither file is then
+  called an outside change, unless its caption already was one.
 
 Only tested:
 - That the formats' bytes are as laid out above, that a record reads back, and that a damaged one is
@@ -162,8 +165,10 @@ Only tested:
   skipped when only the spares have one, which of them wins a tie, and that a caption which gives
   way, or a spare's higher revision, is printed.
 - That a sound master is enrolled and edited, that an intact picture gets a new block size, that
-  `repair` mends all that it can and exits as it should, and that a record is rebuilt only from a
-  spare of the same picture.
+  `repair` mends all that it can, and that a record is rebuilt only from a spare of the same
+  picture.
+- That `enroll` and `repair` exit with 0 only if they did their job.
+- That a refresh is overruled only by `--overrule`, and covers the masters that you name.
 - That a master with no file and no record comes back just if it's named.
 - That a repair never changes a spare. It's opened only for reading, and each run checks that it
   doesn't overlap the collection. The limits in package.stet also refuse, as the program runs, any
