@@ -78,3 +78,11 @@ pub fn back_up(folder: Str) {
 pub fn is_sound() -> Bool {
   recaption("audit") == printed(0, ["1 master checked, 1 sound"])
 }
+
+// Files with another picture, none of which shows that by itself: a bare one, a master that's cut
+// short, and one whose header has decayed.
+pub fn unrecognized_rescans() -> List<List<u8>> {
+  bare = "A bare rescan of Delft, saved over its master..\n"
+  whole = master_bytes(bare, 1, "Rescan")
+  [copy bare.bytes, copy whole[..70], concat(["?", whole[1..]])]
+}

@@ -7,7 +7,7 @@ import server/scenarios {
 }
 import ./museum {
   back_up, block, complained, contents, decay, leave_intention, make_folder, master_bytes, picture,
-  printed, put_master, recaption, with_empty_collection, with_master,
+  printed, put_master, recaption, unrecognized_rescans, with_empty_collection, with_master,
 }
 
 // Runs a test on `with_master`'s collection, and on a copy of it in the folder s.
@@ -105,6 +105,23 @@ test "a spare's file or record of another picture is kept" with scenarios {
     }
 
     expect_left(["not copied: the spare has a different picture"])
+  })
+}
+
+test "a spare's file that may be another picture is kept, even by --overrule" with scenarios {
+  with_spare(() => {
+    if each(false, true) { expect run_command("s edit a.scan Gouda").exit_code == 0 }
+    write_file("s/a.scan", each(unrecognized_rescans()))
+    match each(0..3) {
+      0 => remove_file("s/.recaption/a.scan")
+      1 => decay("s/.recaption/a.scan", -1)
+      else => {}
+    }
+
+    expect_left(
+      ["not copied: the spare's may be another picture, so move it away first"],
+      each("", "--overrule a.scan"),
+    )
   })
 }
 

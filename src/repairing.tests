@@ -5,7 +5,7 @@ import server/scenarios {
 }
 import ./museum {
   back_up, block, complained, contents, decay, is_sound, leave_intention, make_folder, master_bytes,
-  picture, printed, put_master, recaption, with_empty_collection, with_master,
+  picture, printed, put_master, recaption, unrecognized_rescans, with_empty_collection, with_master,
 }
 
 // Runs a repair, and returns what it says that it did, without the audit's lines.
@@ -455,5 +455,22 @@ test "of two repairs at the same time, only the one that did the work counts it"
     totals = [first, other].filter_map(result => result.stdout.lines().last()).sorted()
     expect totals
       == ["1 master checked, 0 sound, 1 repaired", "1 master checked, 1 sound, 0 repaired"]
+  })
+}
+
+test "a rescan that's bare, cut short or has a decayed header isn't overwritten" with scenarios {
+  with_master(() => {
+    back_up("s")
+    write_file("c/a.scan", each(unrecognized_rescans()))
+    before = files()
+    expect recaption("repair {each("--spare s", "")}") == printed(1, [
+      "a.scan: damage: the header has changed",
+      "a.scan: damage: picture blocks 0-3",
+      "a.scan: damage: the caption fails its checksum",
+      "a.scan: not repaired: it may be another picture, so move it away first",
+      "1 master checked, 0 sound, 0 repaired",
+    ])
+
+    expect files() == before
   })
 }
