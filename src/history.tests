@@ -81,6 +81,12 @@ fn Scan.bytes(self) -> List<u8> {
 
 fn Scan.vouches_for_itself(self) -> Bool { not @has_bad_header and @bad_blocks.is_empty() }
 
+// Whether too little is left to tell it from another picture.
+fn Scan.is_unrecognizable(self, is_one_block: Bool) -> Bool {
+  lost_blocks = Set.of(@bad_blocks).size
+  @has_bad_header and @has_bad_caption and lost_blocks >= if is_one_block { 1 } else { 2 }
+}
+
 fn block_size_for(is_one_block: Bool) -> Int {
   if is_one_block { 1 << 20 } else { 4 }
 }
@@ -235,6 +241,7 @@ fn Model.repair(edit self, is_named: Bool) -> Int {
 
   entry = @own.entry() else @rebuilt_entry() else return 1
   @save_record(entry)
+  if @own.file is some(scan) and scan.is_unrecognizable(entry.is_one_block) { return 1 }
   if not @has_every_block(entry.is_one_block) { return 1 }
 
   kept = @newest() else panic("no caption")
@@ -292,6 +299,11 @@ fn Model.refresh(edit self, spare: Spare, overrule: Bool) -> (Int, List<Text>) {
 
   version = @own.valid_caption() else panic("no caption")
   theirs = copy @spares[Int(spare)]
+  recorded = theirs.entry() else @own.entry() else panic("no record")
+  if theirs.file is some(scan) and scan.is_unrecognizable(recorded.is_one_block) {
+    return (1, ["not copied: the spare's may be another picture, so move it away first"])
+  }
+
   rival = first_highest([theirs.valid_caption(), theirs.entry()?.version].filter(found => {
     found is some(other) and other != version and other.revision >= version.revision
   }))
@@ -582,6 +594,23 @@ test "any loss in both the collection and a spare matches the model" with scenar
     for mishap in each_loss() { history.push(:suffer_in_spare(:s, mishap)) }
     for mishap in each_loss() { history.push(:suffer(mishap)) }
     _ = model_after(history + [Event.repair(each(false, true))])
+  })
+}
+
+test "a file with a bad header, a bad caption and bad blocks matches the model" with scenarios {
+  with_master(() => {
+    var mishaps: List<Mishap> = [:decay_header, :decay_caption]
+    for index in 0..each(0..=3) { mishaps.push(:decay_block(index)) }
+    var history: List<Event> = [:change_block_size(each(false, true))]
+    if each(false, true) {
+      history += mishaps.map(mishap => Event.suffer(mishap)) + [Event.repair(false)]
+    } else {
+      spare = each(Spare.all)
+      history += mishaps.map(mishap => Event.suffer_in_spare(spare, mishap))
+      history.push(:refresh(spare, each(false, true)))
+    }
+
+    _ = model_after(history)
   })
 }
 
