@@ -28,6 +28,8 @@
 11. Changing the block size never writes to a master's file.
 12. However a change of block size is stopped, each record has the old size or the new one, and
     running it again finishes the job.
+13. No master is overwritten unless it has the recorded header, a valid caption for that picture,
+    more than half of the recorded blocks intact, or under 48 bytes.
 
 ## Other rules that a user would notice
 - The container is the one in README.md. Its caption's checksum is what tells an outside change from
@@ -64,8 +66,10 @@
 - `repair` and `refresh` refuse a spare that's the collection itself, is inside it or contains it.
 - A master is restored whole or not at all, so give all the spares in one run.
 - A master of a different picture is reported as damage, but never overwritten. That's a file with
-  another header, which its pixels or its caption still match. Any other file under a master's name
-  counts as decay. To accept a new scan, or to retire a master, delete its record in `.recaption`.
+  another header, which its pixels or its caption still match. Any other file that rule 13 protects
+  keeps its record too, and gets `NAME: not repaired: it may be another picture, so move it away
+  first` after its damage lines, with 1. To accept a new scan, or to retire a master, delete its
+  record in `.recaption`.
 - An I/O error in the header or the picture counts as damage. One in the caption or the record
   stops the check of that master, since the newest caption may be there. Move that file away to
   have it restored.
@@ -76,8 +80,9 @@
 - A refresh covers the named masters, or all that have a file or a record in either folder, in the
   audit's order. It deletes no master, and copies no other file. It leaves the spare's copy alone if
   the master is only in the spare, if it isn't sound in the collection, if the spare's file or valid
-  record is of another picture, or if either has a different caption whose revision isn't lower.
-  Each of those exits with 1. `--overrule` skips the last, and needs named masters.
+  record is of another picture, if rule 13 protects that file, or if either has a different caption
+  whose revision isn't lower. Each of those exits with 1. `--overrule` skips the last, and needs
+  named masters. Rule 13 goes by the spare's record, or by the collection's if that isn't valid.
 - A spare's copy is up to date if it would pass an audit there with the collection's caption,
   whatever its block size. Any other gets the collection's file and record, with modes and owners
   as for a repair.

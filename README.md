@@ -36,6 +36,10 @@ No spare replaces a caption that the collection still has. If a spare's revision
 that looked at it says `kept its own caption, though a spare has "TEXT" (revision N)`. To take that
 text, `edit` it in.
 
+A file is overwritten only if it has the recorded header, a valid caption for that picture, more
+than half of the recorded blocks intact, or under 48 bytes. Any other may be a new scan, so `repair`
+leaves it until you move it away.
+
 A master that has lost both its file and its record may have been retired, so it comes back only if
 you name it, as in `recaption scans repair --spare spare delft.scan`.
 
@@ -61,13 +65,14 @@ scan has a record of 17 MiB. A record that `repair` has to make again from a pic
 `recaption SPARE refresh --from COLLECTION [--new] [--overrule] [MASTERS...]` copies sound masters
 to a spare, with their records, and writes nowhere else. It covers the masters that you name, or all
 that either folder has. A spare that was made by `cp -a` works too. Each master gets the first of
-these that fits, and the first four leave the spare's copy alone and exit with 1.
+these that fits, and the first five leave the spare's copy alone and exit with 1.
 
 | It says | When |
 |-|-|
 | only in the spare | the collection has neither its file nor its record |
 | not copied: it isn't sound | it fails the collection's audit, whose lines come first |
 | not copied: the spare has a different picture | the spare's file or valid record is of another picture |
+| not copied: the spare's may be another picture, so move it away first | the spare's file has none of the signs that a repair needs to overwrite one |
 | not copied: the spare has the caption "TEXT" (revision N) | the spare's file or record has a different caption, whose revision isn't lower |
 | nothing | the spare's copy would pass an audit there, with the same caption |
 | copied: it's new | the spare has no file or record of it |

@@ -2,7 +2,7 @@
 // uses no ports.
 import ./container { Caption }
 import ./evidence { Observation }
-import ./record { Record }
+import ./record { Checksums, Record }
 import ./records { Stored }
 
 // Why a master is copied.
@@ -14,6 +14,7 @@ pub table Need | message: Str {
 
 pub type Decision =
   | other_picture
+  | unrecognized
   | other_caption(Caption)
   | up_to_date
   | replace(Need, dropped: Caption?)
@@ -39,11 +40,19 @@ pub spec fn is_same(original: Record, stored: Stored, seen: Observation) -> Bool
     and evidence.holds_exactly(seen, original.caption)
 }
 
+// Returns the checksums that the spare's file is judged by.
+pub fn recorded_picture(original: Record, stored: Stored) -> Checksums {
+  if stored is :valid(own) { own.picture } else { original.picture }
+}
+
 // `original` is the collection's record, and `stored` is the spare's. `seen` is the spare's file,
-// as judged by the spare's record, or by the collection's if that isn't valid.
+// as judged by `recorded_picture`.
 pub fn decide(original: Record, stored: Stored, seen: Observation, overrule: Bool) -> Decision {
   claim (result is :other_picture) == has_other_picture(original, stored, seen)
   claim (result is :up_to_date) == is_same(original, stored, seen)
+  claim (result is :other_picture | :unrecognized)
+    == (has_other_picture(original, stored, seen)
+      or not evidence.may_overwrite(recorded_picture(original, stored), seen))
   claim if result is :other_caption(kept) {
     not overrule and is_guarded(kept, original, stored, seen)
   }
@@ -61,6 +70,7 @@ pub fn decide(original: Record, stored: Stored, seen: Observation, overrule: Boo
   saved = stored.record()
   if seen.faults.has(:other_picture) { return :other_picture }
   if saved is some(own) and own.picture.header != original.picture.header { return :other_picture }
+  if not evidence.may_overwrite(recorded_picture(original, stored), seen) { return :unrecognized }
 
   rival = rival_caption(original.caption, seen.caption, saved?.caption)
   if rival is some(caption) and not overrule { return :other_caption(caption) }

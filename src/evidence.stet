@@ -1,12 +1,13 @@
 // Decides what a difference between a master and its record means. It uses no ports.
 import ./container { Caption }
-import ./record { Record }
+import ./record { Checksums, Record }
 
 // What can be wrong with a master, apart from its caption.
 pub type Fault =
   | missing
   | other_picture  // a well-formed master, but not of the recorded picture
   | header
+  | stub                // too short to have a header
   | blocks(List<Size>)  // these fail their checksums or can't be read, in order
   | extra_bytes         // the file goes on after its caption
 
@@ -65,6 +66,15 @@ pub fn judge(expected: Record, seen: Observation) -> Verdict {
     outside_caption: if is_ours { none } else { seen.caption },
     interrupted_edit: if expected.intended is none { none } else { stage },
   }
+}
+
+// Whether the file shows itself to be a copy of the recorded picture, or has nothing to lose. Any
+// other may be the only copy of a new scan.
+pub fn may_overwrite(picture: Checksums, seen: Observation) -> Bool {
+  if seen.faults.has(:other_picture) { return false }
+  if not seen.faults.has(:header) or seen.caption is not none { return true }
+  damaged = seen.faults.sum(fault => if fault is :blocks(indexes) { indexes.size } else { 0 })
+  2 * damaged < picture.blocks.size
 }
 
 // Returns the newer of the collection's valid captions. At a tie the file's wins, so that a program

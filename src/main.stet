@@ -7,6 +7,7 @@ import ./auditing
 import ./drafts
 import ./editing
 import ./enrolling
+import ./evidence
 import ./listing
 import ./master
 import ./names { Name }
@@ -24,6 +25,13 @@ claim before records.save(_, _, next) {
   record.is_genuine(next.picture) or any records.load(_, _) returned stored {
     stored is :valid(saved) and saved.picture == next.picture
   }
+}
+
+// A master is replaced only if the latest look at a file showed that it may be overwritten. An edit
+// looks only around the picture.
+claim before replacing.swap_in {
+  (last master.observe(_, picture) returned seen and evidence.may_overwrite(picture, seen))
+    or (last master.observe_around_picture returned around and around.faults.is_empty())
 }
 
 // No other code writes a record or a master, so the claims on these functions cover every command.

@@ -156,6 +156,21 @@ pub fn observe(file: read io.File?, picture: Checksums) -> Observation {
     }
   }
 
+  // Even if reads fail, only a file that has one of these signs may be overwritten.
+  claim every contents: List<u8> {
+    if succeeds
+        and file is some(present)
+        and io.holds(present.name, contents)
+        and evidence.may_overwrite(picture, result) {
+      header = picture.header
+      contents.size < 48
+        or has_at(contents, 0, header.encode())
+        or (result.caption is some(caption)
+          and has_at(contents, header.caption_offset(), header.encode_caption(caption)))
+        or 2 * count_intact(contents, picture, picture.blocks.size) > picture.blocks.size
+    }
+  }
+
   some(present) = file else return Observation { faults: [:missing], caption: none }
   present.fail_if_changed(() => {
     var seen = observe_around_picture(present, picture.header)
@@ -196,12 +211,18 @@ fn damaged_blocks(file: io.File, picture: Checksums) -> List<Size> {
   damaged
 }
 
+// How many of the first `count` blocks are intact.
+spec fn count_intact(contents: [u8], picture: Checksums, count: Int) -> Int {
+  range_list(0, count).count(index => has_intact_block(contents, picture, index))
+}
+
 // Whether the list has each damaged block among the first `count`, and no other unless a read
 // failed.
 spec fn lists_damage(listed: [Size], contents: [u8], picture: Checksums, count: Int) -> Bool {
   (every index in 0..count {
     has_intact_block(contents, picture, index) or any found in listed { found == index }
   })
+    and listed.size + count_intact(contents, picture, count) >= count
     and every index in listed {
       index < count
         and (not has_intact_block(contents, picture, index) or io.File.read_exact failed _)
@@ -237,7 +258,10 @@ pub fn observe_around_picture(file: io.File, recorded: Header) -> Observation {
 
   caption = read_caption(file, recorded)
   var faults = List<Fault>()
-  if header != recorded { faults.push(:header) }
+  if header != recorded {
+    faults.push(if file.size() < container.header_size { :stub } else { :header })
+  }
+
   if caption is some(valid) and file.size() > recorded.file_size(valid) {
     faults.push(:extra_bytes)
   }

@@ -1,7 +1,10 @@
 // Puts files together from parts of the recorded picture and of another, and checks which of them a
 // repair or a refresh overwrites. The answer comes from the parts, and not from any checksum.
 import server/scenarios { read_file_bytes, remove_file, run_command, write_file }
-import ./museum { back_up, block, contents, master_bytes, picture, with_master }
+import ./museum {
+  back_up, block, contents, master_bytes, picture, recaption, unrecognized_rescans,
+  with_empty_collection, with_master,
+}
 
 type Part = recorded | other | decayed
 
@@ -57,5 +60,15 @@ test "a file is overwritten just if it shows that it's the recorded master" with
       expect contents("{folder}/a.scan") == bytes and read_file_bytes(record_path) == saved
       expect result.exit_code == 1
     }
+  })
+}
+
+test "a picture with no blocks isn't recognized by them" with scenarios {
+  with_empty_collection(() => {
+    write_file("c/a.scan", master_bytes("", 1, "Blank"))
+    expect recaption("enroll").exit_code == 0
+    rescan = each(unrecognized_rescans())
+    write_file("c/a.scan", rescan)
+    expect recaption("repair").exit_code == 1 and contents("c/a.scan") == rescan
   })
 }

@@ -183,8 +183,9 @@ fn update(
   // The spare's copy is replaced only as `decide` and `interim_record` say, from what's there now.
   claim before replacing.copy_master(_, copied, _, _, next, interim) {
     copied == name and next == original and any records.load(folder, asked) returned stored {
-      folder.name == spare.name and asked == name and any master.observe(_, _) returned seen {
-        comparing.decide(original, stored, seen, overrule) is :replace(_, _)
+      folder.name == spare.name and asked == name and any master.observe(_, picture) returned seen {
+        picture == comparing.recorded_picture(original, stored)
+          and comparing.decide(original, stored, seen, overrule) is :replace(_, _)
           and interim == comparing.interim_record(stored, seen.caption, original.caption)
       }
     }
@@ -201,12 +202,14 @@ fn update(
 
   was = replacing.stamp(spare, name)
   stored = records.load(spare, name)
-  picture = stored.record()?.picture else original.picture
+  picture = comparing.recorded_picture(original, stored)
   seen = master.observe(master.open_if_present(spare, name), picture)
   totals.checked += 1
 
   match comparing.decide(original, stored, seen, overrule) {
     :other_picture => leave(name, "not copied: the spare has a different picture")
+    :unrecognized =>
+      leave(name, "not copied: the spare's may be another picture, so move it away first")
     :other_caption(caption) => leave(name, "not copied: the spare has the caption {quote(caption)}")
     :up_to_date => {
       // An earlier run may have been stopped between a rename and its sync.

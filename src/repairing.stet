@@ -19,6 +19,7 @@ import ./spares { Copies }
 // Why a master wasn't repaired.
 table Obstacle  | message: Str {
   other_picture | "it may be the only copy of that picture, so move it away first"
+  unrecognized  | "it may be another picture, so move it away first"
   no_evidence   | "there's no intact picture and valid caption to make a record from"
 }
 
@@ -213,10 +214,16 @@ fn mend(
 
   claim records.save.calls.size <= 1
   claim if succeeds { records.save(name: name, next: result) returned _ }
-  claim if (old found).seen.faults.has(:other_picture) { fails and records.save never called }
+
+  // A file that may be another picture is left alone, and so is its record.
+  claim if (old found).seen.faults.has(:other_picture)
+      or not evidence.may_overwrite(expected.picture, (old found).seen) {
+    fails and records.save never called and replacing.replace_master never called
+  }
 
   Examined { was, sources: own_file, seen } = take found
   if seen.faults.has(:other_picture) { fail Obstacle.other_picture }
+  if not evidence.may_overwrite(expected.picture, seen) { fail Obstacle.unrecognized }
 
   kept = evidence.newest_caption(seen.caption, expected.caption)
   next = evidence.mended_record(expected, seen, kept)
