@@ -204,3 +204,78 @@ fn retire() {
   io.remove("c/a.scan")
   io.remove("c/.recaption/a.scan")
 }
+
+const different =
+  "a.scan: not repaired: its copies are of different pictures, so leave out the wrong ones"
+
+test "an older spare doesn't bring back a retired scan, and a rescan isn't overwritten"
+    with scenarios {
+  with_empty_collection(() => {
+    write_file("p.raw", "pixels of the first scan")
+    write_file("q.raw", "pixels of the rescan")
+    for folder in ["old", "new"] { make_folder(folder) }
+    for command in ["old pack a.scan p.raw Retired", "old enroll", "new pack a.scan q.raw Rescan"] {
+      expect run_command(command).exit_code == 0
+    }
+
+    unrecorded = "a.scan: unrecorded: it has no record"
+    not_repaired = "1 master checked, 0 sound, 0 repaired"
+    expect recaption("repair --spare old --spare new a.scan")
+      == printed(1, [unrecorded, different, not_repaired])
+    expect files() == [none, none]
+
+    restored = `a.scan: repaired: restored with the caption "Rescan" (revision 1)`
+    repaired = "1 master checked, 0 sound, 1 repaired"
+    expect recaption("repair --spare new a.scan") == printed(0, [
+      unrecorded,
+      `a.scan: repaired: made a new record with the caption "Rescan" (revision 1)`,
+      "a.scan: damage: the file is missing",
+      restored,
+      repaired,
+    ])
+
+    bare = "A bare rescan of Delft, saved over its master..\n"
+    damage: [Str] = [
+      "a.scan: damage: the header has changed",
+      "a.scan: damage: picture block 0",
+      "a.scan: damage: the caption fails its checksum",
+    ]
+
+    advice = "may be another picture, so move it away first"
+    write_file("c/a.scan", bare)
+    expect recaption("repair --spare new")
+      == printed(1, damage + ["a.scan: not repaired: it {advice}", not_repaired])
+
+    // With 47 bytes it can't be a master.
+    write_file("c/a.scan", bare[1..])
+    expect recaption("repair --spare old --spare new") == printed(0, damage + [restored, repaired])
+
+    write_file("new/a.scan", bare)
+    expect run_command("new refresh --from c --overrule a.scan") == printed(1, [
+      "a.scan: not copied: the spare's {advice}",
+      "1 master checked, 0 up to date, 0 copied",
+    ])
+  })
+}
+
+test "a master that was packed again from damaged pixels gets no record" with scenarios {
+  with_master(() => {
+    back_up("s")
+    write_file("c/a.scan", master_bytes("AAAA????CCCCDD", 1, "Delft"))
+    lose_record()
+    before = files()
+    result = recaption("repair --spare s")
+    expect result.exit_code == 1 and result.stdout.lines()[1] == different and files() == before
+  })
+}
+
+test "a spare with large blocks doesn't hide a repair that the next one allows" with scenarios {
+  with_master(() => {
+    back_up("small")
+    back_up("large")
+    expect run_command("large enroll --block-size 100").exit_code == 0
+    for index, folder in ["c", "large", "small"] { decay("{folder}/a.scan", block(index)) }
+    lose_record()
+    expect recaption("repair --spare large --spare small").exit_code == 0 and is_restored()
+  })
+}
