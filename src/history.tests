@@ -217,8 +217,9 @@ fn Model.rebuilt_entry(self) -> Entry? {
     if scan.has_bad_header and scan.has_bad_caption { return none }
   }
 
-  for spare in @spares {
-    if spare.entry() is some(entry) { return Entry { ..rebuilt, is_one_block: entry.is_one_block } }
+  entries = @spares.filter_map(spare => spare.entry())
+  if not entries.is_empty() {
+    return Entry { ..rebuilt, is_one_block: entries.all(entry => entry.is_one_block) }
   }
 
   is_vouched_for = @spares.any(spare => spare.file is some(scan) and scan.vouches_for_itself())

@@ -15,6 +15,16 @@ spec fn can_trust(picture: Checksums, copies: Copies) -> Bool {
 pub fn rebuild(file: read io.File?, copies: Copies) -> Record? {
   claim if succeeds and result is some(rebuilt) { can_trust(rebuilt.picture, copies) }
 
+  // Whatever the order of the spares, none has a record of another picture. If it takes a spare's
+  // checksums, none has smaller blocks.
+  claim if succeeds and result is some(rebuilt) {
+    every saved in copies.records {
+      saved.picture.header == rebuilt.picture.header
+        and (rebuilt.picture.block_size <= saved.picture.block_size
+          or master.take_checksums returned some(rebuilt.picture))
+    }
+  }
+
   // The new record has no intention that a repair could complete.
   claim if succeeds and result is some(rebuilt) { rebuilt.intended is none }
 

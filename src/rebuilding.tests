@@ -279,3 +279,50 @@ test "a spare with large blocks doesn't hide a repair that the next one allows" 
     expect recaption("repair --spare large --spare small").exit_code == 0 and is_restored()
   })
 }
+
+type Subject = delft | gouda
+
+fn Subject.pixels(self) -> Text { "The town of {@name}" }
+
+data Print { of: Subject, has_bad_pixels: Bool, has_bad_caption: Bool }
+data Shelf { file: Print?, recorded: Subject? }
+
+fn Print.put_in(self, folder: Str) {
+  write_file("{folder}/a.scan", master_bytes(@of.pixels(), 1, "Untitled"))
+  if @has_bad_pixels { decay("{folder}/a.scan", block(0)) }
+  if @has_bad_caption { decay("{folder}/a.scan", -1) }
+}
+
+fn Shelf.put_in(self, folder: Str) {
+  make_folder(folder)
+  if @recorded is some(subject) {
+    write_file("{folder}/a.scan", master_bytes(subject.pixels(), 1, "Untitled"))
+    expect run_command("{folder} enroll").exit_code == 0
+    remove_file("{folder}/a.scan")
+  }
+
+  if @file is some(print) { print.put_in(folder) }
+}
+
+test "a lost record is refused just if the copies are of different pictures" (
+  own: Print?,
+  first: Shelf,
+  second: Shelf,
+) with scenarios {
+  with_empty_collection(() => {
+    if own is some(print) { print.put_in("c") }
+    write_file("c/.recaption/a.scan", "rotten")
+    first.put_in("s")
+    second.put_in("t")
+
+    var subjects = Set.of([first.recorded, second.recorded].filter_map(subject => subject))
+    for print in [own, first.file, second.file].filter_map(file => file) {
+      if not (print.has_bad_pixels and print.has_bad_caption) { subjects.add(print.of) }
+    }
+
+    before = files()
+    result = recaption("repair --spare s --spare t")
+    expect (result.stdout.lines()[1] == different) == (subjects.size > 1)
+    if subjects.size > 1 { expect result.exit_code == 1 and files() == before }
+  })
+}
