@@ -30,6 +30,7 @@
     running it again finishes the job.
 13. No master is overwritten unless it has the recorded header, a valid caption for that picture,
     more than half of the recorded blocks intact, or under 48 bytes.
+14. A repair never makes a record when the copies that it read are of different pictures.
 
 ## Other rules that a user would notice
 - The container is the one in README.md. Its caption's checksum is what tells an outside change from
@@ -61,6 +62,11 @@
   except that its first line is `NAME: unrecorded: it has no record`. If no spare has a file or a
   record of that name, it fails with 2 and writes nothing. A spare that can't be read counts as one
   that may have it.
+- If a master has no usable record, and its file and the spares' files and valid records are of more
+  than one picture, `repair` writes nothing and exits with 1. After its first line it prints `NAME:
+  not repaired: its copies are of different pictures, so leave out the wrong ones`. A file counts if
+  its pixels or its caption match its header. That holds even if the master's own file is intact.
+- If a record is made again from the spares' records, it takes the smallest blocks that they have.
 - An `audit` or `repair` that's given no names, and finds no master and no record, prints its totals,
   says "no masters were found" on standard error, and exits with 2. `enroll` exits with 0.
 - `repair` and `refresh` refuse a spare that's the collection itself, is inside it or contains it.

@@ -41,7 +41,8 @@ than half of the recorded blocks intact, or under 48 bytes. Any other may be a n
 leaves it until you move it away.
 
 A master that has lost both its file and its record may have been retired, so it comes back only if
-you name it, as in `recaption scans repair --spare spare delft.scan`.
+you name it, as in `recaption scans repair --spare spare delft.scan`. No record is made again while
+a master and its spares have different pictures, so leave out the spares that have the wrong one.
 
 An edit copies the master to a draft, checking each block against the record. It then records the
 caption that it intends, renames the draft over the master, and marks the edit as done. Each step

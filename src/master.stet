@@ -269,6 +269,20 @@ pub fn observe_around_picture(file: io.File, recorded: Header) -> Observation {
   Observation { faults, caption }
 }
 
+// Returns the file's header, if its pixels or its caption match that.
+pub fn identify(file: io.File) -> Header? {
+  claim every contents: List<u8>, header: Header, caption: Caption {
+    if succeeds
+        and io.holds(file.name, contents)
+        and is_master_of(contents, header, header.encode(), header.encode_caption(caption)) {
+      result == header or io.File.read_exact failed _
+    }
+  }
+
+  header = try read_header(file)
+  if bears_out(file, header) { header } else { none }
+}
+
 // Whether the file's caption or its picture shows that this header hasn't decayed.
 fn bears_out(file: io.File, header: Header) -> Bool {
   claim every contents: List<u8> {

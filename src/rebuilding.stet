@@ -6,6 +6,9 @@ import ./master
 import ./record { Checksums, Record }
 import ./spares { Copies }
 
+// Only the user can say which of them is the master's.
+pub data DifferentPictures {}
+
 spec fn can_trust(picture: Checksums, copies: Copies) -> Bool {
   record.is_genuine(picture) or any saved in copies.records { saved.picture == picture }
 }
@@ -23,6 +26,14 @@ pub fn rebuild(file: read io.File?, copies: Copies) -> Record? {
         and (rebuilt.picture.block_size <= saved.picture.block_size
           or master.take_checksums returned some(rebuilt.picture))
     }
+  }
+
+  // It looked at the master's file and at every spare's, and found no other picture.
+  claim if succeeds and result is some(rebuilt) {
+    master.identify.calls.size == copies.files.size + (if file is none { 0 } else { 1 })
+      and every master.identify(_) returned found {
+        found is none or found == rebuilt.picture.header
+      }
   }
 
   // The new record has no intention that a repair could complete.
@@ -57,14 +68,31 @@ pub fn rebuild(file: read io.File?, copies: Copies) -> Record? {
     }
   }
 
-  picture = try find_checksums(file, copies)
-  if file is some(present) and master.read_caption(present, picture.header) is some(caption) {
-    return Record { picture, caption }
+  some(picture) = find_checksums(file, copies) else {
+    check_one_picture(none, file, copies, may_skip: true)
+    return none
   }
+
+  own_caption = if file is some(present) {
+    master.read_caption(present, picture.header)
+  } else {
+    none
+  }
+
+  check_one_picture(picture.header, file, copies, may_skip: own_caption is not none)
+  if own_caption is some(caption) { return Record { picture, caption } }
 
   // The collection has no caption left, and the newest may be in any spare.
   in_spares = copies.captions(picture.header, may_skip: false)
   Record { picture, caption: try evidence.highest_revision(in_spares) }
+}
+
+// `chosen` counts too, since its file may be readable one moment and not the next.
+fn check_one_picture(chosen: Header?, file: read io.File?, copies: Copies, may_skip: Bool) {
+  var pictures = copies.pictures(may_skip)
+  if file is some(present) and master.identify(present) is some(own) { pictures.push(own) }
+  first = chosen else pictures.first() else return
+  if pictures.any(other => other != first) { fail DifferentPictures {} }
 }
 
 fn find_checksums(file: read io.File?, copies: Copies) -> Checksums? {
@@ -72,8 +100,10 @@ fn find_checksums(file: read io.File?, copies: Copies) -> Checksums? {
 
   if file is some(present) and checksums_if_intact(present, file) is some(own) { return own }
 
-  for saved in copies.records {
-    if is_same_scan(file, saved.picture.header) { return saved.picture }
+  // Smaller blocks let a repair mend more.
+  if copies.records.min_by(saved => saved.picture.block_size) is some(finest)
+      and is_same_scan(file, finest.picture.header) {
+    return finest.picture
   }
 
   for spare in copies.files {

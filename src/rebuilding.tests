@@ -7,6 +7,9 @@ import ./museum {
   printed, recaption, with_empty_collection, with_master,
 }
 
+const different =
+  "a.scan: not repaired: its copies are of different pictures, so leave out the wrong ones"
+
 fn lose_record() {
   if each(false, true) {
     decay("c/.recaption/a.scan", 50)
@@ -50,7 +53,8 @@ test "a master without a record keeps its caption, whatever a spare has" with sc
 test "losing the record doesn't give damaged pixels a fresh checksum" with scenarios {
   with_master(() => {
     lose_record()
-    decay("c/a.scan", each(0, 20, block(0), block(3)))
+    at = each(0, 20, block(0), block(3))
+    decay("c/a.scan", at)
     before = (contents("c/a.scan"), read_file_bytes("c/.recaption/a.scan"))
 
     // One spare is damaged too, and the other is of a different picture.
@@ -58,12 +62,15 @@ test "losing the record doesn't give damaged pixels a fresh checksum" with scena
     decay("s/a.scan", block(1))
     write_file("t/a.scan", master_bytes("another scan", 5, "Gouda"))
     expect run_command("t enroll").exit_code == 0
-    result = recaption("repair --spare s --spare t")
-    expect result.exit_code == 1 and result.stdout.contains("not repaired: there's no intact")
-    expect (contents("c/a.scan"), read_file_bytes("c/.recaption/a.scan")) == before
+    for (spares, are_different) in [("s", false), ("t", at >= block(0)), ("s --spare t", true)] {
+      result = recaption("repair --spare {spares}")
+      reason: Str = if are_different { different } else { "not repaired: there's no intact" }
+      expect result.exit_code == 1 and result.stdout.contains(reason)
+      expect (contents("c/a.scan"), read_file_bytes("c/.recaption/a.scan")) == before
+    }
 
     write_file("u/a.scan", master_bytes(picture, 1, "Untitled"))
-    expect recaption("repair --spare t --spare u").exit_code == 0 and is_restored()
+    expect recaption("repair --spare s --spare u").exit_code == 0 and is_restored()
   })
 }
 
@@ -205,9 +212,6 @@ fn retire() {
   io.remove("c/.recaption/a.scan")
 }
 
-const different =
-  "a.scan: not repaired: its copies are of different pictures, so leave out the wrong ones"
-
 test "an older spare doesn't bring back a retired scan, and a rescan isn't overwritten"
     with scenarios {
   with_empty_collection(() => {
@@ -324,5 +328,19 @@ test "a lost record is refused just if the copies are of different pictures" (
     result = recaption("repair --spare s --spare t")
     expect (result.stdout.lines()[1] == different) == (subjects.size > 1)
     if subjects.size > 1 { expect result.exit_code == 1 and files() == before }
+  })
+}
+
+test "whatever fails while the spares are compared, a retired scan doesn't come back"
+    with scenarios {
+  with_master(() => {
+    back_up("new")
+    write_file("old/a.scan", master_bytes("a retired scan", 1, "Retired"))
+    for path in ["c/a.scan", "c/.recaption/a.scan"] { remove_file(path) }
+    result = simulate(() => recaption("repair --spare old --spare new a.scan"))
+
+    // An I/O error in the old spare's header counts as damage, which leaves only one picture.
+    if result.exit_code == 0 { expect is_restored() }
+    if files()[1] is some(saved) { expect saved == contents("new/.recaption/a.scan") }
   })
 }

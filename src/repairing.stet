@@ -9,7 +9,7 @@ import ./findings { quote }
 import ./listing
 import ./master
 import ./names { Name }
-import ./rebuilding
+import ./rebuilding { DifferentPictures }
 import ./record { Record }
 import ./records
 import ./replacing { NoGoodCopy, Stamp }
@@ -57,6 +57,7 @@ pub fn repair(collection: io.Folder, spare_folders: [io.Folder], chosen: [Name])
       reason = match failure {
         io.Error(error) => fail error
         Obstacle(obstacle) => "{obstacle.message}"
+        DifferentPictures(_) => "its copies are of different pictures, so leave out the wrong ones"
         NoGoodCopy(lost) => "there's no good copy of picture block {lost.block}"
       }
 

@@ -266,9 +266,11 @@ test "of the spares' highest revisions, the first that's in a file is printed" w
     decay("r/a.scan", -1)
     write_file("v/a.scan", master_bytes("another scan", 9, "v"))
     if each(false, true) { decay("c/a.scan", block(0)) } else { put_master(3, "Leiden") }
-    if each(false, true) { remove_file("c/.recaption/a.scan") }
-    expect last_line("--spare v --spare r --spare s --spare t --spare u")
-      == `kept its own caption, though a spare has "t" (revision 5)`
+    has_record = each(true, false)
+    if not has_record { remove_file("c/.recaption/a.scan") }
+    expect last_line(
+      "{if has_record { "--spare v" } else { "" }} --spare r --spare s --spare t --spare u"
+    ) == `kept its own caption, though a spare has "t" (revision 5)`
   })
 }
 
@@ -303,7 +305,9 @@ test "a spare's caption isn't used if it's damaged, another picture's, or only a
 
     // That holds too if the collection has no caption left.
     for path in ["c/a.scan", "c/.recaption/a.scan"] { decay(path, -1) }
-    expect repairs("--spare t --spare s --spare r --spare u").size == 2
+    expect repairs("--spare t --spare s --spare r --spare u")
+      == ["not repaired: its copies are of different pictures, so leave out the wrong ones"]
+    expect repairs("--spare s --spare r --spare u").size == 2
     expect is_sound_with(2, "Delft")
   })
 }

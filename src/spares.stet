@@ -127,4 +127,31 @@ pub fn Copies.captions(self, header: Header, may_skip: Bool) -> List<Caption> {
   captions
 }
 
+// Returns the picture of each valid record, and of each file that shows which it has. Unless it
+// `may_skip`, it fails if a file can't be read.
+pub fn Copies.pictures(self, may_skip: Bool) -> List<Header> {
+  claim if succeeds {
+    master.identify.calls.size == @files.size
+      and (every master.identify(_) returned found {
+        if found is some(header) { result.has(header) }
+      })
+      and every saved in @records { result.has(saved.picture.header) }
+  }
+
+  claim before master.identify(file) { @files.get(master.identify.calls.size)?.name == file.name }
+
+  var pictures = @records.map(saved => saved.picture.header)
+  for file in @files {
+    found = master.identify(file) catch e {
+      if not may_skip { fail e }
+      skip(e)
+      continue
+    }
+
+    if found is some(header) { pictures.push(header) }
+  }
+
+  pictures
+}
+
 fn skip(failure: io.Error) { Log.line("recaption: skipping a spare: {failure}") }
