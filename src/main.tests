@@ -1,4 +1,6 @@
-import server/scenarios { read_file_bytes, remove_file, write_file }
+import file_details
+import io
+import server/scenarios { main_host, read_file_bytes, remove_file, write_file }
 import ./museum {
   complained, contents, decay, make_folder, master_bytes, picture, printed, recaption,
   with_empty_collection,
@@ -46,4 +48,14 @@ test "pack makes a master's folder, but doesn't take the name of one that has va
     expect recaption("pack maps/old/a.scan picture Delft")
       == complained(2, `"c/.recaption/maps/old/a.scan": it already exists`)
   })
+}
+
+test "pack refuses a picture that's open for writing, even by way of a link" with scenarios {
+  with_empty_collection(() => main_host().run_function(() => {
+    file_details.make_symlink("picture", "link")
+    _writer = io.open_to_write("picture")
+    path = each("picture", "link")
+    expect recaption("pack maps/a.scan {path} Delft") == complained(2, "\"{path}\": it's busy")
+    expect io.list_names("c").is_empty()
+  }))
 }
