@@ -1,5 +1,7 @@
 import file_details
 import io
+import sim
+import tasks
 import server/scenarios { main_host, read_file_bytes, remove_file, write_file }
 import ./museum {
   complained, contents, decay, make_folder, master_bytes, picture, printed, recaption,
@@ -58,4 +60,57 @@ test "pack refuses a picture that's open for writing, even by way of a link" wit
     expect recaption("pack maps/a.scan {path} Delft") == complained(2, "\"{path}\": it's busy")
     expect io.list_names("c").is_empty()
   }))
+}
+
+type Meddling = overwrite | overwrite_and_backdate | grow | shrink | start_writing
+
+// Changes the picture as another program would. One that has only started is still at it when the
+// pack ends.
+fn meddle(how: Meddling, next: Str) {
+  before = file_details.metadata("picture", follow: true) else panic("no picture")
+  writer = io.open_to_write("picture")
+  match how {
+    :overwrite | :overwrite_and_backdate | :grow => writer.write_at(0, next)
+    :shrink => {
+      writer.resize(0)
+      writer.write_at(0, next)
+    }
+    :start_writing => {
+      writer.write_at(0, next[..next.size / 2])
+      _ = tasks.sleep(1m)
+    }
+  }
+
+  if how == :overwrite_and_backdate { file_details.set_metadata(writer, modified: before.modified) }
+}
+
+test "whenever its picture is written, pack takes a whole one or leaves nothing" with scenarios {
+  set_time_limit(120s)
+  with_empty_collection(() => {
+    // It takes several reads.
+    first = "a".repeat(140_000)
+    write_file("picture", first)
+    how = each(Meddling.all)
+    next = "b".repeat(match how {
+      :grow => 150_000
+      :shrink => 70_000
+      else => first.size
+    })
+
+    operation = each(1..=60)
+    (result, paused) = sim.pause_at_file_operation(
+      operation,
+      1s,
+      () => recaption("pack a.scan picture Delft"),
+      _ => main_host().run_function(() => meddle(how, next) catch e { panic("{e}") }),
+    )
+
+    if operation == 60 { expect paused is none }
+    if result.exit_code == 0 {
+      expect [first, next].any(whole => contents("c/a.scan") == master_bytes(whole, 1, "Delft"))
+    } else {
+      expect result.exit_code == 2 and paused is not none
+      expect main_host().run_function(() => io.list_names("c")).is_empty()
+    }
+  })
 }
