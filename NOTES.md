@@ -35,6 +35,9 @@
 ## Other rules that a user would notice
 - The container is the one in README.md. Its caption's checksum is what tells an outside change from
   decay, and its header's digest lets a lost record be made again without trusting the pixels.
+- `pack` fails with 2, and leaves no master or draft, if its picture changes while it's read or the
+  system can tell that it's open for writing. A new mode or name counts as a change. A pipe is read
+  to its end.
 - `repair` accepts an outside caption unless its revision is lower than the recorded one, as when an
   old copy was put back. Both captions are printed.
 - An interrupted edit whose file matches neither state is dropped, and its text is printed. But if

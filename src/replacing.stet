@@ -3,6 +3,7 @@ import file_details
 import io
 import sha256
 import system { FileTime }
+import unix { Metadata }
 import ./container { Caption }
 import ./drafts
 import ./master
@@ -18,7 +19,10 @@ pub data Stamp { device: Int, inode: Int, size: Int, modified: FileTime, changed
 
 // Returns none if the master is missing. Take the stamp before opening the master.
 pub fn stamp(collection: io.Folder, name: Name) -> Stamp? {
-  found = try file_details.metadata_in(collection, name)
+  Stamp(try file_details.metadata_in(collection, name))
+}
+
+pub fn Stamp.new(found: Metadata) -> Stamp {
   Stamp {
     device: found.device,
     inode: found.inode,
