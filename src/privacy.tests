@@ -1,6 +1,7 @@
 // Who can read the records and enter the folders that the commands write.
 import file_details
 import io
+import sim
 import unix
 import server/scenarios { main_host, run_command }
 import ./museum { make_folder, recaption, with_empty_collection }
@@ -51,5 +52,147 @@ test "a private folder stays private in a spare, and when it's restored" with sc
     run(["c repair --spare s loans/a.scan"])
     path: Path = each("s/loans", "s/.recaption/loans", "c/loans", "c/.recaption/loans")
     expect details(path).mode == 0o700
+  })
+}
+
+// Someone who owns nothing, and is in these groups.
+const strangers: List<List<Int>> = [[], [0], [10], [20], [0, 10], [0, 20], [10, 20], [0, 10, 20]]
+
+const read_bit = 4
+const write_bit = 2
+const enter_bit = 1
+
+// What Linux lets them do with a file or folder that has no ACL.
+fn rights(groups: [Int], path: Path) -> Int {
+  found = details(path)
+  (if groups.has(found.group) { found.mode >> 3 } else { found.mode }) & 7
+}
+
+// Whether they can read maps/old/a.scan below this folder.
+fn can_read(groups: [Int], top: Path) -> Bool {
+  folders: List<Path> = [top, "{top}/maps", "{top}/maps/old"]
+  folders.all(folder => (rights(groups, folder) & enter_bit) != 0)
+    and (rights(groups, "{top}/maps/old/a.scan") & read_bit) != 0
+}
+
+fn expect_no_wider(made: Path, original: Path) {
+  for groups in strangers {
+    expect (rights(groups, made) & ~rights(groups, original)) == 0
+  }
+}
+
+fn expect_private_record(top: Path) {
+  for groups in strangers {
+    if can_read(groups, "{top}/.recaption") { expect can_read(groups, top) }
+  }
+}
+
+// Expects `top` to let in nobody whom `original` keeps out.
+fn expect_private_copy(top: Path, original: Path) {
+  expect_private_record(top)
+  for below in [top, "{top}/.recaption"] {
+    expect_no_wider("{below}/maps", "{original}/maps")
+    expect_no_wider("{below}/maps/old", "{original}/maps/old")
+  }
+
+  for groups in strangers {
+    if can_read(groups, top) { expect can_read(groups, original) }
+  }
+}
+
+// Whoever can read the master can audit it, and edit it if they can write in its folder.
+fn expect_shared_record(top: Path) {
+  for groups in strangers.filter(groups => can_read(groups, top)) {
+    expect can_read(groups, "{top}/.recaption")
+    expect rights(groups, "{top}/.recaption/maps/old") == rights(groups, "{top}/maps/old")
+  }
+}
+
+table Sharing | file: Int | folder: Int {
+  private     | 0o600     | 0o700
+  read_only   | 0o440     | 0o750
+  with_group  | 0o660     | 0o2770
+  unlisted    | 0o640     | 0o711
+  but_group   | 0o604     | 0o705
+  public      | 0o644     | 0o755
+  group_edits | 0o664     | 0o775
+}
+
+table Group | id: Int {
+  own       | 0
+  curators  | 10
+  lenders   | 20
+}
+
+table Umask | bits: Int {
+  sharing   | 0o002
+  usual     | 0o022
+  secretive | 0o077
+}
+
+data Layout { maps: (Sharing, Group), old: (Sharing, Group), master: (Sharing, Group) }
+
+fn Layout.apply(self, user: Int) {
+  main_host().edit_disk(disk => disk.user = 0)
+  set("c/maps", @maps.0.folder, @maps.1.id, user)
+  set("c/maps/old", @old.0.folder, @old.1.id, user)
+  set("c/maps/old/a.scan", @master.0.file, @master.1.id, user)
+  main_host().edit_disk(disk => disk.user = user)
+}
+
+// The program runs as `user`, who is root or is only in group 0.
+fn with_deep_master(user: Int, umask: Umask, scene: fn()) {
+  with_empty_collection(() => {
+    make_folder("s")
+    expect recaption("pack maps/old/a.scan picture Untitled").exit_code == 0
+    set("c", 0o755, 0, user)
+    set("s", 0o755, 0, user)
+    main_host().edit_disk(disk => disk.default_umask = umask.bits)
+    scene()
+  })
+}
+
+test "no command lets anyone read a master or a caption who couldn't before" (
+  layout: Layout,
+  umask: Umask,
+  is_root: Bool,
+  loses_records: Bool,
+) with scenarios {
+  set_time_limit(120s)
+  user = if is_root { 0 } else { 1000 }
+  with_deep_master(user, umask, () => {
+    layout.apply(user)
+    for command in ["c enroll", "c enroll --block-size 4", "c edit maps/old/a.scan Lent"] {
+      run([command])
+      expect_private_record("c")
+      if is_root { expect_shared_record("c") }
+    }
+
+    run(["s refresh --from c --new"])
+    expect_private_copy("s", "c")
+    if is_root { expect_shared_record("s") }
+
+    remove_tree("c/maps")
+    if loses_records { remove_tree("c/.recaption") }
+    run(["c repair --spare s maps/old/a.scan"])
+    expect_private_copy("c", "s")
+    if is_root { expect_shared_record("c") }
+  })
+}
+
+test "a record that's written again is private, whatever its folders let in" (
+  first: Layout,
+  later: Layout,
+  umask: Umask,
+  is_root: Bool,
+) with scenarios {
+  set_time_limit(120s)
+  user = if is_root { 0 } else { 1000 }
+  with_deep_master(user, umask, () => {
+    first.apply(user)
+    run(["c enroll"])
+    later.apply(user)
+    run([sim.one_of(["c enroll --block-size 4", "c edit maps/old/a.scan Lent"])])
+    expect_private_record("c")
   })
 }
