@@ -1,7 +1,9 @@
-// A master is never written in place. Its next version is a draft, which is renamed once it's
-// whole.
+// A master or a record is never written in place. Its next version is a draft, which is renamed
+// once it's whole and has its permissions.
 import io
+import ./access { Access }
 import ./names { Name }
+import ./permissions
 
 // Calls `fill_and_rename` with an empty draft that has the master's permissions, and removes the
 // draft if that fails. The caller holds the collection's lock.
@@ -15,10 +17,84 @@ pub fn with_draft<E>(
   if not folder.is_empty() { collection.make_folders(folder) }
 
   _lock = lock_subfolder(collection, folder)
-  draft_name = names.draft(name)
+  with_free_name(collection, name, draft_name => {
+    fill_and_rename(collection.create_new(draft_name, replacing: name, mode: mode_if_new))
+  })
+}
+
+// Replaces a record, durably. The caller holds the collection's lock.
+pub fn save_record(collection: io.Folder, path: Str, bytes: [u8], wanted: Access?) {
+  // The bytes go only into a new, private draft, and only once that has its permissions.
+  claim before io.File.add(file, added) {
+    added == bytes
+      and (any io.Folder.create_new(path: made_at, replacing: model, mode: mode) returned made {
+        made.name == file.name and made_at == names.draft(path) and model is none and mode == 0o600
+      })
+      and if wanted is some(known) { permissions.give(wanted: known) returned _ }
+  }
+
+  claim before io.Folder.rename(_, from, to, durable) {
+    from == names.draft(path) and to == path and durable and io.File.add returned _
+  }
+
+  claim io.File.add.calls.size <= 1
+  claim if succeeds { io.Folder.rename returned _ }
+  claim before io.Folder.remove(_, removed) { removed.ends_with(names.draft_name) }
+  claim never uses files except [
+    files.read,
+    io.Folder.remove,
+    io.Folder.create_new,
+    permissions.give,
+    io.File.add,
+    io.Folder.rename,
+  ]
+
+  with_free_name(collection, path, draft_name => {
+    draft = collection.create_new(draft_name, replacing: none, mode: permissions.private_file)
+    if wanted is some(known) { permissions.give(draft, known) }
+    draft.add(bytes)
+    collection.rename(draft_name, path)
+  })
+}
+
+// Makes a folder that has these permissions from the moment that it appears, unless it's there by
+// now. The caller holds the collection's lock.
+pub fn make_folder(collection: io.Folder, path: Str, wanted: Access) {
+  claim before io.Folder.make_folders(_, made, mode) { made == names.draft(path) and mode == 0o700 }
+  claim before io.Folder.rename_new(_, from, to) {
+    from == names.draft(path) and to == path and permissions.give(wanted: wanted) returned _
+  }
+
+  claim before io.Folder.remove(_, removed) { removed.ends_with(names.draft_name) }
+  claim never uses files except [
+    files.read,
+    io.Folder.lock,
+    io.Folder.remove,
+    io.Folder.make_folders,
+    permissions.give,
+    io.Folder.sync,
+    io.Folder.rename_new,
+  ]
+
+  _lock = lock_subfolder(collection, names.parent(path))
+  if collection.exists(path) { return }
+  with_free_name(collection, path, draft_name => {
+    collection.make_folders(draft_name, mode: permissions.private_folder, durable: false)
+    draft = collection.subfolder(draft_name)
+    permissions.give(io.File.of(draft.into_handle(), collection.name_of(draft_name)), wanted)
+    collection.sync(draft_name)
+    collection.rename_new(draft_name, path, durable: false)
+  })
+
+  // A run that was stopped may not have synced the folders that it made.
+  for folder in names.folders_above(path) { collection.sync(folder) }
+}
+
+// Calls `make` with the name for a draft of `path`, and removes the draft if that fails.
+fn with_free_name<E>(collection: io.Folder, path: Str, make: fn(Str) fails E | io.Error) {
+  draft_name = names.draft(path)
   if collection.exists(draft_name) { collection.remove(draft_name) }
-  draft = collection.create_new(draft_name, replacing: name, mode: mode_if_new)
-  fill_and_rename(draft) catch failure {
+  make(draft_name) catch failure {
     // The first failure is the one to report, and the next writer removes a draft that stays.
     collection.remove(draft_name) catch _ {}
     fail failure

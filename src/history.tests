@@ -383,7 +383,7 @@ fn Model.refresh_command(self, spare: Spare, overrule: Bool) -> Text {
 }
 
 // No command here has more file operations than this.
-const max_operations = 200
+const max_operations = 260
 
 // Stops a command before one of its file operations. Returns false if it had ended by then.
 fn stop_at(operation: Int, stop: Stop, command: Str, folder: Str = "c") -> Bool {

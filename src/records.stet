@@ -1,6 +1,8 @@
 // Loads, saves and removes the records of a collection.
 import io
+import ./drafts
 import ./names { Name }
+import ./permissions
 import ./record { DecodeError, Record }
 
 pub type Stored = valid(Record) | absent | decayed
@@ -24,24 +26,55 @@ pub fn load(collection: io.Folder, name: Name) -> Stored {
 
 // The master and its folders are synced first. Whoever last wrote or renamed them may not have done
 // that, and a power cut mustn't take it back to a state that the new record doesn't explain.
-pub fn save(collection: io.Folder, name: Name, next: Record) {
-  claim before io.Folder.save(_, path, bytes, _, durable) {
+//
+// The record gets the permissions of the master, or of the `draft` that's about to become it.
+pub fn save(collection: io.Folder, name: Name, next: Record, draft: read io.File? = none) {
+  claim before drafts.save_record(_, path, bytes, _) {
     path == names.record(name)
       and bytes == next.encode()
-      and durable
       and io.Folder.sync(path: name) returned _
       and every folder in names.folders_above(name) { io.Folder.sync(path: folder) returned _ }
   }
 
-  claim if succeeds { io.Folder.save returned _ }
-  claim never uses files except [io.Folder.sync, io.Folder.make_folders, io.Folder.save]
+  claim if succeeds { drafts.save_record returned _ }
+  claim never uses files except [
+    files.read,
+    io.Folder.sync,
+    io.Folder.make_folders,
+    drafts.make_folder,
+    drafts.save_record,
+  ]
 
   collection.sync(name)
   for folder in names.folders_above(name) { collection.sync(folder) }
 
-  path = names.record(name)
-  collection.make_folders(names.parent(path))
-  collection.save(path, next.encode())
+  make_folders(collection, name)
+  master = if draft is some(file) {
+    permissions.of_file(file)
+  } else {
+    permissions.find_file(collection, name)
+  }
+
+  wanted = if master is some(found) {
+    permissions.for_record(collection, name, found)
+  } else {
+    none
+  }
+
+  drafts.save_record(collection, names.record(name), next.encode(), wanted)
+}
+
+// Each folder of records is made like the folder of masters that it stands for.
+fn make_folders(collection: io.Folder, name: Name) {
+  for folder in reverse names.folders_above(name) {
+    path = names.in_records(folder)
+    if not collection.exists(path) and permissions.find_folder(collection, folder) is some(wanted) {
+      drafts.make_folder(collection, path, wanted)
+    }
+  }
+
+  // This syncs the last one's name, even if it was made by a run that was then stopped.
+  collection.make_folders(names.parent(names.record(name)))
 }
 
 // The record stays gone after a power cut, even if it was an earlier run that removed it.

@@ -40,7 +40,7 @@ test "a power cut doesn't take back a master that was enrolled, however new its 
   })
 }
 
-const max_operations = 220
+const max_operations = 400
 
 // Kills a command before one of its file operations. Returns true if it had succeeded by then.
 fn kill_somewhere(command: Str) -> Bool {

@@ -43,25 +43,24 @@ pub fn replace_master(
   announced: Record,
   caption: Caption,
 ) {
-  claim before io.Folder.rename(_, from, to, _, _) {
-    from == names.draft(name)
-      and to == name
+  claim before put_in_place(_, replaced) {
+    replaced == name
       and write_master(picture: announced.picture, caption: caption) returned _
       and io.File.sync returned _
       and records.save(name: name, next: announced) returned _
   }
 
   claim before io.File.sync(_) { write_master returned _ }
-  claim never uses io.File.add except [write_master]
+  claim never uses io.File.add except [write_master, records.save]
   claim io.File.write_at never called and write_master.calls.size <= 1
   claim before records.save(_, _, next) { next == announced and write_master returned _ }
-  claim if succeeds { io.Folder.rename returned _ }
+  claim if succeeds { put_in_place returned _ }
   claim if succeeds {
-    after io.Folder.rename returned _ { io.Folder.sync(path: names.parent(name)) returned _ }
+    after put_in_place returned _ { io.Folder.sync(path: names.parent(name)) returned _ }
   }
 
-  // It changes nothing but the draft, the record and, by that rename, the master.
-  claim before io.Folder.remove(_, path, _) { path == names.draft(name) }
+  // It changes nothing but drafts, the record and, by that rename, the master.
+  claim before io.Folder.remove(_, path, _) { path.ends_with(names.draft_name) }
   claim never uses files except [
     files.read,
     io.Folder.lock,
@@ -71,7 +70,7 @@ pub fn replace_master(
     io.File.add,
     io.File.sync,
     records.save,
-    io.Folder.rename,
+    put_in_place,
     io.Folder.sync,
   ]
   claim before write_master(draft, _, _, _) {
@@ -80,8 +79,8 @@ pub fn replace_master(
     }
   }
 
-  swap_in(collection, name, was, sources, announced.picture, caption, () => {
-    records.save(collection, name, announced)
+  swap_in(collection, name, was, sources, announced.picture, caption, draft => {
+    records.save(collection, name, announced, draft)
   })
 }
 
@@ -96,10 +95,9 @@ pub fn copy_master(
   interim: Stored,
 ) {
   // The file is replaced by a whole, synced draft, once the interim record is in place.
-  claim before io.Folder.rename(folder, from, to, _, _) {
+  claim before put_in_place(folder, replaced) {
     folder.name == spare.name
-      and from == names.draft(name)
-      and to == name
+      and replaced == name
       and write_master(picture: original.picture, caption: original.caption) returned _
       and io.File.sync returned _
       and match interim {
@@ -110,7 +108,7 @@ pub fn copy_master(
   }
 
   claim before io.File.sync(_) { write_master returned _ }
-  claim never uses io.File.add except [write_master]
+  claim never uses io.File.add except [write_master, records.save]
   claim write_master.calls.size <= 1
   claim before write_master(draft, _, _, _) {
     any io.Folder.create_new(path: path) returned made {
@@ -122,17 +120,17 @@ pub fn copy_master(
   claim before records.remove(_, _) { interim is :absent and write_master returned _ }
   claim before records.save(_, _, next) {
     write_master returned _
-      and if io.Folder.rename returned _ { next == original } else { interim == :valid(next) }
+      and if put_in_place returned _ { next == original } else { interim == :valid(next) }
   }
 
   claim if succeeds {
-    io.Folder.rename returned _
-      and after io.Folder.rename returned _ { records.save(name: name, next: original) returned _ }
+    put_in_place returned _
+      and after put_in_place returned _ { records.save(name: name, next: original) returned _ }
   }
 
-  // It changes nothing but the draft, the record and, by that rename, the master.
+  // It changes nothing but drafts, the record and, by that rename, the master.
   claim before io.Folder.remove(_, path, _) {
-    path == names.draft(name) or path == names.record(name)
+    path.ends_with(names.draft_name) or path == names.record(name)
   }
 
   claim never uses files except [
@@ -144,14 +142,14 @@ pub fn copy_master(
     io.File.add,
     io.File.sync,
     records.save,
-    io.Folder.rename,
+    put_in_place,
     io.Folder.sync,
   ]
 
-  swap_in(spare, name, was, [take source], original.picture, original.caption, () => {
+  swap_in(spare, name, was, [take source], original.picture, original.caption, draft => {
     // This is done even if it changes nothing, since a run that was stopped may not have synced it.
     match interim {
-      :valid(saved) => records.save(spare, name, saved)
+      :valid(saved) => records.save(spare, name, saved, draft)
       :absent => records.remove(spare, name)
       :decayed => spare.sync(names.parent(names.record(name)))
     }
@@ -168,7 +166,7 @@ fn swap_in(
   sources: [io.File],
   picture: Checksums,
   caption: Caption,
-  prepare_record: fn() fails io.Error,
+  prepare_record: fn(io.File) fails io.Error,
 ) {
   // A master that has vanished gets its spare's mode, less the umask.
   var mode: Int? = none
@@ -183,13 +181,24 @@ fn swap_in(
     // The first check leaves no intention behind if it fails. The second covers the time that
     // saving the record takes.
     check_untouched(collection, name, was)
-    prepare_record()
+    prepare_record(draft)
     check_untouched(collection, name, was)
-    collection.rename(names.draft(name), name, durable: false)
+    put_in_place(collection, name)
   })
 
   // A durable rename would put a sync between the last check and the rename.
   collection.sync(names.parent(name))
+}
+
+fn put_in_place(collection: io.Folder, name: Name) {
+  claim before io.Folder.rename(folder, from, to) {
+    folder.name == collection.name and from == names.draft(name) and to == name
+  }
+
+  claim if succeeds { io.Folder.rename returned _ }
+  claim never uses files except [io.Folder.rename]
+
+  collection.rename(names.draft(name), name, durable: false)
 }
 
 fn write_master(draft: io.File, sources: [io.File], picture: Checksums, caption: Caption) {
