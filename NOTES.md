@@ -31,6 +31,7 @@
 13. No master is overwritten unless it has the recorded header, a valid caption for that picture,
     more than half of the recorded blocks intact, or under 48 bytes.
 14. A repair never makes a record when the copies that it read are of different pictures.
+15. No record or folder that's written makes a private master or caption readable.
 
 ## Other rules that a user would notice
 - The container is the one in README.md. Its caption's checksum is what tells an outside change from
@@ -84,8 +85,17 @@
   have it restored.
 - A new version keeps the master's mode, group and extended attributes, even if it's read-only. It's
   a new file, so it needs room for a second copy, and other hard links keep the old version.
-- A master that had vanished belongs to whoever runs `repair`. It gets its spare's mode less the
-  umask, and its folders get the default mode.
+- A master that had vanished belongs to whoever runs `repair`. It gets its first spare's mode less
+  the umask, and if not everyone may read that, its group and ACL too. Nobody may read it who is
+  kept out by another spare's copy, by the folders that those are in, or by its own record.
+- Each time a record is written, it gets its master's group, mode and ACL, whatever the umask and
+  the old record's mode. Root also gives it the master's owner. If the folders of records let in
+  someone whom the master's folders keep out, the record keeps them out itself.
+- A new folder of records gets those of its folder of masters in the same way. A folder that had
+  vanished, or is new in a spare, gets what its other copies and its folder of records have in
+  common. One that `pack` makes gets the default mode, unless it still has a folder of records.
+- Someone who can't give a record or a folder that group, or a disk that can't keep the ACL, gets one
+  that lets in fewer people.
 - A refresh covers the named masters, or all that have a file or a record in either folder, in the
   audit's order. It deletes no master, and copies no other file. It leaves the spare's copy alone if
   the master is only in the spare, if it isn't sound in the collection, if the spare's file or valid

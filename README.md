@@ -87,6 +87,21 @@ collection has no masters, or if the spare has none and `--new` isn't given.
 A refresh that's stopped can leave an interrupted edit or an unrecorded master in the spare. Run it
 again to finish.
 
+## Private masters
+A record holds its master's caption, so it gets that master's group, mode and POSIX ACL each time
+it's written. A folder that's made for records, in a spare or by a repair is like the one that it
+stands for. So colleagues who share a master and its folder can audit and edit it, and nobody else
+can read it. You make the top folder of a spare yourself, so make it as private as the collection's.
+
+A later `chmod` isn't followed. A record catches up only when it's next written, and a folder or a
+spare's copy never does. Nor are those changed that an earlier version of this program wrote. To
+tighten them, or to share a master later, give the same `chmod` and `chgrp` to all four:
+
+```sh
+chmod go= {scans,spare}/{,.recaption/}loans             # a folder
+chmod go= {scans,spare}/{,.recaption/}loans/delft.scan  # a master
+```
+
 ## Limits
 - Only revisions guard against swapping a refresh's two folders by mistake. A swapped refresh
   replaces the collection's caption if the spare's revision is higher, even if the collection's was

@@ -1,25 +1,57 @@
 // A master or a record is never written in place. Its next version is a draft, which is renamed
 // once it's whole and has its permissions.
+import file_details
 import io
 import ./access { Access }
 import ./names { Name }
 import ./permissions
 
 // Calls `fill_and_rename` with an empty draft that has the master's permissions, and removes the
-// draft if that fails. The caller holds the collection's lock.
+// draft if that fails. A master or a folder that has vanished goes by the `spares`. The caller
+// holds the collection's lock.
 pub fn with_draft<E>(
   collection: io.Folder,
   name: Name,
-  mode_if_new: Int? = none,
+  spares: [read io.Folder] = [],
   fill_and_rename: fn(io.File) fails E | io.Error,
 ) {
+  for above in reverse names.folders_above(name) {
+    if above.is_empty() or collection.exists(above) { continue }
+    wanted = permissions.for_folder(collection, above, spares) else break
+    make_folder(collection, above, wanted)
+  }
+
+  // A folder that stands for none gets the default mode.
   folder = names.parent(name)
   if not folder.is_empty() { collection.make_folders(folder) }
 
   _lock = lock_subfolder(collection, folder)
   with_free_name(collection, name, draft_name => {
-    fill_and_rename(collection.create_new(draft_name, replacing: name, mode: mode_if_new))
+    fill_and_rename(create_draft(collection, name, draft_name, spares))
   })
+}
+
+fn create_draft(
+  collection: io.Folder,
+  name: Name,
+  draft_name: Str,
+  spares: [read io.Folder],
+) -> io.File {
+  if collection.exists(name) { return collection.create_new(draft_name, replacing: name) }
+  some(wanted) = permissions.for_master(collection, name, spares) else {
+    if not spares.is_empty() { fail collection.error(name, :changed) }
+    return collection.create_new(draft_name, replacing: none)
+  }
+
+  trial = collection.create_new(draft_name, replacing: none, mode: wanted.mode() & 0o777)
+  if wanted.gives_all(:reading) { return trial }
+
+  // That one shows what the umask leaves, but people of the wrong group could have opened it.
+  made = file_details.metadata_of(trial)
+  collection.remove(draft_name, durable: false)
+  draft = collection.create_new(draft_name, replacing: none, mode: permissions.private_file)
+  permissions.give(draft, Access { ..wanted.masked(made.mode), owner: made.user })
+  draft
 }
 
 // Replaces a record, durably. The caller holds the collection's lock.

@@ -8,6 +8,7 @@ import unix { FileInfo }
 import ./container { Caption, Header }
 import ./drafts
 import ./names { Name }
+import ./permissions
 import ./replacing { Stamp }
 
 pub fn pack(collection: io.Folder, name: Name, picture: io.File, text: [u8]) {
@@ -18,15 +19,19 @@ pub fn pack(collection: io.Folder, name: Name, picture: io.File, text: [u8]) {
     io.Folder.lock,
     io.Folder.make_folders,
     io.Folder.create_new,
+    drafts.make_folder,
+    permissions.give,
     io.Folder.remove,
     io.File.write_at,
     io.File.sync,
     io.Folder.sync,
     io.Folder.rename_new,
   ]
-  claim before io.Folder.remove(_, path, _) { path == names.draft(name) }
+  claim before io.Folder.remove(_, path, _) { path.ends_with(names.draft_name) }
   claim before io.Folder.create_new(path: path) { path == names.draft(name) }
-  claim before io.Folder.rename_new(from: from, to: to) { from == names.draft(name) and to == name }
+  claim before io.Folder.rename_new(from: from, to: to) {
+    from == names.draft(to) and (to == name or names.folders_above(name).has(to))
+  }
 
   _lock = collection.lock()
   if collection.exists(name) { fail collection.error(name, :exists) }

@@ -3,7 +3,7 @@ import file_details
 import io
 import system { FsError, OpenFile }
 import unix { FileControl, FileInfo }
-import ./access { Access }
+import ./access { Access, Person, Right, allows }
 import ./names { Name }
 
 const acl_attribute = "system.posix_acl_access"
@@ -18,23 +18,27 @@ pub fn of_file(file: io.File) -> Access {
   of_handle(file.handle) catch FsError(reason) { fail file.error(reason) }
 }
 
-pub fn find_file(top: io.Folder, path: Str) -> Access? {
+fn find_file(top: io.Folder, path: Str) -> Access? {
   file = top.open(path) catch io.Error { reason: :missing, .. } { return none }
   of_file(file)
 }
 
-pub fn find_folder(top: io.Folder, path: Str) -> Access? {
-  (if path.is_empty() {
-    of_handle(top.handle)
-  } else {
-    of_handle(top.subfolder(path).handle)
-  }) catch failure {
-    match failure {
-      io.Error { reason: :missing, .. } => none
-      io.Error(error) => fail error
-      FsError(reason) => fail top.error(path, reason)
-    }
+fn find_folder(top: io.Folder, path: Str) -> Access? {
+  if path.is_empty() { return of_folder(top) }
+  folder = top.subfolder(path) catch failure {
+    if failure.reason is :missing { return none }
+    if failure.reason is not :denied { fail failure }
+
+    // A spare's folder may let us in, but not read its ACL. Its group's bits may then be a mask.
+    found = try file_details.metadata_in(top, path)
+    return access.decode(found.user, found.group, found.mode & (~0o70 | (found.mode << 3)), [])
   }
+
+  of_folder(folder)
+}
+
+fn of_folder(folder: io.Folder) -> Access {
+  of_handle(folder.handle) catch FsError(reason) { fail folder.error("", reason) }
 }
 
 fn of_handle(handle: OpenFile) -> Access {
@@ -50,24 +54,91 @@ fn read_acl(handle: OpenFile) -> List<u8> {
   }
 }
 
-// Returns the permissions for a record whose master has these. Records' folders are made like the
-// masters', but may be older than a chmod, and then the record itself has to keep people out.
-pub fn for_record(collection: io.Folder, name: Name, master: Access) -> Access {
-  var wanted = master
-  for folder in names.folders_above(name) {
-    // The records are inside the collection's own folder.
-    if folder.is_empty() { continue }
-    some(guard) = find_folder(collection, folder) else continue
-    if guard.gives_all(:entering) { continue }
-    if find_folder(collection, names.in_records(folder)) is some(own)
-        and own.is_within(guard, :entering) {
-      continue
-    }
+// Returns a folder's permissions, or if it has vanished, what all that stand for it have in common.
+pub fn for_folder(collection: io.Folder, folder: Str, spares: [read io.Folder]) -> Access? {
+  if find_folder(collection, folder) is some(own) { return own }
+  found = stand_ins(collection, folder, spares, (top, path) => find_folder(top, path))
+  var wanted = try found.first()
+  for other in found[1..] { wanted = wanted.limited_by(other) }
+  wanted
+}
 
-    wanted = wanted.limited_by(guard.gate(:entering))
+// Returns a master's permissions. One that has vanished gets its first copy's, less anyone who
+// can't get at one of the others, since its caption may come from any of them.
+pub fn for_master(collection: io.Folder, name: Name, spares: [read io.Folder]) -> Access? {
+  if find_file(collection, name) is some(own) { return own }
+  found = stand_ins(collection, name, spares, (top, path) => find_file(top, path))
+  var wanted = try found.first()
+  for other in found[1..] { wanted = wanted.limited_by(other.gate(:reading)) }
+  for folder in subfolders_above(name) {
+    for spare in spares {
+      wanted = keep_out(wanted, find_folder(spare, folder), for_folder(collection, folder, spares))
+    }
+  }
+
+  wanted
+}
+
+// Returns the permissions for a record whose master has these.
+pub fn for_record(
+  collection: io.Folder,
+  name: Name,
+  master: Access,
+  spares: [read io.Folder],
+) -> Access {
+  var wanted = master
+  for folder in subfolders_above(name) {
+    own = find_folder(collection, names.in_records(folder))
+    wanted = keep_out(wanted, for_folder(collection, folder, spares), own)
   }
 
   Access { ..wanted.masked(0o666), owner_mode: private_file }
+}
+
+// Returns the permissions of what's left of a master or a folder. That's the spares' copies of it,
+// the records of those that have no copy, and the collection's own records.
+fn stand_ins(
+  collection: io.Folder,
+  path: Str,
+  spares: [read io.Folder],
+  find: fn(io.Folder, Str) -> Access? fails io.Error,
+) -> List<Access> {
+  var copies = List<Access>(), recorded = List<Access>()
+  for spare in spares {
+    if find(spare, path) is some(found) {
+      copies.push(found)
+    } else if find(spare, names.in_records(path)) is some(found) {
+      recorded.push(found)
+    }
+  }
+
+  if find(collection, names.in_records(path)) is some(found) { recorded.push(found) }
+  copies + recorded
+}
+
+// The top folders are the user's own choice, and the records are inside theirs.
+fn subfolders_above(name: Name) -> List<Text> {
+  names.folders_above(name).filter(folder => not folder.is_empty())
+}
+
+// A file's folder is made like the `original` that it stands for, but may be older than a chmod.
+// The file itself then has to keep out those whom the original does.
+fn keep_out(file: Access, original: Access?, folder: Access?) -> Access {
+  claim every person: Person, right: Right {
+    if allows(result.grants, person, right) { allows(file.grants, person, right) }
+  }
+
+  claim every person: Person {
+    if original is some(guard)
+        and allows(result.grants, person, :reading)
+        and (if folder is some(own) { allows(own.grants, person, :entering) } else { true }) {
+      allows(guard.grants, person, :entering)
+    }
+  }
+
+  some(guard) = original else return file
+  if folder is some(own) and own.is_within(guard, :entering) { return file }
+  file.limited_by(guard.gate(:entering))
 }
 
 // Gives a new, private file or folder these permissions. Where the user or the disk can't set a

@@ -2,6 +2,7 @@
 import file_details
 import io
 import sim
+import system
 import unix
 import server/scenarios { main_host, run_command }
 import ./museum { make_folder, recaption, with_empty_collection }
@@ -194,5 +195,102 @@ test "a record that's written again is private, whatever its folders let in" (
     later.apply(user)
     run([sim.one_of(["c enroll --block-size 4", "c edit maps/old/a.scan Lent"])])
     expect_private_record("c")
+  })
+}
+
+test "what has vanished is as private as any spare or record that's left of it" with scenarios {
+  with_loan(() => {
+    make_folder("t")
+    run(["c enroll", "s refresh --from c --new", "t refresh --from c --new"])
+    top: Path = each("s", "t", "c/.recaption")
+    is_folder = each(false, true)
+    if is_folder { set("{top}/loans", 0o700) } else { set("{top}/loans/a.scan", 0o600) }
+    remove_tree("c/loans")
+    run(["c repair --spare s --spare t"])
+    if is_folder {
+      expect details("c/loans").mode == 0o700
+    } else {
+      expect details("c/loans/a.scan").mode == 0o600
+    }
+
+    expect (details("c/.recaption/loans").mode & details("c/.recaption/loans/a.scan").mode & 0o44)
+      == 0
+  })
+}
+
+test "a record that's made for a master that can't be restored goes by the spare's" with scenarios {
+  with_loan(() => {
+    set("c/loans", 0o750)
+    set("c/loans/a.scan", 0o600)
+    run(["c enroll", "s refresh --from c --new"])
+    remove_tree(each("s/loans", "s/loans/a.scan"))
+    remove_tree("c/loans")
+    remove_tree("c/.recaption")
+    expect recaption("repair --spare s loans/a.scan").exit_code == 1
+    expect details("c/.recaption/loans/a.scan").mode == 0o600
+    expect details("c/.recaption/loans").mode == 0o750 and details("c/loans").mode == 0o750
+  })
+}
+
+test "a new copy is private even in a spare's folder that lets everyone in" with scenarios {
+  with_loan(() => {
+    set("c/loans", 0o700)
+    make_folder("s/loans")
+    run(["c enroll", "s refresh --from c --new"])
+    expect details("s/loans").mode == 0o755
+    expect details("s/loans/a.scan").mode == 0o600
+    expect details("s/.recaption/loans/a.scan").mode == 0o600
+  })
+}
+
+test "what root writes for a private master belongs to that master's owner" with scenarios {
+  with_loan(() => {
+    set("c/loans", 0o700, 10, 1234)
+    set("c/loans/a.scan", 0o400, 10, 1234)
+    run(["c enroll", "c edit loans/a.scan Lent"])
+    (folder, saved) = (details("c/.recaption/loans"), details("c/.recaption/loans/a.scan"))
+    expect (folder.user, folder.mode, saved.user, saved.mode) == (1234, 0o700, 1234, 0o600)
+  })
+}
+
+test "a disk that has no modes still takes records and folders" with scenarios {
+  with_loan(() => {
+    set("c/loans", 0o700)
+    set("c/loans/a.scan", 0o600)
+    main_host().edit_disk(disk => disk.fixed_mode = 0o777)
+    run(["c enroll", "s refresh --from c --new", "s edit loans/a.scan Lent", "s audit"])
+  })
+}
+
+test "wherever a refresh is killed, nothing is open to others, and the next lets the group in"
+    with scenarios {
+  set_time_limit(120s)
+  with_loan(() => {
+    set("c/loans", 0o770, 10)
+    set("c/loans/a.scan", 0o640, 10)
+    run(["c enroll"])
+    command = "s refresh --from c --new"
+    operation = each(1..=500)
+    (_, killed) = sim.pause_at_file_operation(
+      operation,
+      1m,
+      () => run_command(command),
+      caller => sim.kill(caller),
+    )
+    if operation == 500 { expect killed is none }
+
+    for entry in main_host().run_function(() => io.walk("s", _ => true)) {
+      path = system.any_path("s/{entry.name}")
+      if entry.name.ends_with("loans") or entry.stat.kind == :file and entry.stat.size > 0 {
+        expect rights([0], path) == 0
+      }
+    }
+
+    run([command])
+    top: Path = each("s", "s/.recaption")
+    expect rights([10], "{top}/loans") == 7 and rights([10], "{top}/loans/a.scan") == read_bit
+    expect main_host()
+      .run_function(() => io.list_names(top))
+      .all(name => not name.contains("draft"))
   })
 }

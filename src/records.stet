@@ -27,8 +27,15 @@ pub fn load(collection: io.Folder, name: Name) -> Stored {
 // The master and its folders are synced first. Whoever last wrote or renamed them may not have done
 // that, and a power cut mustn't take it back to a state that the new record doesn't explain.
 //
-// The record gets the permissions of the master, or of the `draft` that's about to become it.
-pub fn save(collection: io.Folder, name: Name, next: Record, draft: read io.File? = none) {
+// The record gets the permissions of the master, or of the `draft` that's about to become it. If
+// there's neither, it goes by the `spares`.
+pub fn save(
+  collection: io.Folder,
+  name: Name,
+  next: Record,
+  draft: read io.File? = none,
+  spares: [read io.Folder] = [],
+) {
   claim before drafts.save_record(_, path, bytes, _) {
     path == names.record(name)
       and bytes == next.encode()
@@ -48,15 +55,15 @@ pub fn save(collection: io.Folder, name: Name, next: Record, draft: read io.File
   collection.sync(name)
   for folder in names.folders_above(name) { collection.sync(folder) }
 
-  make_folders(collection, name)
+  make_folders(collection, name, spares)
   master = if draft is some(file) {
     permissions.of_file(file)
   } else {
-    permissions.find_file(collection, name)
+    permissions.for_master(collection, name, spares)
   }
 
   wanted = if master is some(found) {
-    permissions.for_record(collection, name, found)
+    permissions.for_record(collection, name, found, spares)
   } else {
     none
   }
@@ -65,10 +72,11 @@ pub fn save(collection: io.Folder, name: Name, next: Record, draft: read io.File
 }
 
 // Each folder of records is made like the folder of masters that it stands for.
-fn make_folders(collection: io.Folder, name: Name) {
+fn make_folders(collection: io.Folder, name: Name, spares: [read io.Folder]) {
   for folder in reverse names.folders_above(name) {
     path = names.in_records(folder)
-    if not collection.exists(path) and permissions.find_folder(collection, folder) is some(wanted) {
+    if not collection.exists(path)
+        and permissions.for_folder(collection, folder, spares) is some(wanted) {
       drafts.make_folder(collection, path, wanted)
     }
   }

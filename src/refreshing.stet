@@ -115,7 +115,7 @@ fn refresh_master(
 ) -> Outcome {
   // Only a master that was seen to be sound gets as far as the spare's copy, or passes.
   claim if succeeds and result == :fine { update(name: name) returned :fine }
-  claim before update(_, _, original, _, _, _) {
+  claim before update(original: original) {
     original.intended is none
       and any records.load(folder, asked) returned stored {
         folder.name == collection.name and asked == name and stored == :valid(original)
@@ -147,7 +147,7 @@ fn refresh_master(
   }
 
   if mismatches.is_empty() and stored is :valid(original) and take file is some(source) {
-    return update(spare, name, original, source, overrule, edit totals)
+    return update(spare, collection, name, original, source, overrule, edit totals)
   }
 
   totals.checked += 1
@@ -174,6 +174,7 @@ fn lock_both(spare: io.Folder, collection: io.Folder) -> (io.Lock, io.Lock) {
 // `source` has been found to be just as `original` says. The caller holds the spare's lock.
 fn update(
   spare: io.Folder,
+  collection: io.Folder,
   name: Name,
   original: Record,
   take source: io.File,
@@ -220,7 +221,9 @@ fn update(
     }
     :replace(need, dropped) => {
       interim = comparing.interim_record(stored, seen.caption, original.caption)
-      replacing.copy_master(spare, name, was, source, original, interim) catch NoGoodCopy(lost) {
+      replacing.copy_master(
+        spare, name, was, source, original, interim, collection,
+      ) catch NoGoodCopy(lost) {
         // It has decayed since it was checked.
         now = Observation { faults: [:blocks([lost.block])], caption: original.caption }
         return leave_unsound(name, findings.describe(original, now))

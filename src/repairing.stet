@@ -162,7 +162,7 @@ fn rebuild_record(collection: io.Folder, name: Name, copies: Copies, finding: St
   report.line(name, finding)
   file = master.open_if_present(collection, name)
   rebuilt = rebuilding.rebuild(file, copies) else fail Obstacle.no_evidence
-  records.save(collection, name, rebuilt)
+  records.save(collection, name, rebuilt, spares: copies.folders)
   report.line(name, "repaired: made a new record with the caption {quote(rebuilt.caption)}")
   rebuilt
 }
@@ -234,7 +234,7 @@ fn mend(
   } else {
     var sources = own_file
     sources.append(take copies.files)
-    replacing.replace_master(collection, name, was, sources, next, kept)
+    replacing.replace_master(collection, name, was, sources, next, kept, copies.folders)
     report.line(name, "repaired: restored with the caption {quote(kept)}")
   }
 

@@ -8,6 +8,7 @@ import ./container { Caption }
 import ./drafts
 import ./master
 import ./names { Name }
+import ./permissions
 import ./record { Checksums, Record }
 import ./records { Stored }
 
@@ -34,7 +35,8 @@ pub fn Stamp.new(found: Metadata) -> Stamp {
 
 // Replaces the master with one that has the recorded picture and `caption`. Each block comes from
 // the first of `sources` that has it intact. `announced` becomes the record before the master
-// changes, so a crash at any point leaves a file that the record explains.
+// changes, so a crash at any point leaves a file that the record explains. A master that has
+// vanished gets its permissions from the `spares`.
 pub fn replace_master(
   collection: io.Folder,
   name: Name,
@@ -42,6 +44,7 @@ pub fn replace_master(
   sources: [io.File],
   announced: Record,
   caption: Caption,
+  spares: [read io.Folder] = [],
 ) {
   claim before put_in_place(_, replaced) {
     replaced == name
@@ -67,6 +70,8 @@ pub fn replace_master(
     io.Folder.make_folders,
     io.Folder.remove,
     io.Folder.create_new,
+    drafts.make_folder,
+    permissions.give,
     io.File.add,
     io.File.sync,
     records.save,
@@ -79,7 +84,7 @@ pub fn replace_master(
     }
   }
 
-  swap_in(collection, name, was, sources, announced.picture, caption, draft => {
+  swap_in(collection, name, was, sources, spares, announced.picture, caption, draft => {
     records.save(collection, name, announced, draft)
   })
 }
@@ -93,6 +98,7 @@ pub fn copy_master(
   take source: io.File,
   original: Record,
   interim: Stored,
+  collection: io.Folder,
 ) {
   // The file is replaced by a whole, synced draft, once the interim record is in place.
   claim before put_in_place(folder, replaced) {
@@ -139,6 +145,8 @@ pub fn copy_master(
     io.Folder.make_folders,
     io.Folder.remove,
     io.Folder.create_new,
+    drafts.make_folder,
+    permissions.give,
     io.File.add,
     io.File.sync,
     records.save,
@@ -146,14 +154,24 @@ pub fn copy_master(
     io.Folder.sync,
   ]
 
-  swap_in(spare, name, was, [take source], original.picture, original.caption, draft => {
-    // This is done even if it changes nothing, since a run that was stopped may not have synced it.
-    match interim {
-      :valid(saved) => records.save(spare, name, saved, draft)
-      :absent => records.remove(spare, name)
-      :decayed => spare.sync(names.parent(names.record(name)))
-    }
-  })
+  swap_in(
+    spare,
+    name,
+    was,
+    [take source],
+    [collection],
+    original.picture,
+    original.caption,
+    draft => {
+      // This is done even if it changes nothing, since a run that was stopped may not have synced
+      // it.
+      match interim {
+        :valid(saved) => records.save(spare, name, saved, draft)
+        :absent => records.remove(spare, name)
+        :decayed => spare.sync(names.parent(names.record(name)))
+      }
+    },
+  )
 
   records.save(spare, name, original)
 }
@@ -164,17 +182,12 @@ fn swap_in(
   name: Name,
   was: Stamp?,
   sources: [io.File],
+  spares: [read io.Folder],
   picture: Checksums,
   caption: Caption,
   prepare_record: fn(io.File) fails io.Error,
 ) {
-  // A master that has vanished gets its spare's mode, less the umask.
-  var mode: Int? = none
-  if was is none and sources.first() is some(spare) {
-    mode = file_details.metadata_of(spare).mode & 0o777
-  }
-
-  drafts.with_draft(collection, name, mode, draft => {
+  drafts.with_draft(collection, name, spares, draft => {
     write_master(draft, sources, picture, caption)
     draft.sync()
 

@@ -7,8 +7,14 @@ import ./names { Name }
 import ./record { Record }
 import ./records
 
-// What the spares have of one master. `failure` is set if one of them couldn't be read.
-pub data Copies { files: List<io.File>, records: List<Record>, failure: io.Error? = none }
+// What the spares have of one master. `folders` has those that a picture or a caption may come
+// from, and `failure` is set if one of them couldn't be read.
+pub data Copies {
+  files: List<io.File>,
+  records: List<Record>,
+  folders: List<read io.Folder>,
+  failure: io.Error? = none,
+}
 
 // One of a spare and the collection is inside the other, or they're the same folder.
 pub data Overlap {}
@@ -55,22 +61,31 @@ pub fn find(spares: [io.Folder], name: Name) -> Copies {
     master.open_if_present never failed and records.load never failed
   }
 
-  var copies = Copies { files: [], records: [] }
+  var copies = Copies { files: [], records: [], folders: [] }
   for spare in spares {
+    var is_missing = true
     file = master.open_if_present(spare, name) catch e {
       skip(e)
-      copies.failure = e
+      (copies.failure, is_missing) = (e, false)
       none
     }
 
-    if take file is some(present) { copies.files.push(present) }
+    if take file is some(present) {
+      copies.files.push(present)
+      copies.folders.push(spare)
+      is_missing = false
+    }
+
     stored = records.load(spare, name) catch e {
       skip(e)
       copies.failure = e
       continue
     }
 
-    if stored is :valid(saved) { copies.records.push(saved) }
+    if stored is :valid(saved) {
+      copies.records.push(saved)
+      if is_missing { copies.folders.push(spare) }
+    }
   }
 
   copies
