@@ -32,6 +32,7 @@
     more than half of the recorded blocks intact, or under 48 bytes.
 14. A repair never makes a record when the copies that it read are of different pictures.
 15. No record or folder that's written makes a private master or caption readable.
+16. No command keeps another waiting because its output isn't being read.
 
 ## Other rules that a user would notice
 - The container is the one in README.md. Its caption's checksum is what tells an outside change from
@@ -120,6 +121,8 @@
   while it has a draft. A master that another program has open for writing, or has changed
   meanwhile, isn't replaced. A change in the instant of the rename can still be lost, unless that
   program takes one of those locks.
+- What a command has to say about a master is printed once it has let go of its locks. If it's
+  killed before then, those lines are lost, though its work on that master may be done.
 - No symbolic link in a collection or a spare is followed, and `lost+found` is skipped.
 - Blocks are counted from 0. They're 1 MiB unless `enroll --block-size` says otherwise, up to 64
   MiB. A record that `repair` makes from a picture has blocks of 1 MiB.

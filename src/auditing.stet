@@ -6,6 +6,7 @@ import ./master
 import ./names { Name }
 import ./records { Stored }
 import ./report { Outcome }
+import ./turns
 
 pub fn audit(collection: io.Folder, chosen: [Name]) -> Outcome {
   claim never uses files except [files.read, io.Folder.lock]
@@ -37,7 +38,7 @@ pub fn audit(collection: io.Folder, chosen: [Name]) -> Outcome {
     if lines.is_empty() { sound += 1 } else { worst = worst.or_worse(:needs_attention) }
   }
 
-  Console.print(report.totals(checked, sound))
+  turns.print(report.totals(checked, sound))
   if masters.is_empty() { report.no_masters() } else { worst }
 }
 
@@ -79,6 +80,6 @@ pub fn compare(stored: Stored, file: read io.File?) -> List<Text> {
 // The lock keeps a running edit from looking like an interrupted one. It isn't held while the
 // picture is read, since an edit replaces the file and leaves the open one as it was.
 pub fn open_together(collection: io.Folder, name: Name) -> (Stored, io.File?) {
-  _lock = collection.lock(shared: true)
+  _lock = turns.lock(collection, shared: true)
   (records.load(collection, name), master.open_if_present(collection, name))
 }

@@ -5,6 +5,7 @@ import io
 import ./access { Access }
 import ./names { Name }
 import ./permissions
+import ./turns { Turn }
 
 // Calls `fill_and_rename` with an empty draft that has the master's permissions, and removes the
 // draft if that fails. A master or a folder that has vanished goes by the `spares`. The caller
@@ -139,7 +140,7 @@ pub fn remove_abandoned(collection: io.Folder, name: Name) {
   claim before io.Folder.remove(_, path, _) { path == names.draft(name) }
 
   if not collection.exists(names.draft(name)) { return }
-  _lock = collection.lock()
+  _lock = turns.lock(collection)
   _subfolder_lock = lock_subfolder(collection, names.parent(name))
   collection.remove(names.draft(name))
 }
@@ -147,6 +148,6 @@ pub fn remove_abandoned(collection: io.Folder, name: Name) {
 // A draft belongs to whoever has locked the folder that it's in, since another command may have
 // been given that folder, or one above it, as its collection. The caller holds the collection's
 // lock, so an outer folder is always locked before an inner one.
-fn lock_subfolder(collection: io.Folder, folder: Str) -> io.Lock? {
-  if folder.is_empty() { none } else { collection.subfolder(folder).lock() }
+fn lock_subfolder(collection: io.Folder, folder: Str) -> Turn? {
+  if folder.is_empty() { none } else { turns.lock(collection.subfolder(folder)) }
 }

@@ -8,11 +8,12 @@ import ./record { Record }
 import ./records
 import ./replacing { NoGoodCopy, Stamp }
 import ./report { Refusal }
+import ./turns
 
 // An interrupted edit doesn't stand in the way, if the file is in one of its two states. The new
 // edit starts from that state.
 pub fn edit_caption(collection: io.Folder, name: Name, text: [u8]) {
-  _lock = collection.lock()
+  _lock = turns.lock(collection)
   was = replacing.stamp(collection, name)
   check_and_edit(collection, name, was, text) catch Refusal(reason) {
     // A file that another program is writing can look damaged.

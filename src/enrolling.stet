@@ -5,6 +5,7 @@ import ./names { Name }
 import ./record { BlockSize, Record }
 import ./records
 import ./report { Outcome }
+import ./turns
 
 // Without a block size, a master that has a record is left alone, whatever state either is in.
 pub fn enroll(collection: io.Folder, name: Name, block_size: BlockSize?) -> Outcome {
@@ -19,7 +20,7 @@ pub fn enroll(collection: io.Folder, name: Name, block_size: BlockSize?) -> Outc
       or (next.picture.block_size == block_size and records.load(name: name) returned _)
   }
 
-  _lock = collection.lock()
+  _lock = turns.lock(collection)
   if collection.exists(names.record(name)) {
     // An earlier run may have been stopped between the record's rename and its sync.
     collection.sync(names.parent(names.record(name)))

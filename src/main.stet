@@ -1,7 +1,7 @@
 // recaption FOLDER COMMAND
 import cli
 import io
-import system
+import system { Stdout }
 import unix { Terminal }
 import ./auditing
 import ./drafts
@@ -19,6 +19,7 @@ import ./repairing
 import ./replacing
 import ./report { Outcome, Refusal }
 import ./spares { Overlap }
+import ./turns { Turns }
 
 // Every checksum that's ever saved was taken from an undamaged picture, or was in a record already.
 claim before records.save(_, _, next) {
@@ -46,6 +47,11 @@ claim never uses files except [
   replacing.copy_master,
   replacing.replace_master,
 ]
+
+// Nothing is printed while a folder is locked, since every lock is a turn, and all that's printed
+// waits for the end of that. Only `show`, which takes no lock, writes to its output directly.
+claim never uses io.Folder.lock except [turns.lock]
+claim never uses Stdout except [turns.print, Stdout.flush, show, cli.read, cli.report]
 
 // Edits the captions in a folder of master scans, and keeps their checksum records in step.
 data Options { folder: cli.File, command: Command }
@@ -155,6 +161,9 @@ pub fn main() -> u8 {
   }
 
   options = cli.read<Options>("recaption") catch e { return cli.report(e) }
-  outcome = run(options) catch e { report.failure(e) }
+  outcome = with Turns = turns.Keeper {}, Log = turns.PatientLog {} {
+    run(options) catch e { report.failure(e) }
+  }
+
   outcome.exit_code
 }

@@ -10,6 +10,7 @@ import ./drafts
 import ./names { Name }
 import ./permissions
 import ./replacing { Stamp }
+import ./turns
 
 pub fn pack(collection: io.Folder, name: Name, picture: io.File, text: [u8]) {
   // It writes only a draft, which takes a name that's free. So it never changes a master or a
@@ -33,7 +34,7 @@ pub fn pack(collection: io.Folder, name: Name, picture: io.File, text: [u8]) {
     from == names.draft(to) and (to == name or names.folders_above(name).has(to))
   }
 
-  _lock = collection.lock()
+  _lock = turns.lock(collection)
   if collection.exists(name) { fail collection.error(name, :exists) }
 
   // A record without its master stands for a scan that has vanished, and may yet be restored.

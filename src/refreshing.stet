@@ -13,6 +13,7 @@ import ./records
 import ./replacing { NoGoodCopy }
 import ./report { Outcome }
 import ./spares
+import ./turns { Turn }
 
 type Totals { checked: Int = 0, up_to_date: Int = 0, copied: Int = 0 }
 
@@ -97,7 +98,7 @@ fn refresh_each(
 
   checked = totals.checked.with_noun("master", "masters")
   up_to_date = totals.up_to_date.with_commas()
-  Console.print("{checked} checked, {up_to_date} up to date, {totals.copied.with_commas()} copied")
+  turns.print("{checked} checked, {up_to_date} up to date, {totals.copied.with_commas()} copied")
   worst
 }
 
@@ -157,13 +158,17 @@ fn refresh_master(
 // Returns the spare's lock, and a shared one on the collection. It never waits long for one while
 // it has the other, since a refresh in the opposite direction may be doing the same. The wait is
 // random so that two of those don't keep giving way together.
-fn lock_both(spare: io.Folder, collection: io.Folder) -> (io.Lock, io.Lock) {
+fn lock_both(spare: io.Folder, collection: io.Folder) -> (Turn, Turn) {
   loop {
-    spare_lock = spare.lock()
+    spare_lock = turns.lock(spare)
     wait = 1ms * Random.below(20)
-    collection_lock = collection.lock(wait, shared: true) catch io.Error { reason: :busy, .. } {
+    collection_lock = turns.lock(
+      collection,
+      wait,
+      shared: true,
+    ) catch io.Error { reason: :busy, .. } {
       _ = take spare_lock
-      _waited_for = collection.lock(shared: true)
+      _waited_for = turns.lock(collection, shared: true)
       continue
     }
 

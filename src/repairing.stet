@@ -15,6 +15,7 @@ import ./records
 import ./replacing { NoGoodCopy, Stamp }
 import ./report { Outcome }
 import ./spares { Copies }
+import ./turns
 
 // Why a master wasn't repaired.
 table Obstacle  | message: Str {
@@ -69,7 +70,7 @@ pub fn repair(collection: io.Folder, spare_folders: [io.Folder], chosen: [Name])
     :fine
   })
 
-  Console.print("{report.totals(checked, sound)}, {repaired.with_commas()} repaired")
+  turns.print("{report.totals(checked, sound)}, {repaired.with_commas()} repaired")
   if has_masters { outcome } else { report.no_masters() }
 }
 
@@ -107,7 +108,7 @@ fn repair_master(collection: io.Folder, name: Name, is_named: Bool, take copies:
   // No other code of a repair carries out an edit.
   claim never uses editing.carry_out except [complete_edit]
 
-  _lock = collection.lock()
+  _lock = turns.lock(collection)
   stored = records.load(collection, name)
   expected = match stored {
     :valid(saved) => saved

@@ -3,6 +3,7 @@ import io
 import printf
 import system
 import ./names { Name }
+import ./turns
 
 // From best to worst. A command that handles many masters ends with the worst of their outcomes.
 pub table Outcome | exit_code: u8 {
@@ -15,9 +16,7 @@ pub fn Outcome.or_worse(self, other: Outcome) -> Outcome {
   if other.exit_code > @exit_code { other } else { self }
 }
 
-pub fn line(name: Name, text: Str) {
-  Console.print(printf.replace_control_chars("{name}: {text}"))
-}
+pub fn line(name: Name, text: Str) { turns.print(printf.replace_control_chars("{name}: {text}")) }
 
 pub fn lines(name: Name, texts: [Text]) {
   for text in texts { line(name, text) }

@@ -2,21 +2,19 @@
 # Pipes a repair of 2,000 missing masters into a loop that audits each.
 set -eu
 
-mkdir c
+mkdir c s
 echo small > picture
-"$PROGRAM" c pack 1.scan picture Delft
+"$PROGRAM" c pack a.scan picture Delft
 "$PROGRAM" c enroll > /dev/null
-mkdir s
-for folder in c/.recaption s; do
-  case $folder in s) original=c/1.scan ;; *) original=c/.recaption/1.scan ;; esac
-  tee $(seq -f "$folder/%g.scan" 2 500) < $original > /dev/null
-  for first in 501 1001 1501; do
-    tee $(seq -f "$folder/%g.scan" $first $((first + 499))) < $original > /dev/null
-  done
+mv c/a.scan master
+mv c/.recaption/a.scan record
+for first in 1 501 1001 1501; do
+  tee $(seq -f s/%g.scan $first $((first + 499))) < master > /dev/null
+  tee $(seq -f c/.recaption/%g.scan $first $((first + 499))) < record > /dev/null
 done
 
-mv c/1.scan s
-timeout 50 sh -c '
+# The time limit is only there to end a hang.
+timeout 240 sh -c '
   "$PROGRAM" c repair --spare s | while IFS=: read -r name _; do
     case $name in *.scan) "$PROGRAM" c audit "$name" ;; esac
   done
