@@ -1,10 +1,12 @@
 # Notes
 
 ## Open questions about the spec
-- **Should `enroll --block-size` refuse a master whose only mismatch is outside its pixels?** That's
-  a damaged header or caption, an outside change or an interrupted edit. Here it goes ahead, since
-  only rule 2 stands against the ticket. The record keeps its captions, so the audit goes on
-  reporting the mismatch. The alternative is to ask for a repair first, as `edit` does for most.
+- **Should a spare's top folder count toward rule 15?** The user makes it, so here it doesn't. A
+  collection that's private only by its own top folder is open in a spare whose top folder isn't.
+  The alternative is to narrow each copy there, or to refuse such a spare.
+- **May the program read any file, so that `pack` can ask about a picture that's given as
+  `/dev/stdin` or `/dev/fd/N`?** The limits in package.stet don't let it look behind those, and
+  they're kept. So such a file is checked for changes, but not for a writer that has paused.
 
 ## Rules that must always hold
 1. Editing a caption never changes a byte of the picture.
@@ -32,7 +34,8 @@
     more than half of the recorded blocks intact, or under 48 bytes.
 14. A repair never makes a record when the copies that it read are of different pictures.
 15. No record or folder that's written makes a private master or caption readable.
-16. No command keeps another waiting because its output isn't being read.
+16. No command keeps another waiting because its output isn't being read. README.md has the
+    one warning that's an exception.
 
 ## Other rules that a user would notice
 - The container is the one in README.md. Its caption's checksum is what tells an outside change from
@@ -60,8 +63,11 @@
   with, the master's last line is `NAME: kept its own caption, though a spare has "TEXT" (revision
   N)`. It's printed once, for the spares' highest, and doesn't affect the exit code.
 - Spares are looked at only for a master that's damaged, changed outside or without a usable record.
-- A spare that can't be read is reported and skipped. But a master that has lost both its caption
-  and its record isn't repaired until every spare that's given can be read.
+- A spare is reported and skipped if its file can't be opened, or its caption or its record can't be
+  read. But a master that has lost both its caption and its record isn't repaired until every spare
+  that's given can be read. An I/O error in a spare's picture counts as damage, and isn't reported.
+  Any other failure to read that picture fails the master with 2. A spare's folder that doesn't
+  exist stops the whole repair.
 - A master that has lost both its file and its record comes back only if `repair` is given its name,
   since it may have been retired. It's then treated like a missing master whose record has decayed,
   except that its first line is `NAME: unrecorded: it has no record`. If no spare has a file or a
@@ -84,8 +90,10 @@
 - An I/O error in the header or the picture counts as damage. One in the caption or the record
   stops the check of that master, since the newest caption may be there. Move that file away to
   have it restored.
-- A new version keeps the master's mode, group and extended attributes, even if it's read-only. It's
-  a new file, so it needs room for a second copy, and other hard links keep the old version.
+- A new version keeps the master's mode, group and extended attributes, even if it's read-only. But
+  if whoever writes it isn't in that group, it gets their group and a narrower mode, with a warning.
+  It's theirs unless they're root. It's a new file, so it needs room for a second copy, and other
+  hard links keep the old version.
 - A master that had vanished belongs to whoever runs `repair`. It gets its first spare's mode less
   the umask, and if not everyone may read that, its group and ACL too. Nobody may read it who is
   kept out by another spare's copy, by the folders that those are in, or by its own record.
@@ -95,8 +103,8 @@
 - A new folder of records gets those of its folder of masters in the same way. A folder that had
   vanished, or is new in a spare, gets what its other copies and its folder of records have in
   common. One that `pack` makes gets the default mode, unless it still has a folder of records.
-- Someone who can't give a record or a folder that group, or a disk that can't keep the ACL, gets one
-  that lets in fewer people.
+- If the user can't give a record or a folder that group, or the disk can't keep the ACL, it lets in
+  fewer people. Whoever owns a new folder may always write in it.
 - A refresh covers the named masters, or all that have a file or a record in either folder, in the
   audit's order. It deletes no master, and copies no other file. It leaves the spare's copy alone if
   the master is only in the spare, if it isn't sound in the collection, if the spare's file or valid
@@ -118,9 +126,10 @@
   the collection's only to open that master, and never while it waits for the spare's.
 - An audit reads through the system's cache, with the limit that README.md gives.
 - Commands take turns by an flock on the collection's folder, and by one on the master's own folder
-  while it has a draft. A master that another program has open for writing, or has changed
-  meanwhile, isn't replaced. A change in the instant of the rename can still be lost, unless that
-  program takes one of those locks.
+  while it has a draft. A master that another program has changed meanwhile isn't replaced. Nor is
+  one that's open for writing, but the system only tells that to its owner or root, on a local disk.
+  For anyone else, what that program writes afterward is lost. So is a change in the instant of the
+  rename, unless that program takes one of those locks.
 - What a command has to say about a master is printed once it has let go of its locks. If it's
   killed before then, those lines are lost, though its work on that master may be done.
 - No symbolic link in a collection or a spare is followed, and `lost+found` is skipped.
@@ -130,5 +139,6 @@
   else in it. Without the option, or if the record has that size, the master isn't checked.
 - A block size isn't changed unless the file still has the recorded picture's pixels, by rule 2.
   Such a master is refused as damaged, with 1, and so is one whose record has decayed. One whose
-  file is missing, or is written while it's read, fails with 2.
+  file is missing, or is written while it's read, fails with 2. Intact pixels get the new size,
+  whatever other mismatch remains.
 - A caption is kept byte for byte, whatever its encoding, and may be empty.

@@ -112,6 +112,15 @@ chmod go= {scans,spare}/{,.recaption/}loans/delft.scan  # a master
   when a master has no valid caption left, in its file or its record, and gets the spares' highest.
 - An audit reads through the system's cache, so it can miss decay under a file that's cached. To
   make it read the disk, first run `dd if=MASTER iflag=nocache count=0` for each master.
+- The system only says that a file is open for writing to its owner or root, on a local disk. So
+  anyone else can pack a picture whose writer has paused, or replace a master that's being written.
+  `pack` can't ask at all about a file that's given as `/dev/stdin` or `/dev/fd/N`.
+- Someone outside a master's group can't give that group to what they write. The group is then
+  locked out of the record, and after an edit out of the master too. The warning for that, `A saved
+  file has fewer permissions`, is the one line that's written during a lock. So it can keep other
+  commands waiting, if standard error is a pipe that's full.
+- An owner who isn't in their own master's group can't read a record that a colleague wrote.
+- REVIEWS.md has the other limits that are known.
 
 ## The container
 A master's name ends in `.scan`. Numbers are big-endian.
@@ -133,7 +142,7 @@ calls do what they say. Those about what a file holds also take it that the file
 while it's read.
 
 Each proof covers the code that decides or writes. That a command hands that code the right files
-and options is mostly only tested. REVIEWS.md has the bugs that are known.
+and options is mostly only tested.
 
 Proved:
 - **Pictures.** The file that an edit, a repair or a refresh writes is the recorded header, then
@@ -151,9 +160,19 @@ Proved:
 - **Reading.** A master is seen as undamaged just if it is, byte for byte, the recorded header and
   blocks and then a valid caption, though a failed read can count as damage too. Damage elsewhere
   doesn't hide a valid caption, unless the file is a master of another picture.
-- **Other pictures.** `repair` doesn't overwrite a master of another picture, if that file's header
-  is intact, its pixels or its caption match that header, and no read fails. Any other file under a
-  master's name can be taken for decay, and overwritten.
+- **Other pictures.** No command replaces a master unless the file that it last looked at was
+  missing, or had the recorded header, a valid caption for that picture, more than half of the
+  recorded blocks intact, or under 48 bytes. That holds even if reads fail. Nor does `repair`
+  overwrite a master of another picture, if its pixels or its caption match its header, and no read
+  fails.
+- **Lost records.** `repair` makes no record if a spare's valid record is of another picture, or if
+  the master's file or a spare's shows that it is, by its header and either its pixels or its
+  caption. A file whose read fails may not count. If it takes a spare's checksums, no spare's record
+  has smaller blocks.
+- **Permissions.** When one set of permissions is narrowed by another, or to another group, or to a
+  disk without ACLs, nobody but an owner gains a right. A record and a folder that's modeled on
+  another start out private. They're given the permissions that were chosen for them before the
+  record has any bytes, or the folder its name.
 - **Classes.** The file from before or after an interrupted edit is never called damage or an
   outside change, and an unfinished edit never hides damage. The audit's lines name just the classes
   that apply. But if the record is lost or decayed, it says only that, and doesn't check the file.
@@ -166,10 +185,9 @@ Proved:
 - **Captions.** After damage or an outside change, `repair` keeps the file's caption or the
   record's, whichever has the higher revision. It makes a new record only if the old one is lost or
   decayed, and gives it the file's caption if that's valid. Otherwise it takes the highest revision
-  that the spares have for that picture. If the spares have different pictures, it may choose the
-  wrong one.
+  that the spares have for that picture.
 - **A refresh** writes only in the spare, and copies only a master that it has seen to be sound. It
-  leaves the spare's copy alone if it recognizes another picture there. Unless it's overruled, it
+  leaves the spare's copy alone if that is, or may be, another picture. Unless it's overruled, it
   also leaves a different caption with the same or a higher revision. It exits with 0 only if it saw
   each master that it listed in either folder to be sound, and either copied it or saw the spare's
   to be sound and the same.
@@ -188,6 +206,12 @@ Only tested:
 - That a sound master is enrolled and edited, that an intact picture gets a new block size, that
   `repair` mends all that it can, and that a record is rebuilt only from a spare of the same
   picture.
+- That `pack` notices a picture that's being written, at each of its file operations.
+- Which permissions are chosen for a record, a folder or a new copy, and reading and setting modes
+  and ACLs. Random modes, groups and umasks are checked against a model of who can read what, and
+  that colleagues still can. No test runs as a second real user.
+- That nothing is written to the output or the log during a lock, by tracing the built program. The
+  compiler checks that each lock and each printed line goes through the code that sees to that.
 - That `enroll` and `repair` exit with 0 only if they did their job.
 - That a refresh is overruled only by `--overrule`, and covers the masters that you name.
 - That a master with no file and no record comes back just if it's named.

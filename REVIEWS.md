@@ -1,5 +1,8 @@
 # Reviews
 
+Bugs 1, 2, 5 and 6 and items 1, 2 and 13 have since been fixed, and so has the first half of item
+18. The owner accepts the other findings as limits.
+
 ## 2027-01-09, at 3bd72fc
 I read the code and ran the built program. It has three bugs, and none of them destroyed a picture
 or a caption. I tried:

@@ -31,6 +31,7 @@ pub fn rebuild(file: read io.File?, copies: Copies) -> Record? {
   // It looked at the master's file and at every spare's, and found no other picture.
   claim if succeeds and result is some(rebuilt) {
     master.identify.calls.size == copies.files.size + (if file is none { 0 } else { 1 })
+      and (file is none or any master.identify(source) returned _ { source.name == file?.name })
       and every master.identify(_) returned found {
         found is none or found == rebuilt.picture.header
       }
