@@ -133,8 +133,6 @@ fn Access.assures(self, class: Class, classes: [Class], right: Right) -> Bool {
     } {
       allows(@grants, person, right)
     }
-  } by {
-    has_deciding_grant(self, person)
   }
 
   is_listed = @classes().has(class)
@@ -243,15 +241,4 @@ spec fn decides(grant: Grant, grants: [Grant], person: Person) -> Bool {
 // Linux's check, for someone who isn't the owner or root.
 pub spec fn allows(grants: [Grant], person: Person, right: Right) -> Bool {
   any grant in grants { decides(grant, grants, person) and grant.rights.has(right) }
-}
-
-// Some grant decides for each person, since `:others` fits them all.
-proof fn has_deciding_grant(access: Access, person: Person) {
-  claim any grant in access.grants { decides(grant, access.grants, person) }
-
-  if not any grant in access.grants { fits(grant.class, person) and grant.class is :user(_) } {
-    if not any grant in access.grants { fits(grant.class, person) and grant.class is :group(_) } {
-      prove any grant in access.grants { grant.class == :others }
-    }
-  }
 }
