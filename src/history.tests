@@ -387,9 +387,13 @@ const max_operations = 260
 
 // Stops a command before one of its file operations. Returns false if it had ended by then.
 fn stop_at(operation: Int, stop: Stop, command: Str, folder: Str = "c") -> Bool {
-  // An earlier kill may have left changes that a power cut would undo too.
+  // An earlier kill may have left changes, in any of the folders, that a power cut would undo too.
   if stop == :power_cut {
-    main_host().run_function(() => io.sync_tree("./{folder}") catch e { panic("{e}") })
+    main_host().run_function(
+      () => for each_folder in ["c", "s", "t"] {
+        io.sync_tree("./{each_folder}") catch e { panic("{e}") }
+      }
+    )
   }
 
   (_, stopped) = sim.pause_at_file_operation(
