@@ -1,13 +1,5 @@
 # Notes
 
-## Open questions about the spec
-- **Should a spare's top folder count toward rule 15?** The user makes it, so here it doesn't. A
-  collection that's private only by its own top folder is open in a spare whose top folder isn't.
-  The alternative is to narrow each copy there, or to refuse such a spare.
-- **May the program read any file, so that `pack` can ask about a picture that's given as
-  `/dev/stdin` or `/dev/fd/N`?** The limits in package.stet don't let it look behind those, and
-  they're kept. So such a file is checked for changes, but not for a writer that has paused.
-
 ## Rules that must always hold
 1. Editing a caption never changes a byte of the picture.
 2. Damaged pixels never get a fresh checksum.
