@@ -6,18 +6,19 @@ import ./master
 import ./names { Name }
 import ./record { Record }
 import ./records
-import ./replacing { NoGoodCopy, Stamp }
+import ./replacing { NoGoodCopy }
 import ./report { Refusal }
+import ./stamps { Stamp }
 import ./turns
 
 // An interrupted edit doesn't stand in the way, if the file is in one of its two states. The new
 // edit starts from that state.
 pub fn edit_caption(collection: io.Folder, name: Name, text: [u8]) {
   _lock = turns.lock(collection)
-  was = replacing.stamp(collection, name)
+  was = stamps.of_master(collection, name)
   check_and_edit(collection, name, was, text) catch Refusal(reason) {
     // A file that another program is writing can look damaged.
-    replacing.check_untouched(collection, name, was)
+    stamps.check_untouched(collection, name, was)
     fail reason
   }
 }

@@ -9,7 +9,7 @@ import ./container { Caption, Header }
 import ./drafts
 import ./names { Name }
 import ./permissions
-import ./replacing { Stamp }
+import ./stamps { Stamp }
 import ./turns
 
 pub fn pack(collection: io.Folder, name: Name, picture: io.File, text: [u8]) {

@@ -13,6 +13,7 @@ import ./records
 import ./replacing { NoGoodCopy }
 import ./report { Outcome }
 import ./spares
+import ./stamps
 import ./turns { Turn }
 
 type Totals { checked: Int = 0, up_to_date: Int = 0, copied: Int = 0 }
@@ -129,7 +130,7 @@ fn refresh_master(
   drafts.remove_abandoned(spare, name)
 
   // The picture is read before the spare is locked, so that commands there get their turns.
-  was = replacing.stamp(collection, name)
+  was = stamps.of_master(collection, name)
   (first_stored, first_file) = auditing.open_together(collection, name)
   first_mismatches = auditing.compare(first_stored, first_file)
 
@@ -138,7 +139,7 @@ fn refresh_master(
   (_spare_lock, collection_lock) = lock_both(spare, collection)
   (stored, file) = (records.load(collection, name), master.open_if_present(collection, name))
   _ = take collection_lock
-  is_unchanged = stored == first_stored and replacing.stamp(collection, name) == was
+  is_unchanged = stored == first_stored and stamps.of_master(collection, name) == was
   mismatches = if is_unchanged { first_mismatches } else { auditing.compare(stored, file) }
 
   if stored is :absent and file is none {
@@ -206,7 +207,7 @@ fn update(
     }
   }
 
-  was = replacing.stamp(spare, name)
+  was = stamps.of_master(spare, name)
   stored = records.load(spare, name)
   picture = comparing.recorded_picture(original, stored)
   seen = master.observe(master.open_if_present(spare, name), picture)

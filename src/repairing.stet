@@ -12,9 +12,10 @@ import ./names { Name }
 import ./rebuilding { DifferentPictures }
 import ./record { Record }
 import ./records
-import ./replacing { NoGoodCopy, Stamp }
+import ./replacing { NoGoodCopy }
 import ./report { Outcome }
 import ./spares { Copies }
+import ./stamps { Stamp }
 import ./turns
 
 // Why a master wasn't repaired.
@@ -169,7 +170,7 @@ fn rebuild_record(collection: io.Folder, name: Name, copies: Copies, finding: St
 }
 
 fn examine(collection: io.Folder, name: Name, expected: Record) -> Examined {
-  was = replacing.stamp(collection, name)
+  was = stamps.of_master(collection, name)
   file = master.open_if_present(collection, name)
   seen = master.observe(file, expected.picture)
   Examined { was, sources: if take file is some(present) { [present] } else { [] }, seen }

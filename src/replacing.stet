@@ -1,9 +1,6 @@
 // The one way in which an existing master changes. Callers hold the collection's lock.
-import file_details
 import io
 import sha256
-import system { FileTime }
-import unix { Metadata }
 import ./container { Caption }
 import ./drafts
 import ./master
@@ -11,27 +8,10 @@ import ./names { Name }
 import ./permissions
 import ./record { Checksums, Record }
 import ./records { Stored }
+import ./stamps { Stamp }
 
 // None of the sources has this block as it was recorded.
 pub data NoGoodCopy { block: Size }
-
-// Tells whether a file was touched. `changed` catches a writer that puts the modified time back.
-pub data Stamp { device: Int, inode: Int, size: Int, modified: FileTime, changed: FileTime }
-
-// Returns none if the master is missing. Take the stamp before opening the master.
-pub fn stamp(collection: io.Folder, name: Name) -> Stamp? {
-  Stamp(try file_details.metadata_in(collection, name))
-}
-
-pub fn Stamp.new(found: Metadata) -> Stamp {
-  Stamp {
-    device: found.device,
-    inode: found.inode,
-    size: found.size,
-    modified: found.modified,
-    changed: found.changed,
-  }
-}
 
 // Replaces the master with one that has the recorded picture and `caption`. Each block comes from
 // the first of `sources` that has it intact. `announced` becomes the record before the master
@@ -193,9 +173,9 @@ fn swap_in(
 
     // The first check leaves no intention behind if it fails. The second covers the time that
     // saving the record takes.
-    check_untouched(collection, name, was)
+    stamps.check_untouched(collection, name, was)
     prepare_record(draft)
-    check_untouched(collection, name, was)
+    stamps.check_untouched(collection, name, was)
     put_in_place(collection, name)
   })
 
@@ -243,10 +223,4 @@ fn good_block(sources: [io.File], picture: Checksums, index: Size) -> List<u8> {
   }
 
   fail NoGoodCopy { block: index }
-}
-
-// Other programs may not take the lock, and a rename would throw their work away.
-pub fn check_untouched(collection: io.Folder, name: Name, was: Stamp?) {
-  if collection.is_open_for_writing(name) == true { fail collection.error(name, :busy) }
-  if stamp(collection, name) != was { fail collection.error(name, :changed) }
 }
