@@ -55,9 +55,9 @@ fn read_acl(handle: OpenFile) -> List<u8> {
 }
 
 // Returns a folder's permissions, or if it has vanished, what all that stand for it have in common.
-pub fn for_folder(collection: io.Folder, folder: Str, spares: [read io.Folder]) -> Access? {
-  if find_folder(collection, folder) is some(own) { return own }
-  found = stand_ins(collection, folder, spares, (top, path) => find_folder(top, path))
+pub fn for_folder(top: io.Folder, folder: Str, permissions_from: [read io.Folder]) -> Access? {
+  if find_folder(top, folder) is some(own) { return own }
+  found = stand_ins(top, folder, permissions_from, find_folder)
   var wanted = try found.first()
   for other in found[1..] { wanted = wanted.limited_by(other) }
   wanted
@@ -65,14 +65,15 @@ pub fn for_folder(collection: io.Folder, folder: Str, spares: [read io.Folder]) 
 
 // Returns a master's permissions. One that has vanished gets its first copy's, less anyone who
 // can't get at one of the others, since its caption may come from any of them.
-pub fn for_master(collection: io.Folder, name: Name, spares: [read io.Folder]) -> Access? {
-  if find_file(collection, name) is some(own) { return own }
-  found = stand_ins(collection, name, spares, (top, path) => find_file(top, path))
+pub fn for_master(top: io.Folder, name: Name, permissions_from: [read io.Folder]) -> Access? {
+  if find_file(top, name) is some(own) { return own }
+  found = stand_ins(top, name, permissions_from, find_file)
   var wanted = try found.first()
   for other in found[1..] { wanted = wanted.limited_by(other.gate(:reading)) }
   for folder in subfolders_above(name) {
-    for spare in spares {
-      wanted = keep_out(wanted, find_folder(spare, folder), for_folder(collection, folder, spares))
+    for source in permissions_from {
+      wanted =
+        keep_out(wanted, find_folder(source, folder), for_folder(top, folder, permissions_from))
     }
   }
 
@@ -81,38 +82,38 @@ pub fn for_master(collection: io.Folder, name: Name, spares: [read io.Folder]) -
 
 // Returns the permissions for a record whose master has these.
 pub fn for_record(
-  collection: io.Folder,
+  top: io.Folder,
   name: Name,
   master: Access,
-  spares: [read io.Folder],
+  permissions_from: [read io.Folder],
 ) -> Access {
   var wanted = master
   for folder in subfolders_above(name) {
-    own = find_folder(collection, names.in_records(folder))
-    wanted = keep_out(wanted, for_folder(collection, folder, spares), own)
+    own = find_folder(top, names.in_records(folder))
+    wanted = keep_out(wanted, for_folder(top, folder, permissions_from), own)
   }
 
   Access { ..wanted.masked(0o666), owner_mode: private_file }
 }
 
-// Returns the permissions of what's left of a master or a folder. That's the spares' copies of it,
-// the records of those that have no copy, and the collection's own records.
+// Returns the permissions of what's left of a master or a folder. That's its copies in
+// `permissions_from`, the records of those that have no copy, and its own records.
 fn stand_ins(
-  collection: io.Folder,
+  top: io.Folder,
   path: Str,
-  spares: [read io.Folder],
+  permissions_from: [read io.Folder],
   find: fn(io.Folder, Str) -> Access? fails io.Error,
 ) -> List<Access> {
   var copies = List<Access>(), recorded = List<Access>()
-  for spare in spares {
-    if find(spare, path) is some(found) {
+  for source in permissions_from {
+    if find(source, path) is some(found) {
       copies.push(found)
-    } else if find(spare, names.in_records(path)) is some(found) {
+    } else if find(source, names.in_records(path)) is some(found) {
       recorded.push(found)
     }
   }
 
-  if find(collection, names.in_records(path)) is some(found) { recorded.push(found) }
+  if find(top, names.in_records(path)) is some(found) { recorded.push(found) }
   copies + recorded
 }
 

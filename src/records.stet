@@ -1,4 +1,4 @@
-// Loads, saves and removes the records of a collection.
+// Loads, saves and removes the records of a collection or a spare, whose top folder is `top`.
 import io
 import ./drafts
 import ./names { Name }
@@ -11,13 +11,13 @@ pub fn Stored.record(self) -> Record? {
   if self is :valid(saved) { saved } else { none }
 }
 
-pub fn load(collection: io.Folder, name: Name) -> Stored {
+pub fn load(top: io.Folder, name: Name) -> Stored {
   path = names.record(name)
-  saved = collection.read(path) catch io.Error { reason: :missing, .. } { return :absent }
+  saved = top.read(path) catch io.Error { reason: :missing, .. } { return :absent }
   decoded = record.decode(saved) catch failure {
     match failure {
       :decayed => return :decayed
-      :unknown_format => fail collection.error(path, :unsupported)
+      :unknown_format => fail top.error(path, :unsupported)
     }
   }
 
@@ -28,13 +28,13 @@ pub fn load(collection: io.Folder, name: Name) -> Stored {
 // that, and a power cut mustn't take it back to a state that the new record doesn't explain.
 //
 // The record gets the permissions of the master, or of the `draft` that's about to become it. If
-// there's neither, it goes by the `spares`.
+// there's neither, it goes by the master's copies in `permissions_from`.
 pub fn save(
-  collection: io.Folder,
+  top: io.Folder,
   name: Name,
   next: Record,
   draft: read io.File? = none,
-  spares: [read io.Folder] = [],
+  permissions_from: [read io.Folder] = [],
 ) {
   claim before drafts.save_record(_, path, bytes, _) {
     path == names.record(name)
@@ -52,45 +52,45 @@ pub fn save(
     drafts.save_record,
   ]
 
-  collection.sync(name)
-  for folder in names.folders_above(name) { collection.sync(folder) }
+  top.sync(name)
+  for folder in names.folders_above(name) { top.sync(folder) }
 
-  make_folders(collection, name, spares)
+  make_folders(top, name, permissions_from)
   master = if draft is some(file) {
     permissions.of_file(file)
   } else {
-    permissions.for_master(collection, name, spares)
+    permissions.for_master(top, name, permissions_from)
   }
 
   wanted = if master is some(found) {
-    permissions.for_record(collection, name, found, spares)
+    permissions.for_record(top, name, found, permissions_from)
   } else {
     none
   }
 
-  drafts.save_record(collection, names.record(name), next.encode(), wanted)
+  drafts.save_record(top, names.record(name), next.encode(), wanted)
 }
 
 // Each folder of records is made like the folder of masters that it stands for.
-fn make_folders(collection: io.Folder, name: Name, spares: [read io.Folder]) {
+fn make_folders(top: io.Folder, name: Name, permissions_from: [read io.Folder]) {
   for folder in reverse names.folders_above(name) {
     path = names.in_records(folder)
-    if not collection.exists(path)
-        and permissions.for_folder(collection, folder, spares) is some(wanted) {
-      drafts.make_folder(collection, path, wanted)
+    if not top.exists(path)
+        and permissions.for_folder(top, folder, permissions_from) is some(wanted) {
+      drafts.make_folder(top, path, wanted)
     }
   }
 
   // This syncs the last one's name, even if it was made by a run that was then stopped.
-  collection.make_folders(names.parent(names.record(name)))
+  top.make_folders(names.parent(names.record(name)))
 }
 
 // The record stays gone after a power cut, even if it was an earlier run that removed it.
-pub fn remove(collection: io.Folder, name: Name) {
+pub fn remove(top: io.Folder, name: Name) {
   claim before io.Folder.remove(_, path, _) { path == names.record(name) }
   claim never uses files except [files.read, io.Folder.remove, io.Folder.sync]
 
   path = names.record(name)
-  if collection.exists(path) { collection.remove(path, durable: false) }
-  collection.sync(names.parent(path))
+  if top.exists(path) { top.remove(path, durable: false) }
+  top.sync(names.parent(path))
 }

@@ -164,7 +164,7 @@ fn rebuild_record(collection: io.Folder, name: Name, copies: Copies, finding: St
   report.line(name, finding)
   file = master.open_if_present(collection, name)
   rebuilt = rebuilding.rebuild(file, copies) else fail Obstacle.no_evidence
-  records.save(collection, name, rebuilt, spares: copies.folders)
+  records.save(collection, name, rebuilt, permissions_from: copies.folders)
   report.line(name, "repaired: made a new record with the caption {quote(rebuilt.caption)}")
   rebuilt
 }

@@ -1,4 +1,5 @@
-// The one way in which an existing master changes. Callers hold the collection's lock.
+// The one way in which an existing master changes. `top` is the top folder of the collection or the
+// spare that's written, and callers hold its lock.
 import io
 import sha256
 import ./container { Caption }
@@ -16,15 +17,15 @@ pub data NoGoodCopy { block: Size }
 // Replaces the master with one that has the recorded picture and `caption`. Each block comes from
 // the first of `sources` that has it intact. `announced` becomes the record before the master
 // changes, so a crash at any point leaves a file that the record explains. A master that has
-// vanished gets its permissions from the `spares`.
+// vanished gets the permissions of its copies in `permissions_from`.
 pub fn replace_master(
-  collection: io.Folder,
+  top: io.Folder,
   name: Name,
   was: Stamp?,
   sources: [io.File],
   announced: Record,
   caption: Caption,
-  spares: [read io.Folder] = [],
+  permissions_from: [read io.Folder] = [],
 ) {
   claim before put_in_place(_, replaced) {
     replaced == name
@@ -64,8 +65,8 @@ pub fn replace_master(
     }
   }
 
-  swap_in(collection, name, was, sources, spares, announced.picture, caption, draft => {
-    records.save(collection, name, announced, draft)
+  swap_in(top, name, was, sources, permissions_from, announced.picture, caption, draft => {
+    records.save(top, name, announced, draft)
   })
 }
 
@@ -158,40 +159,40 @@ pub fn copy_master(
 
 // Writes and syncs a draft, calls `prepare_record`, and then renames the draft over the master.
 fn swap_in(
-  collection: io.Folder,
+  top: io.Folder,
   name: Name,
   was: Stamp?,
   sources: [io.File],
-  spares: [read io.Folder],
+  permissions_from: [read io.Folder],
   picture: Checksums,
   caption: Caption,
   prepare_record: fn(io.File) fails io.Error,
 ) {
-  drafts.with_draft(collection, name, spares, draft => {
+  drafts.with_draft(top, name, permissions_from, draft => {
     write_master(draft, sources, picture, caption)
     draft.sync()
 
     // The first check leaves no intention behind if it fails. The second covers the time that
     // saving the record takes.
-    stamps.check_untouched(collection, name, was)
+    stamps.check_untouched(top, name, was)
     prepare_record(draft)
-    stamps.check_untouched(collection, name, was)
-    put_in_place(collection, name)
+    stamps.check_untouched(top, name, was)
+    put_in_place(top, name)
   })
 
   // A durable rename would put a sync between the last check and the rename.
-  collection.sync(names.parent(name))
+  top.sync(names.parent(name))
 }
 
-fn put_in_place(collection: io.Folder, name: Name) {
+fn put_in_place(top: io.Folder, name: Name) {
   claim before io.Folder.rename(folder, from, to) {
-    folder.name == collection.name and from == names.draft(name) and to == name
+    folder.name == top.name and from == names.draft(name) and to == name
   }
 
   claim if succeeds { io.Folder.rename returned _ }
   claim never uses files except [io.Folder.rename]
 
-  collection.rename(names.draft(name), name, durable: false)
+  top.rename(names.draft(name), name, durable: false)
 }
 
 fn write_master(draft: io.File, sources: [io.File], picture: Checksums, caption: Caption) {
