@@ -6,7 +6,7 @@ import ./master
 import ./names { Name }
 import ./record { Record }
 import ./records
-import ./replacing { NoGoodCopy }
+import ./replacing { NoGoodCopy, Target }
 import ./report { Refusal }
 import ./stamps { Stamp }
 import ./turns
@@ -31,13 +31,13 @@ fn check_and_edit(collection: io.Folder, name: Name, was: Stamp?, text: [u8]) {
     }
   }
 
-  claim before replacing.replace_master(_, _, _, _, announced, caption) {
+  claim before replacing.replace_master(_, _, announced, caption) {
     announced.intended == caption and caption.text == text
   }
 
   // An edit starts only from a state that the record knows. Without a copy to check the picture,
   // it saves a record only for a file that it has seen to be sound.
-  claim before carry_out(_, _, _, _, expected, current, _) {
+  claim before carry_out(_, _, expected, current, _) {
     records.load(name: name) returned :valid(expected)
       and (current == expected.caption or current == expected.intended)
       and any master.observe_around_picture(_, header) returned seen {
@@ -87,7 +87,8 @@ fn check_and_edit(collection: io.Folder, name: Name, was: Stamp?, text: [u8]) {
   // An edit that's being replaced mustn't seem newer than this one.
   raised = current.revision.checked_add(1) else fail Refusal.last_revision
   intended = Caption { revision: max(raised, expected.intended?.revision else raised), text }
-  carry_out(collection, name, was, sources, expected, current, intended) catch NoGoodCopy(_) {
+  target = Target { top: collection, name, was }
+  carry_out(target, sources, expected, current, intended) catch NoGoodCopy(_) {
     fail Refusal.damaged
   }
 }
@@ -95,9 +96,7 @@ fn check_and_edit(collection: io.Folder, name: Name, was: Stamp?, text: [u8]) {
 // Takes a master from the caption `current` to `intended`. The picture's checksums are carried
 // over from `expected`, and are never taken again.
 pub fn carry_out(
-  collection: io.Folder,
-  name: Name,
-  was: Stamp?,
+  target: Target,
   sources: [io.File],
   expected: Record,
   current: Caption,
@@ -106,7 +105,7 @@ pub fn carry_out(
   require intended.revision > current.revision
 
   // The file is replaced under a record of both states, and only then is the edit marked as done.
-  claim before replacing.replace_master(_, _, _, _, announced, caption) {
+  claim before replacing.replace_master(_, _, announced, caption) {
     announced.picture == expected.picture
       and announced.caption == current
       and announced.intended == intended
@@ -119,6 +118,6 @@ pub fn carry_out(
   }
 
   announced = Record { picture: expected.picture, caption: current, intended }
-  replacing.replace_master(collection, name, was, sources, announced, intended)
-  records.save(collection, name, Record { picture: expected.picture, caption: intended })
+  replacing.replace_master(target, sources, announced, intended)
+  records.save(target.top, target.name, Record { picture: expected.picture, caption: intended })
 }

@@ -10,7 +10,7 @@ import ./master
 import ./names { Name }
 import ./record { Record }
 import ./records
-import ./replacing { NoGoodCopy }
+import ./replacing { NoGoodCopy, Target }
 import ./report { Outcome }
 import ./spares
 import ./stamps
@@ -26,7 +26,7 @@ pub fn refresh(
   overrule: Bool,
 ) -> Outcome {
   // All that it writes, it writes in the spare.
-  claim before replacing.copy_master(folder, _, _, _, _, _) { folder.name == spare.name }
+  claim before replacing.copy_master(target, _, _, _) { target.top.name == spare.name }
   claim before drafts.remove_abandoned(folder, _) { folder.name == spare.name }
   claim never uses files except [
     files.read,
@@ -188,8 +188,8 @@ fn update(
   edit totals: Totals,
 ) -> Outcome {
   // The spare's copy is replaced only as `decide` and `interim_record` say, from what's there now.
-  claim before replacing.copy_master(_, copied, _, _, next, interim) {
-    copied == name and next == original and any records.load(folder, asked) returned stored {
+  claim before replacing.copy_master(target, _, next, interim) {
+    target.name == name and next == original and any records.load(folder, asked) returned stored {
       folder.name == spare.name and asked == name and any master.observe(_, picture) returned seen {
         picture == comparing.recorded_picture(original, stored)
           and comparing.decide(original, stored, seen, overrule) is :replace(_, _)
@@ -227,9 +227,8 @@ fn update(
     }
     :replace(need, dropped) => {
       interim = comparing.interim_record(stored, seen.caption, original.caption)
-      replacing.copy_master(
-        spare, name, was, source, original, interim, collection,
-      ) catch NoGoodCopy(lost) {
+      target = Target { top: spare, name, was, permissions_from: [collection] }
+      replacing.copy_master(target, source, original, interim) catch NoGoodCopy(lost) {
         // It has decayed since it was checked.
         now = Observation { faults: [:blocks([lost.block])], caption: original.caption }
         return leave_unsound(name, findings.describe(original, now))

@@ -12,7 +12,7 @@ import ./names { Name }
 import ./rebuilding { DifferentPictures }
 import ./record { Record }
 import ./records
-import ./replacing { NoGoodCopy }
+import ./replacing { NoGoodCopy, Target }
 import ./report { Outcome }
 import ./spares { Copies }
 import ./stamps { Stamp }
@@ -193,7 +193,7 @@ fn mend(
   take copies: Copies,
 ) -> Record {
   // The file gets the collection's newest caption, under the record that goes with it.
-  claim before replacing.replace_master(_, _, _, _, next, caption) {
+  claim before replacing.replace_master(_, _, next, caption) {
     next.picture == expected.picture
       and is_newest(caption, expected, (old found).seen)
       and next == evidence.mended_record(expected, (old found).seen, caption)
@@ -236,7 +236,8 @@ fn mend(
   } else {
     var sources = own_file
     sources.append(take copies.files)
-    replacing.replace_master(collection, name, was, sources, next, kept, copies.folders)
+    target = Target { top: collection, name, was, permissions_from: copies.folders }
+    replacing.replace_master(target, sources, next, kept)
     report.line(name, "repaired: restored with the caption {quote(kept)}")
   }
 
@@ -248,7 +249,7 @@ fn mend(
 }
 
 fn complete_edit(collection: io.Folder, name: Name, expected: Record, found: Examined) {
-  claim before editing.carry_out(_, _, _, _, _, _, caption) {
+  claim before editing.carry_out(_, _, _, _, caption) {
     evidence.holds_exactly(found.seen, expected.caption) and expected.intended == caption
   }
 
@@ -264,14 +265,17 @@ fn complete_edit(collection: io.Folder, name: Name, expected: Record, found: Exa
       caption: intended,
     }) returned _
       and (evidence.holds_exactly(found.seen, intended)
-        or replacing.replace_master(name: name, caption: intended) returned _)
+        or any replacing.replace_master(target, _, _, caption) returned _ {
+          target.name == name and caption == intended
+        })
   }
 
   intended = expected.intended else return
   match evidence.judge(expected, found.seen).interrupted_edit {
-    some(:before) => editing.carry_out(
-      collection, name, found.was, found.sources, expected, expected.caption, intended,
-    )
+    some(:before) => {
+      target = Target { top: collection, name, was: found.was }
+      editing.carry_out(target, found.sources, expected, expected.caption, intended)
+    }
     some(:after) =>
       records.save(collection, name, Record { picture: expected.picture, caption: intended })
     // It matched a moment ago, when it was mended.

@@ -1,5 +1,4 @@
-// The one way in which an existing master changes. `top` is the top folder of the collection or the
-// spare that's written, and callers hold its lock.
+// The one way in which an existing master changes, in a collection or in a spare.
 import io
 import sha256
 import ./container { Caption }
@@ -14,93 +13,49 @@ import ./stamps { Stamp }
 // None of the sources has this block as it was recorded.
 pub data NoGoodCopy { block: Size }
 
+// The master that's to be replaced. The caller holds the lock on `top`.
+pub data Target {
+  top: read io.Folder,
+  name: Name,
+  was: Stamp?,  // from before the caller looked at it, or none if it was missing
+  permissions_from: [read io.Folder] = [],  // a missing master takes after its copies in these
+}
+
 // Replaces the master with one that has the recorded picture and `caption`. Each block comes from
 // the first of `sources` that has it intact. `announced` becomes the record before the master
-// changes, so a crash at any point leaves a file that the record explains. A master that has
-// vanished gets the permissions of its copies in `permissions_from`.
-pub fn replace_master(
-  top: io.Folder,
-  name: Name,
-  was: Stamp?,
-  sources: [io.File],
-  announced: Record,
-  caption: Caption,
-  permissions_from: [read io.Folder] = [],
-) {
+// changes, so a crash at any point leaves a file that the record explains.
+pub fn replace_master(target: Target, sources: [io.File], announced: Record, caption: Caption) {
   claim before put_in_place(_, replaced) {
-    replaced == name
+    replaced == target.name
       and write_master(picture: announced.picture, caption: caption) returned _
-      and io.File.sync returned _
-      and records.save(name: name, next: announced) returned _
+      and records.save(name: target.name, next: announced) returned _
   }
 
-  claim before io.File.sync(_) { write_master returned _ }
-  claim never uses io.File.add except [write_master, records.save]
-  claim io.File.write_at never called and write_master.calls.size <= 1
   claim before records.save(_, _, next) { next == announced and write_master returned _ }
-  claim if succeeds { put_in_place returned _ }
-  claim if succeeds {
-    after put_in_place returned _ { io.Folder.sync(path: names.parent(name)) returned _ }
-  }
+  claim swap_in.calls.size <= 1 and if succeeds { swap_in returned _ }
 
   // It changes nothing but drafts, the record and, by that rename, the master.
   claim before io.Folder.remove(_, path, _) { path.ends_with(names.draft_name) }
-  claim never uses files except [
-    files.read,
-    io.Folder.lock,
-    io.Folder.make_folders,
-    io.Folder.remove,
-    io.Folder.create_new,
-    drafts.make_folder,
-    permissions.give,
-    io.File.add,
-    io.File.sync,
-    records.save,
-    put_in_place,
-    io.Folder.sync,
-  ]
-  claim before write_master(draft, _, _, _) {
-    any io.Folder.create_new(path: path) returned made {
-      path == names.draft(name) and made.name == draft.name
-    }
-  }
+  claim never uses files except [swap_in, records.save]
 
-  swap_in(top, name, was, sources, permissions_from, announced.picture, caption, draft => {
-    records.save(top, name, announced, draft)
+  swap_in(target, sources, announced.picture, caption, draft => {
+    records.save(target.top, target.name, announced, draft)
   })
 }
 
 // Gives a spare the master that `original` describes, and then that record. Each block comes from
 // `source`, if it's intact there. `interim` is the spare's record while its file changes.
-pub fn copy_master(
-  spare: io.Folder,
-  name: Name,
-  was: Stamp?,
-  take source: io.File,
-  original: Record,
-  interim: Stored,
-  collection: io.Folder,
-) {
-  // The file is replaced by a whole, synced draft, once the interim record is in place.
+pub fn copy_master(target: Target, take source: io.File, original: Record, interim: Stored) {
+  // The file is replaced only once the interim record is in place.
   claim before put_in_place(folder, replaced) {
-    folder.name == spare.name
-      and replaced == name
+    folder.name == target.top.name
+      and replaced == target.name
       and write_master(picture: original.picture, caption: original.caption) returned _
-      and io.File.sync returned _
       and match interim {
-        :valid(saved) => records.save(name: name, next: saved) returned _
-        :absent => records.remove(name: name) returned _
+        :valid(saved) => records.save(name: target.name, next: saved) returned _
+        :absent => records.remove(name: target.name) returned _
         :decayed => true
       }
-  }
-
-  claim before io.File.sync(_) { write_master returned _ }
-  claim never uses io.File.add except [write_master, records.save]
-  claim write_master.calls.size <= 1
-  claim before write_master(draft, _, _, _) {
-    any io.Folder.create_new(path: path) returned made {
-      path == names.draft(name) and made.name == draft.name
-    }
   }
 
   // The record is touched only once every block has been found, and is the collection's at the end.
@@ -110,16 +65,60 @@ pub fn copy_master(
       and if put_in_place returned _ { next == original } else { interim == :valid(next) }
   }
 
+  claim swap_in.calls.size <= 1
   claim if succeeds {
-    put_in_place returned _
-      and after put_in_place returned _ { records.save(name: name, next: original) returned _ }
+    put_in_place returned _ and after put_in_place returned _ {
+      records.save(name: target.name, next: original) returned _
+    }
   }
 
   // It changes nothing but drafts, the record and, by that rename, the master.
   claim before io.Folder.remove(_, path, _) {
-    path.ends_with(names.draft_name) or path == names.record(name)
+    path.ends_with(names.draft_name) or path == names.record(target.name)
   }
 
+  claim never uses files except [swap_in, records.save, records.remove, io.Folder.sync]
+
+  Target { top: spare, name, .. } = target
+  swap_in(target, [take source], original.picture, original.caption, draft => {
+    // This is done even if it changes nothing, since a run that was stopped may not have synced it.
+    match interim {
+      :valid(saved) => records.save(spare, name, saved, draft)
+      :absent => records.remove(spare, name)
+      :decayed => spare.sync(names.parent(names.record(name)))
+    }
+  })
+
+  records.save(spare, name, original)
+}
+
+// Writes and syncs a draft, calls `prepare_record`, and then renames the draft over the master.
+// These claims are about the master's file, and each caller has those about the record.
+fn swap_in(
+  target: Target,
+  sources: [io.File],
+  picture: Checksums,
+  caption: Caption,
+  prepare_record: fn(io.File) fails io.Error,
+) {
+  // The master's own draft is written once, and is synced before it's put in place.
+  claim before write_master(draft, _, _, _) {
+    any io.Folder.create_new(path: path) returned made {
+      path == names.draft(target.name) and made.name == draft.name
+    }
+  } except [prepare_record]
+
+  claim write_master.calls.size <= 1
+  claim before io.File.sync(_) { write_master returned _ }
+  claim before put_in_place(_, _) { io.File.sync returned _ }
+  claim if succeeds {
+    put_in_place returned _ and after put_in_place returned _ {
+      io.Folder.sync(path: names.parent(target.name)) returned _
+    }
+  }
+
+  // Only `write_master` adds to the draft, and only `put_in_place` touches the master.
+  claim io.File.write_at never called
   claim never uses files except [
     files.read,
     io.Folder.lock,
@@ -128,46 +127,14 @@ pub fn copy_master(
     io.Folder.create_new,
     drafts.make_folder,
     permissions.give,
-    io.File.add,
+    write_master,
     io.File.sync,
-    records.save,
+    prepare_record,
     put_in_place,
     io.Folder.sync,
   ]
 
-  swap_in(
-    spare,
-    name,
-    was,
-    [take source],
-    [collection],
-    original.picture,
-    original.caption,
-    draft => {
-      // This is done even if it changes nothing, since a run that was stopped may not have synced
-      // it.
-      match interim {
-        :valid(saved) => records.save(spare, name, saved, draft)
-        :absent => records.remove(spare, name)
-        :decayed => spare.sync(names.parent(names.record(name)))
-      }
-    },
-  )
-
-  records.save(spare, name, original)
-}
-
-// Writes and syncs a draft, calls `prepare_record`, and then renames the draft over the master.
-fn swap_in(
-  top: io.Folder,
-  name: Name,
-  was: Stamp?,
-  sources: [io.File],
-  permissions_from: [read io.Folder],
-  picture: Checksums,
-  caption: Caption,
-  prepare_record: fn(io.File) fails io.Error,
-) {
+  Target { top, name, was, permissions_from } = target
   drafts.with_draft(top, name, permissions_from, draft => {
     write_master(draft, sources, picture, caption)
     draft.sync()
