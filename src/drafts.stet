@@ -11,6 +11,18 @@ import ./names { Name }
 import ./permissions
 import ./turns { Turn }
 
+// Whether this is the draft of the master, or of a folder that's made on the way to it.
+pub spec fn is_for_master(path: Str, name: Name) -> Bool {
+  path == names.draft(name)
+    or any folder in names.folders_above(name) { path == names.draft(folder) }
+}
+
+// Whether this is the draft of the master's record, or of a folder that's made on the way to that.
+pub spec fn is_for_record(path: Str, name: Name) -> Bool {
+  path == names.draft(names.record(name))
+    or any folder in names.folders_above(name) { path == names.draft(names.in_records(folder)) }
+}
+
 // Calls `fill_and_rename` with an empty draft that has the master's permissions, and removes the
 // draft if that fails. The caller holds the lock on `top`.
 pub fn with_draft<E>(
@@ -75,7 +87,7 @@ pub fn save_record(top: io.Folder, path: Str, bytes: [u8], wanted: Access?) {
 
   claim io.File.add.calls.size <= 1
   claim if succeeds { io.Folder.rename returned _ }
-  claim before io.Folder.remove(_, removed) { removed.ends_with(names.draft_name) }
+  claim before io.Folder.remove(_, removed) { removed == names.draft(path) }
   claim never uses files except [
     files.read,
     io.Folder.remove,
@@ -101,7 +113,7 @@ pub fn make_folder(top: io.Folder, path: Str, wanted: Access) {
     from == names.draft(path) and to == path and permissions.give(wanted: wanted) returned _
   }
 
-  claim before io.Folder.remove(_, removed) { removed.ends_with(names.draft_name) }
+  claim before io.Folder.remove(_, removed) { removed == names.draft(path) }
   claim never uses files except [
     files.read,
     io.Folder.lock,

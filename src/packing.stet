@@ -28,7 +28,7 @@ pub fn pack(collection: io.Folder, name: Name, picture: io.File, text: [u8]) {
     io.Folder.sync,
     io.Folder.rename_new,
   ]
-  claim before io.Folder.remove(_, path, _) { path.ends_with(names.draft_name) }
+  claim before io.Folder.remove(_, path, _) { drafts.is_for_master(path, name) }
   claim before io.Folder.create_new(path: path) { path == names.draft(name) }
   claim before io.Folder.rename_new(from: from, to: to) {
     from == names.draft(to) and (to == name or names.folders_above(name).has(to))

@@ -21,6 +21,10 @@ pub data Target {
   permissions_from: [read io.Folder] = [],  // a missing master takes after its copies in these
 }
 
+spec fn is_own_draft(path: Str, name: Name) -> Bool {
+  drafts.is_for_master(path, name) or drafts.is_for_record(path, name)
+}
+
 // Replaces the master with one that has the recorded picture and `caption`. Each block comes from
 // the first of `sources` that has it intact. `announced` becomes the record before the master
 // changes, so a crash at any point leaves a file that the record explains.
@@ -34,8 +38,8 @@ pub fn replace_master(target: Target, sources: [io.File], announced: Record, cap
   claim before records.save(_, _, next) { next == announced and write_master returned _ }
   claim swap_in.calls.size <= 1 and if succeeds { swap_in returned _ }
 
-  // It changes nothing but drafts, the record and, by that rename, the master.
-  claim before io.Folder.remove(_, path, _) { path.ends_with(names.draft_name) }
+  // It changes nothing but its own drafts, the record and, by that rename, the master.
+  claim before io.Folder.remove(_, path, _) { is_own_draft(path, target.name) }
   claim never uses files except [swap_in, records.save]
 
   swap_in(target, sources, announced.picture, caption, draft => {
@@ -72,9 +76,9 @@ pub fn copy_master(target: Target, take source: io.File, original: Record, inter
     }
   }
 
-  // It changes nothing but drafts, the record and, by that rename, the master.
+  // It changes nothing but its own drafts, the record and, by that rename, the master.
   claim before io.Folder.remove(_, path, _) {
-    path.ends_with(names.draft_name) or path == names.record(target.name)
+    is_own_draft(path, target.name) or path == names.record(target.name)
   }
 
   claim never uses files except [swap_in, records.save, records.remove, io.Folder.sync]
