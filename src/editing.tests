@@ -1,8 +1,8 @@
 import sim
 import server/scenarios { check_concurrent, power_loss, read_file_bytes, remove_file, write_file }
 import ./museum {
-  block, complained, contents, decay, is_sound, leave_intention, master_bytes, picture, printed,
-  put_master, recaption, with_empty_collection, with_master,
+  block, complained, contents, decay, files, is_sound, is_sound_with, leave_intention, master_bytes,
+  picture, printed, put_master, recaption, with_empty_collection, with_master,
 }
 
 const damaged = "a.scan: it's damaged, so run repair first"
@@ -23,10 +23,10 @@ test "an edit changes the caption, and neither the picture nor its checksums" wi
 test "an edit of a master with any damaged byte changes nothing" with scenarios {
   with_master(() => {
     decay("c/a.scan", each(0..contents("c/a.scan").size))
-    before = (contents("c/a.scan"), contents("c/.recaption/a.scan"))
+    before = files()
     expect recaption("edit a.scan Gouda") == complained(1, damaged)
     expect recaption("edit a.scan Delft") == complained(1, damaged)
-    expect (contents("c/a.scan"), contents("c/.recaption/a.scan")) == before
+    expect files() == before
     expect read_file_bytes("c/.recaption-draft") is none
   })
 }
@@ -83,7 +83,7 @@ test "whatever stops an edit, the audit sees at most an interrupted edit" with s
 
     expect recaption("edit a.scan Gouda") == printed(0, [])
     power_loss()
-    expect contents("c/a.scan") == master_bytes(picture, 3, "Gouda") and is_sound()
+    expect is_sound_with(3, "Gouda")
   })
 }
 

@@ -5,8 +5,8 @@ import server/scenarios {
   check_concurrent, main_host, power_loss, read_file_bytes, remove_file, run_command, write_file,
 }
 import ./museum {
-  back_up, block, complained, contents, decay, is_sound, leave_intention, master_bytes, picture,
-  printed, put_master, recaption, with_empty_collection, with_master,
+  back_up, block, complained, contents, decay, files, is_sound, is_sound_with, leave_intention,
+  master_bytes, picture, printed, put_master, recaption, with_empty_collection, with_master,
 }
 
 test "enroll records each block and the caption, in every folder" with scenarios {
@@ -99,10 +99,6 @@ test "--help says what --block-size does to enrolled masters" with scenarios {
     expect help.contains("changes the block size of masters that are already enrolled")
     expect help.contains("new ones get {record.default_block_size}")
   })
-}
-
-fn files() -> (List<u8>?, List<u8>?) {
-  (read_file_bytes("c/a.scan"), read_file_bytes("c/.recaption/a.scan"))
 }
 
 // Expects a.scan to go from blocks of 4 bytes to this size, and nothing else about it to change.
@@ -213,7 +209,7 @@ test "edits and repairs use the new size, with a spare that has the old one" wit
       `a.scan: repaired: restored with the caption "Gouda" (revision 3)`,
       "1 master checked, 0 sound, 1 repaired",
     ])
-    expect contents("c/a.scan") == master_bytes(picture, 3, "Gouda") and is_sound()
+    expect is_sound_with(3, "Gouda")
   })
 }
 

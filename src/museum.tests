@@ -19,6 +19,11 @@ pub fn make_folder(path: Str) { main_host().edit_disk(disk => disk.folders[path]
 
 pub fn contents(path: Str) -> List<u8> { read_file_bytes(path) else panic("no file {path}") }
 
+// Returns a master's file and its record, either of which may be missing.
+pub fn files(folder: Str = "c", name: Str = "a.scan") -> (List<u8>?, List<u8>?) {
+  (read_file_bytes("{folder}/{name}"), read_file_bytes("{folder}/.recaption/{name}"))
+}
+
 // Flips a bit in the byte at this offset, which counts from the end if it's negative.
 pub fn decay(path: Str, offset: Int) {
   var bytes = contents(path)
@@ -77,6 +82,10 @@ pub fn back_up(folder: Str) {
 
 pub fn is_sound() -> Bool {
   recaption("audit") == printed(0, ["1 master checked, 1 sound"])
+}
+
+pub fn is_sound_with(revision: u64, caption: Str) -> Bool {
+  contents("c/a.scan") == master_bytes(picture, revision, caption) and is_sound()
 }
 
 // Files with another picture, none of which shows that by itself: a bare one, a master that's cut

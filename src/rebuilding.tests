@@ -3,8 +3,8 @@ import server/scenarios {
   CommandResult, main_host, read_file_bytes, remove_file, run_command, write_file,
 }
 import ./museum {
-  back_up, block, complained, contents, decay, is_sound, make_folder, master_bytes, picture,
-  printed, recaption, with_empty_collection, with_master,
+  back_up, block, complained, contents, decay, files, is_sound, is_sound_with, make_folder,
+  master_bytes, picture, printed, recaption, with_empty_collection, with_master,
 }
 
 const different =
@@ -18,10 +18,6 @@ fn lose_record() {
   }
 }
 
-fn is_restored() -> Bool {
-  contents("c/a.scan") == master_bytes(picture, 2, "Delft") and is_sound()
-}
-
 test "an intact master gets its record back" with scenarios {
   with_master(() => {
     decay("c/.recaption/a.scan", 50)
@@ -31,7 +27,7 @@ test "an intact master gets its record back" with scenarios {
       "1 master checked, 0 sound, 1 repaired",
     ])
 
-    expect is_restored()
+    expect is_sound_with(2, "Delft")
   })
 }
 
@@ -46,7 +42,7 @@ test "a master without a record keeps its caption, whatever a spare has" with sc
       "1 master checked, 0 sound, 1 repaired",
     ])
 
-    expect is_restored()
+    expect is_sound_with(2, "Delft")
   })
 }
 
@@ -55,7 +51,7 @@ test "losing the record doesn't give damaged pixels a fresh checksum" with scena
     lose_record()
     at = each(0, 20, block(0), block(3))
     decay("c/a.scan", at)
-    before = (contents("c/a.scan"), read_file_bytes("c/.recaption/a.scan"))
+    before = files()
 
     // One spare is damaged too, and the other is of a different picture.
     write_file("s/a.scan", master_bytes(picture, 1, "Untitled"))
@@ -66,11 +62,11 @@ test "losing the record doesn't give damaged pixels a fresh checksum" with scena
       result = recaption("repair --spare {spares}")
       reason: Str = if are_different { different } else { "not repaired: there's no intact" }
       expect result.exit_code == 1 and result.stdout.contains(reason)
-      expect (contents("c/a.scan"), read_file_bytes("c/.recaption/a.scan")) == before
+      expect files() == before
     }
 
     write_file("u/a.scan", master_bytes(picture, 1, "Untitled"))
-    expect recaption("repair --spare s --spare u").exit_code == 0 and is_restored()
+    expect recaption("repair --spare s --spare u").exit_code == 0 and is_sound_with(2, "Delft")
   })
 }
 
@@ -80,7 +76,7 @@ test "a spare's record serves when no copy of the picture is whole" with scenari
     lose_record()
     for offset in [block(0), -1] { decay("c/a.scan", offset) }
     for offset in [block(1), -1] { decay("s/a.scan", offset) }
-    expect recaption("repair --spare s").exit_code == 0 and is_restored()
+    expect recaption("repair --spare s").exit_code == 0 and is_sound_with(2, "Delft")
   })
 }
 
@@ -100,7 +96,7 @@ test "an old caption isn't restored because the spare with the newest couldn't b
     main_host().edit_disk(disk => disk.denied = ["t/a.scan"])
     expect recaption("repair --spare s --spare t").exit_code == 2
     main_host().edit_disk(disk => disk.denied = [])
-    expect recaption("repair --spare s --spare t").exit_code == 0 and is_restored()
+    expect recaption("repair --spare s --spare t").exit_code == 0 and is_sound_with(2, "Delft")
   })
 }
 
@@ -115,7 +111,7 @@ test "whatever fails while a lost caption is looked for, the newest is restored 
     }
 
     _ = simulate(() => recaption("repair --spare s --spare t"))
-    expect recaption("repair --spare s --spare t").exit_code == 0 and is_restored()
+    expect recaption("repair --spare s --spare t").exit_code == 0 and is_sound_with(2, "Delft")
   })
 }
 
@@ -140,10 +136,6 @@ test "a master that's named comes back from a spare, though its record is gone t
   })
 }
 
-fn files() -> List<List<u8>?> {
-  ["c", "c/.recaption"].map(folder => read_file_bytes("{folder}/a.scan"))
-}
-
 test "a named master that's gone is repaired just as if its record had decayed" with scenarios {
   with_master(() => {
     back_up("s")
@@ -163,7 +155,8 @@ test "a named master that's gone is repaired just as if its record had decayed" 
 
     write_file("c/.recaption/a.scan", "rotten")
     decayed = recaption("repair --spare t --spare s a.scan")
-    wanted = files().map(bytes => if bytes == "rotten".bytes { none } else { bytes })
+    (wanted_file, saved) = files()
+    wanted_record = if saved == "rotten".bytes { none } else { saved }
     for path in ["c/a.scan", "c/.recaption/a.scan"] {
       if read_file_bytes(path) is not none { remove_file(path) }
     }
@@ -171,7 +164,7 @@ test "a named master that's gone is repaired just as if its record had decayed" 
     (_, some(rest)) = decayed.stdout.cut('\n') else panic("no lines")
     expect recaption("repair --spare t --spare s a.scan")
       == CommandResult { ..decayed, stdout: "a.scan: unrecorded: it has no record\n{rest}" }
-    expect files() == wanted
+    expect files() == (wanted_file, wanted_record)
   })
 }
 
@@ -201,7 +194,7 @@ test "a master that's retired during a repair doesn't come back" with scenarios 
     )
 
     if retired is none { return }
-    expect operation < 200 and files() == [none, none]
+    expect operation < 200 and files() == (none, none)
   })
 }
 
@@ -226,7 +219,7 @@ test "an older spare doesn't bring back a retired scan, and a rescan isn't overw
     not_repaired = "1 master checked, 0 sound, 0 repaired"
     expect recaption("repair --spare old --spare new a.scan")
       == printed(1, [unrecorded, different, not_repaired])
-    expect files() == [none, none]
+    expect files() == (none, none)
 
     restored = `a.scan: repaired: restored with the caption "Rescan" (revision 1)`
     repaired = "1 master checked, 0 sound, 1 repaired"
@@ -280,7 +273,8 @@ test "a spare with large blocks doesn't hide a repair that the next one allows" 
     expect run_command("large enroll --block-size 100").exit_code == 0
     for index, folder in ["c", "large", "small"] { decay("{folder}/a.scan", block(index)) }
     lose_record()
-    expect recaption("repair --spare large --spare small").exit_code == 0 and is_restored()
+    expect recaption("repair --spare large --spare small").exit_code == 0
+      and is_sound_with(2, "Delft")
   })
 }
 
@@ -340,7 +334,7 @@ test "whatever fails while the spares are compared, a retired scan doesn't come 
     result = simulate(() => recaption("repair --spare old --spare new a.scan"))
 
     // An I/O error in the old spare's header counts as damage, which leaves only one picture.
-    if result.exit_code == 0 { expect is_restored() }
-    if files()[1] is some(saved) { expect saved == contents("new/.recaption/a.scan") }
+    if result.exit_code == 0 { expect is_sound_with(2, "Delft") }
+    if files().1 is some(saved) { expect saved == contents("new/.recaption/a.scan") }
   })
 }

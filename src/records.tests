@@ -1,7 +1,8 @@
 import sim
-import server/scenarios { main_host, read_file_bytes, write_file }
+import server/scenarios { main_host, write_file }
 import ./museum {
-  contents, is_sound, master_bytes, picture, recaption, with_empty_collection, with_master,
+  files, is_sound, is_sound_with, master_bytes, picture, recaption, with_empty_collection,
+  with_master,
 }
 
 // Writes a master as a careless program would, in place or by a rename, and syncs nothing.
@@ -24,7 +25,7 @@ test "a power cut doesn't take back an outside caption that was accepted" with s
     write_unsynced("c/a.scan", master_bytes(picture, 3, "Leiden"))
     expect recaption("repair").exit_code == 0
     cut_power()
-    expect contents("c/a.scan") == master_bytes(picture, 3, "Leiden") and is_sound()
+    expect is_sound_with(3, "Leiden")
   })
 }
 
@@ -95,10 +96,6 @@ fn prepare(command: Command) -> Text {
   }
 }
 
-fn deep_files() -> List<List<u8>?> {
-  ["c", "c/.recaption"].map(folder => read_file_bytes("{folder}/maps/old/a.scan"))
-}
-
 test "what any command has done when it succeeds survives a power cut, even after a kill"
     with scenarios {
   set_time_limit(120s)
@@ -107,14 +104,14 @@ test "what any command has done when it succeeds survives a power cut, even afte
     has_succeeded = kill_somewhere(arguments)
     if not has_succeeded {
       // A second pack is refused if the first got as far as taking the name.
-      if arguments.starts_with("pack") and deep_files()[0] is not none { return }
+      if arguments.starts_with("pack") and files("c", "maps/old/a.scan").0 is not none { return }
       expect recaption(arguments).exit_code == 0
     }
 
-    done = deep_files()
+    done = files("c", "maps/old/a.scan")
 
     // This seed loses all that wasn't synced.
     main_host().edit_disk(disk => disk.restart(0))
-    expect deep_files() == done
+    expect files("c", "maps/old/a.scan") == done
   })
 }

@@ -6,8 +6,8 @@ import server/scenarios {
   CommandResult, check_concurrent, main_host, read_file_bytes, remove_file, run_command, write_file,
 }
 import ./museum {
-  back_up, block, complained, contents, decay, leave_intention, make_folder, master_bytes, picture,
-  printed, put_master, recaption, unrecognized_rescans, with_empty_collection, with_master,
+  back_up, block, complained, contents, decay, files, leave_intention, make_folder, master_bytes,
+  picture, printed, put_master, recaption, unrecognized_rescans, with_empty_collection, with_master,
 }
 
 // Runs a test on `with_master`'s collection, and on a copy of it in the folder s.
@@ -19,10 +19,6 @@ fn with_spare(scene: fn()) {
 }
 
 fn refreshed(options: Str = "") -> CommandResult { run_command("s refresh --from c {options}") }
-
-fn files(folder: Str, name: Str = "a.scan") -> (List<u8>?, List<u8>?) {
-  (read_file_bytes("{folder}/{name}"), read_file_bytes("{folder}/.recaption/{name}"))
-}
 
 // Expects a refresh to print these lines about a.scan, and to change neither folder.
 fn expect_left(lines: [Str], options: Str = "") {

@@ -4,8 +4,9 @@ import server/scenarios {
   check_concurrent, main_host, power_loss, read_file_bytes, remove_file, run_command, write_file,
 }
 import ./museum {
-  back_up, block, complained, contents, decay, is_sound, leave_intention, make_folder, master_bytes,
-  picture, printed, put_master, recaption, unrecognized_rescans, with_empty_collection, with_master,
+  back_up, block, complained, contents, decay, files, is_sound, is_sound_with, leave_intention,
+  make_folder, master_bytes, picture, printed, put_master, recaption, unrecognized_rescans,
+  with_empty_collection, with_master,
 }
 
 // Runs a repair, and returns what it says that it did, without the audit's lines.
@@ -17,14 +18,6 @@ fn repairs(options: Str = "") -> List<Text> {
     .filter_map(line => line.strip_prefix("a.scan: "))
     .filter(line => ["repaired", "not repaired", "dropped"].any(word => line.starts_with(word)))
     .map(line => "{line}")
-}
-
-fn is_sound_with(revision: u64, caption: Str) -> Bool {
-  contents("c/a.scan") == master_bytes(picture, revision, caption) and is_sound()
-}
-
-fn files() -> (List<u8>?, List<u8>?) {
-  (read_file_bytes("c/a.scan"), read_file_bytes("c/.recaption/a.scan"))
 }
 
 test "a sound master is left alone, and an abandoned draft is removed" with scenarios {
