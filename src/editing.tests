@@ -1,9 +1,9 @@
-import sim
 import server/scenarios { check_concurrent, power_loss, read_file_bytes, remove_file, write_file }
 import ./museum {
   block, complained, contents, decay, files, is_sound, is_sound_with, leave_intention, master_bytes,
   picture, printed, put_master, recaption, with_empty_collection, with_master,
 }
+import ./stopping { pause_at }
 
 const damaged = "a.scan: it's damaged, so run repair first"
 
@@ -107,13 +107,7 @@ fn survives_edit(operation: Int) -> Bool? {
   put_master(2, "Delft")
   remove_file("c/.recaption/a.scan")
   expect recaption("enroll --block-size 4").exit_code == 0
-  (result, outside) = sim.pause_at_file_operation(
-    operation,
-    1m,
-    () => recaption("edit a.scan Gouda"),
-    _ => put_master(7, "Leiden"),
-  )
-
+  (result, outside) = pause_at(operation, "c edit a.scan Gouda", _ => put_master(7, "Leiden"))
   expect not result.stderr.contains("damage") and not recaption("audit").stdout.contains("damage")
   outside.map(_ => contents("c/a.scan") == master_bytes(picture, 7, "Leiden"))
 }

@@ -1,6 +1,5 @@
 import file_details
 import sha256
-import sim
 import server/scenarios {
   check_concurrent, main_host, power_loss, read_file_bytes, remove_file, run_command, write_file,
 }
@@ -8,6 +7,7 @@ import ./museum {
   back_up, block, complained, contents, decay, files, is_sound, is_sound_with, leave_intention,
   master_bytes, picture, printed, put_master, recaption, with_empty_collection, with_master,
 }
+import ./stopping { lose_unsynced, pause_at }
 
 test "enroll records each block and the caption, in every folder" with scenarios {
   with_empty_collection(() => {
@@ -237,7 +237,7 @@ test "whatever stops a change, each record is the old or the new, and the next r
     expect second.stdout
       == unchanged.map(name => "{name}: block size changed from 4 to 3\n").join("")
 
-    main_host().edit_disk(disk => disk.restart(0))  // This seed loses all that wasn't synced.
+    lose_unsynced()
     expect masters.all(name => contents("c/{name}") == file)
     expect masters.all(name => contents("c/.recaption/{name}") == new_record)
     expect recaption("audit") == printed(0, ["2 masters checked, 2 sound"])
@@ -266,10 +266,9 @@ test "a master that's written while it's read keeps its block size" with scenari
     loop {
       put_master(2, "Delft")
       write_file("c/.recaption/a.scan", saved)
-      (result, written) = sim.pause_at_file_operation(
+      (result, written) = pause_at(
         operation,
-        1m,
-        () => recaption("enroll --block-size 3"),
+        "c enroll --block-size 3",
         _ => main_host()
           .run_function(() => io.open_to_write("c/a.scan").add("more") catch e { panic("{e}") }),
       )

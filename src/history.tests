@@ -9,10 +9,10 @@ import server/scenarios {
 import ./container { Caption, Header }
 import ./museum { block, master_bytes, picture, recaption, with_master }
 import ./record { Checksums, Record }
+import ./stopping { Stop, count_operations, lose_unsynced, stop_anywhere, stop_at }
 
 type Town = delft | gouda | leiden
 type Spare = s | t
-type Stop = kill | power_cut
 type BlockIndex = Int where 0 <= it <= 3
 type History = List<Event> where it.size <= 25
 
@@ -379,31 +379,34 @@ fn enroll_command(is_one_block: Bool) -> Text {
 
 fn Model.refresh_command(self, spare: Spare, overrule: Bool) -> Text {
   start = if @spares[Int(spare)].is_gone() { "--new" } else { "" }
-  "refresh --from c {start} {if overrule { "--overrule a.scan" } else { "" }}"
+  "{spare.name} refresh --from c {start} {if overrule { "--overrule a.scan" } else { "" }}"
 }
 
-// No command here has more file operations than this.
+// A random history draws its stops from this many file operations. No command here has more.
 const max_operations = 260
 
-// Stops a command before one of its file operations. Returns false if it had ended by then.
-fn stop_at(operation: Int, stop: Stop, command: Str, folder: Str = "c") -> Bool {
-  // An earlier kill may have left changes, in any of the folders, that a power cut would undo too.
-  if stop == :power_cut {
-    main_host().run_function(
-      () => for each_folder in ["c", "s", "t"] {
-        io.sync_tree("./{each_folder}") catch e { panic("{e}") }
-      }
-    )
-  }
-
-  (_, stopped) = sim.pause_at_file_operation(
-    operation,
-    1m,
-    () => run_command("{folder} {command}"),
-    caller => if stop == :kill { sim.kill(caller) } else { power_loss() },
+// An earlier kill may have left changes, in any of the folders, that a power cut would undo too.
+fn prepare_for(stop: Stop) {
+  if stop != :power_cut { return }
+  main_host().run_function(
+    () => for folder in ["c", "s", "t"] {
+      io.sync_tree("./{folder}") catch e { panic("{e}") }
+    }
   )
+}
 
-  stopped is not none
+// Stops a command before a random file operation. Returns false if it had ended by then.
+fn stop_at_random(stop: Stop, command: Str) -> Bool {
+  prepare_for(stop)
+  stop_at(1 + Sim.below(max_operations), stop, command) is none
+}
+
+// Tries each way of stopping a command, before each file operation. Returns false if it had ended.
+fn stop_in_each_way(command: Str) -> Bool {
+  expect count_operations(command) < max_operations
+  stop = each(Stop.all)
+  prepare_for(stop)
+  stop_anywhere(stop, command) is none
 }
 
 // Whatever the model's steps are, and wherever they stop, no command gets another program blamed.
@@ -470,7 +473,7 @@ fn Model.find_stage(edit self) {
 
 fn Model.check_refresh(edit self, spare: Spare, overrule: Bool, command: Str) {
   // The refresh comes first, since after a kill a simulation may end any command with a power cut.
-  result = run_command("{spare.name} {command}")
+  result = run_command(command)
   audit = recaption("audit").stdout
   (exit_code, lines) = @refresh(spare, overrule)
   expect result.exit_code == exit_code
@@ -531,18 +534,16 @@ fn Model.play(edit self, event: Event) {
     }
     :stop_edit(town, stop) => {
       _ = @edit_caption(town)
-      if stop_at(1 + Sim.below(max_operations), stop, "edit a.scan {town.name}") { @find_stage() }
+      if stop_at_random(stop, "c edit a.scan {town.name}") { @find_stage() }
     }
     :stop_repair(stop, is_named) => {
       _ = @repair(is_named)
-      if stop_at(1 + Sim.below(max_operations), stop, repair_command(is_named)) { @find_stage() }
+      if stop_at_random(stop, "c {repair_command(is_named)}") { @find_stage() }
     }
     :refresh(spare, overrule) => @check_refresh(spare, overrule, @refresh_command(spare, overrule))
     :stop_refresh(spare, stop, overrule) => {
       command = @refresh_command(spare, overrule)
-      @check_stopped_refresh(spare, overrule, () => {
-        _ = stop_at(1 + Sim.below(max_operations), stop, command, spare.name)
-      })
+      @check_stopped_refresh(spare, overrule, () => _ = stop_at_random(stop, command))
     }
     :change_block_size(is_one_block) => {
       result = recaption(enroll_command(is_one_block))
@@ -550,9 +551,7 @@ fn Model.play(edit self, event: Event) {
     }
     :stop_block_size_change(stop, is_one_block) => {
       _ = @enroll(is_one_block)
-      if stop_at(1 + Sim.below(max_operations), stop, enroll_command(is_one_block)) {
-        @find_stage()
-      }
+      if stop_at_random(stop, "c {enroll_command(is_one_block)}") { @find_stage() }
     }
     :interrupt_edit(town, is_renamed) => @interrupt_edit(town, is_renamed)
     :suffer(mishap) => @own.suffer(mishap)
@@ -646,9 +645,7 @@ test "wherever a repair is stopped, the next one ends as it would have" with sce
     expect model.repair(is_named) == 0
     unstopped = copy model.own
 
-    operation = each(1..=max_operations)
-    if stop_at(operation, each(Stop.all), repair_command(is_named)) {
-      expect operation < max_operations
+    if stop_in_each_way("c {repair_command(is_named)}") {
       model.find_stage()
       model.check_blame()
       model.check_intrusions()
@@ -726,24 +723,19 @@ fn finish_stopped_refresh(stop: fn(Str)) {
   command = model.refresh_command(:s, overrule)
   model.check_stopped_refresh(:s, overrule, () => stop(command))
   model.check_refresh(:s, overrule, command)
-  main_host().edit_disk(disk => disk.restart(0))  // This seed loses all that wasn't synced.
+  lose_unsynced()
   expect model.own.is_in("c") and model.own.is_in("s")
   expect read_file_bytes("s/.recaption-draft") is none
 }
 
 test "wherever a refresh is stopped, the next one finishes the job" with scenarios {
   set_time_limit(240s)
-  with_master(() => finish_stopped_refresh(command => {
-    operation = each(1..=max_operations)
-    if stop_at(operation, each(Stop.all), command, "s") { expect operation < max_operations }
-  }))
+  with_master(() => finish_stopped_refresh(command => _ = stop_in_each_way(command)))
 }
 
 test "whatever fails during a refresh, the next one finishes the job" with scenarios {
   set_time_limit(240s)
-  with_master(() => finish_stopped_refresh(command => {
-    _ = simulate(() => run_command("s {command}"))
-  }))
+  with_master(() => finish_stopped_refresh(command => { _ = simulate(() => run_command(command)) }))
 }
 
 test "a power cut doesn't take back the record that a killed refresh left for the next"
@@ -758,20 +750,15 @@ test "a power cut doesn't take back the record that a killed refresh left for th
     // The kill comes as soon as the record has changed, and so before that's synced.
     var operation = 1
     while before.is_in("s") {
-      expect stop_at(operation, :kill, command, "s")
+      expect stop_at(operation, :kill, command) is none
       operation += 1
     }
 
-    _ = sim.pause_at_file_operation(
-      each(1..=max_operations),
-      1m,
-      () => run_command("s {command}"),
-      caller => sim.kill(caller),
-    )
+    _ = stop_anywhere(:kill, command)
 
     // The file's name reaches the disk, and nothing else that wasn't synced does.
     main_host().run_function(() => io.sync("s") catch e { panic("{e}") })
-    main_host().edit_disk(disk => disk.restart(0))
+    lose_unsynced()
     expect blame_in("s").is_empty()
   })
 }

@@ -1,12 +1,12 @@
 import file_details
 import io
-import sim
 import tasks
 import server/scenarios { main_host, read_file_bytes, remove_file, write_file }
 import ./museum {
   complained, contents, decay, make_folder, master_bytes, picture, printed, recaption,
   with_empty_collection,
 }
+import ./stopping { pause_anywhere }
 
 test "pack wraps a picture, and show prints its caption" with scenarios {
   with_empty_collection(() => {
@@ -97,15 +97,12 @@ test "whenever its picture is written, pack takes a whole one or leaves nothing"
       else => first.size
     })
 
-    operation = each(1..=60)
-    (result, paused) = sim.pause_at_file_operation(
-      operation,
-      1s,
-      () => recaption("pack a.scan picture Delft"),
+    (result, paused) = pause_anywhere(
+      "c pack a.scan picture Delft",
       _ => main_host().run_function(() => meddle(how, next) catch e { panic("{e}") }),
+      max_pause: 1s,
     )
 
-    if operation == 60 { expect paused is none }
     if result.exit_code == 0 {
       expect [first, next].any(whole => contents("c/a.scan") == master_bytes(whole, 1, "Delft"))
     } else {

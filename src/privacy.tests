@@ -6,6 +6,7 @@ import system
 import unix
 import server/scenarios { main_host, run_command }
 import ./museum { make_folder, recaption, with_empty_collection }
+import ./stopping { stop_anywhere }
 
 fn set(path: Path, mode: Int, group: Int? = none, user: Int? = none) {
   main_host().run_function(() => {
@@ -270,14 +271,7 @@ test "wherever a refresh is killed, nothing is open to others, and the next lets
     set("c/loans/a.scan", 0o640, 10)
     run(["c enroll"])
     command = "s refresh --from c --new"
-    operation = each(1..=500)
-    (_, killed) = sim.pause_at_file_operation(
-      operation,
-      1m,
-      () => run_command(command),
-      caller => sim.kill(caller),
-    )
-    if operation == 500 { expect killed is none }
+    _ = stop_anywhere(:kill, command)
 
     for entry in main_host().run_function(() => io.walk("s", _ => true)) {
       path = system.any_path("s/{entry.name}")

@@ -1,4 +1,3 @@
-import sim
 import server/scenarios {
   CommandResult, main_host, read_file_bytes, remove_file, run_command, write_file,
 }
@@ -6,6 +5,7 @@ import ./museum {
   back_up, block, complained, contents, decay, files, is_sound, is_sound_with, make_folder,
   master_bytes, picture, printed, recaption, with_empty_collection, with_master,
 }
+import ./stopping { pause_anywhere }
 
 const different =
   "a.scan: not repaired: its copies are of different pictures, so leave out the wrong ones"
@@ -185,16 +185,13 @@ test "a master that's retired during a repair doesn't come back" with scenarios 
   with_master(() => {
     back_up("s")
     decay(each("c/a.scan", "c/.recaption/a.scan"), -1)
-    operation = each(1..=200)
-    (_, retired) = sim.pause_at_file_operation(
-      operation,
-      1s,
-      () => recaption("repair --spare s"),
+    (_, retired) = pause_anywhere(
+      "c repair --spare s",
       _ => main_host().run_function(() => retire() catch e { panic("{e}") }),
+      max_pause: 1s,
     )
 
-    if retired is none { return }
-    expect operation < 200 and files() == (none, none)
+    if retired is not none { expect files() == (none, none) }
   })
 }
 

@@ -1,9 +1,9 @@
-import sim
 import server/scenarios { main_host, write_file }
 import ./museum {
   files, is_sound, is_sound_with, master_bytes, picture, recaption, with_empty_collection,
   with_master,
 }
+import ./stopping { lose_unsynced, stop_anywhere }
 
 // Writes a master as a careless program would, in place or by a rename, and syncs nothing.
 fn write_unsynced(path: Path, bytes: [u8]) {
@@ -41,16 +41,11 @@ test "a power cut doesn't take back a master that was enrolled, however new its 
   })
 }
 
-const max_operations = 400
-
 // Kills a command before one of its file operations. Returns true if it had succeeded by then.
-fn kill_somewhere(command: Str) -> Bool {
-  operation = each(1..=max_operations)
-  (result, killed) =
-    sim.pause_at_file_operation(operation, 1m, () => recaption(command), caller => sim.kill(caller))
-  if operation == max_operations { expect killed is none }
-  if killed is none { expect result.exit_code == 0 }
-  killed is none
+fn kill_somewhere(arguments: Str) -> Bool {
+  result = stop_anywhere(:kill, "c {arguments}") else return false
+  expect result.exit_code == 0
+  true
 }
 
 test "a power cut doesn't take back a record that enroll was run again for" with scenarios {
@@ -109,9 +104,7 @@ test "what any command has done when it succeeds survives a power cut, even afte
     }
 
     done = files("c", "maps/old/a.scan")
-
-    // This seed loses all that wasn't synced.
-    main_host().edit_disk(disk => disk.restart(0))
+    lose_unsynced()
     expect files("c", "maps/old/a.scan") == done
   })
 }

@@ -1,6 +1,5 @@
 import file_details
 import io
-import sim
 import tasks
 import server/scenarios {
   CommandResult, check_concurrent, main_host, read_file_bytes, remove_file, run_command, write_file,
@@ -9,6 +8,7 @@ import ./museum {
   back_up, block, complained, contents, decay, files, leave_intention, make_folder, master_bytes,
   picture, printed, put_master, recaption, unrecognized_rescans, with_empty_collection, with_master,
 }
+import ./stopping { pause_anywhere }
 
 // Runs a test on `with_master`'s collection, and on a copy of it in the folder s.
 fn with_spare(scene: fn()) {
@@ -355,13 +355,9 @@ test "an edit goes ahead while a refresh waits for the spare, and is then copied
   })
 }
 
-const max_operations = 300
-
 // Calls `meanwhile` before one of the file operations of a refresh.
 fn refresh_around(meanwhile: concurrent fn()) -> CommandResult {
-  operation = each(1..=max_operations)
-  (result, paused) = sim.pause_at_file_operation(operation, 5s, () => refreshed(), _ => meanwhile())
-  if operation == max_operations { expect paused is none }
+  (result, _) = pause_anywhere("s refresh --from c", _ => meanwhile(), max_pause: 5s)
   result
 }
 

@@ -1,5 +1,4 @@
 import file_details
-import sim
 import server/scenarios {
   check_concurrent, main_host, power_loss, read_file_bytes, remove_file, run_command, write_file,
 }
@@ -8,6 +7,7 @@ import ./museum {
   make_folder, master_bytes, picture, printed, put_master, recaption, unrecognized_rescans,
   with_empty_collection, with_master,
 }
+import ./stopping { pause_anywhere }
 
 // Runs a repair, and returns what it says that it did, without the audit's lines.
 fn repairs(options: Str = "") -> List<Text> {
@@ -440,15 +440,8 @@ test "a repair takes turns with other commands on the same master" with scenario
 test "of two repairs at the same time, only the one that did the work counts it" with scenarios {
   with_master(() => {
     if each(false, true) { decay("c/a.scan", -1) } else { remove_file("c/.recaption/a.scan") }
-    operation = each(1..=150)
-    (first, second) = sim.pause_at_file_operation(
-      operation,
-      1s,
-      () => recaption("repair"),
-      _ => recaption("repair"),
-    )
+    (first, second) = pause_anywhere("c repair", _ => recaption("repair"), max_pause: 1s)
     other = second else return
-    expect operation < 150
     totals = [first, other].filter_map(result => result.stdout.lines().last()).sorted()
     expect totals
       == ["1 master checked, 0 sound, 1 repaired", "1 master checked, 1 sound, 0 repaired"]
