@@ -2,11 +2,8 @@
 # Kills a real change of block size at each of its writes, syncs and renames in turn. Each record is
 # then the old one or the new one, the next run finishes, and no master's file has been touched.
 set -eu
-
-if ! strace -o /dev/null true 2> /dev/null; then
-  echo 'strace is not available' > "$SKIP_FILE"
-  exit 0
-fi
+. "$(dirname "$0")/helpers.sh"
+skip_without_strace
 
 stamps() { stat -c '%i %s %y %z' c/a.scan c/maps/b.scan; }
 
@@ -20,25 +17,21 @@ mv c/.recaption new
 cp -a c/.recaption old
 before=$(stamps)
 
-for call in pwrite64 fsync '/^rename'; do
-  count=1
-  while
-    rm -rf c/.recaption && cp -a old c/.recaption
-    ! strace -f -o /dev/null -e "inject=$call:signal=KILL:when=$count" \
-      "$PROGRAM" c enroll --block-size 4096 > /dev/null
-  do
-    for name in a.scan maps/b.scan; do
-      cmp -s c/.recaption/$name old/$name || cmp c/.recaption/$name new/$name
-    done
+put_old_records_back() { rm -rf c/.recaption && cp -a old c/.recaption; }
 
-    test "$("$PROGRAM" c audit)" = '2 masters checked, 2 sound'
-    "$PROGRAM" c enroll --block-size 4096 > /dev/null
-    for name in a.scan maps/b.scan; do cmp c/.recaption/$name new/$name; done
-    count=$((count + 1))
-    test "$count" -lt 100
+check_killed_change() {
+  for name in a.scan maps/b.scan; do
+    cmp -s c/.recaption/$name old/$name || cmp c/.recaption/$name new/$name
   done
 
-  test "$count" -gt 1
+  test "$("$PROGRAM" c audit)" = '2 masters checked, 2 sound'
+  "$PROGRAM" "$@" > /dev/null
+  for name in a.scan maps/b.scan; do cmp c/.recaption/$name new/$name; done
+}
+
+for call in pwrite64 fsync '/^rename'; do
+  kill_at_each "$call" put_old_records_back check_killed_change c enroll --block-size 4096
+  test $kills -gt 0
 done
 
 test "$(stamps)" = "$before"

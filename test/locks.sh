@@ -2,11 +2,8 @@
 # Traces each command through each kind of thing that it has to say, and checks that it writes
 # nothing to its output or its log while it has a lock. Any such write could wait for a reader.
 set -eu
-
-if ! strace -o /dev/null true 2> /dev/null; then
-  echo 'strace is not available' > "$SKIP_FILE"
-  exit 0
-fi
+. "$(dirname "$0")/helpers.sh"
+skip_without_strace
 
 traced() {
   { strace -o trace -e flock,close,write,writev "$PROGRAM" "$@" 2>&1 || true; } | cat > said

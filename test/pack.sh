@@ -1,6 +1,7 @@
 #!/bin/sh
 # Packs a real picture that another program is writing, and then ones that are finished.
 set -eu
+. "$(dirname "$0")/helpers.sh"
 
 is_refused() {
   status=0
@@ -21,7 +22,7 @@ tail -c +1000001 whole >&3
 exec 3>&-
 
 # It's overwritten once a part has been copied, and its modified time is put back.
-if strace -o /dev/null true 2> /dev/null; then
+if has_strace; then
   touch -r scanner/picture before
   is_refused strace -f -o /dev/null -e inject=pwrite64:delay_enter=3s:when=1 \
     "$PROGRAM" c pack a.scan scanner/picture Delft & pack=$!

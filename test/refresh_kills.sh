@@ -2,11 +2,8 @@
 # Kills a real refresh at each of its writes, syncs, renames and removals in turn. The spare then
 # has the old file or the new one, its audit blames nothing new, and the next refresh finishes.
 set -eu
-
-if ! strace -o /dev/null true 2> /dev/null; then
-  echo 'strace is not available' > "$SKIP_FILE"
-  exit 0
-fi
+. "$(dirname "$0")/helpers.sh"
+skip_without_strace
 
 blame() { "$PROGRAM" "$1" audit 2> /dev/null | grep -e damage -e outside || true; }
 
@@ -20,6 +17,22 @@ printf 'some rotten bytes' | dd of=damaged/a.scan bs=1M seek=1 conv=notrunc stat
 "$PROGRAM" c edit a.scan Delft
 cp -a c c_before
 
+copy_spare() { rm -rf s && cp -a $spare s; }
+
+check_killed_refresh() {
+  if cmp -s s/a.scan c/a.scan; then
+    test -z "$(blame s)"
+  else
+    if test $spare = empty; then test ! -e s/a.scan; else cmp s/a.scan $spare/a.scan; fi
+    test "$(blame s)" = "$(blame $spare)"
+  fi
+
+  "$PROGRAM" "$@" > /dev/null
+  cmp s/a.scan c/a.scan
+  "$PROGRAM" s audit > /dev/null
+  test ! -e s/.recaption-draft
+}
+
 for spare in empty older damaged rival; do
   case $spare in
     empty) set -- s refresh --from c --new ;;
@@ -28,27 +41,8 @@ for spare in empty older damaged rival; do
   esac
 
   for call in pwrite64 fsync '/^rename' '/^unlink'; do
-    count=1
-    while
-      rm -rf s && cp -a $spare s
-      ! strace -f -o /dev/null -e "inject=$call:signal=KILL:when=$count" "$PROGRAM" "$@" > /dev/null
-    do
-      if cmp -s s/a.scan c/a.scan; then
-        test -z "$(blame s)"
-      else
-        if test $spare = empty; then test ! -e s/a.scan; else cmp s/a.scan $spare/a.scan; fi
-        test "$(blame s)" = "$(blame $spare)"
-      fi
-
-      "$PROGRAM" "$@" > /dev/null
-      cmp s/a.scan c/a.scan
-      "$PROGRAM" s audit > /dev/null
-      test ! -e s/.recaption-draft
-      count=$((count + 1))
-      test "$count" -lt 100
-    done
-
-    test "$count" -gt 1 || test "$call" = '/^unlink'
+    kill_at_each "$call" copy_spare check_killed_refresh "$@"
+    test $kills -gt 0 || test "$call" = '/^unlink'
     diff -r s c
   done
 done

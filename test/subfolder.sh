@@ -2,11 +2,8 @@
 # Starts a slow pack, with a subfolder as its collection, just before an edit there renames its
 # draft. Each master has to end with its own picture.
 set -eu
-
-if ! strace -o /dev/null true 2> /dev/null; then
-  echo 'strace is not available' > "$SKIP_FILE"
-  exit 0
-fi
+. "$(dirname "$0")/helpers.sh"
+skip_without_strace
 
 mkdir c
 head -c 100000 /dev/urandom > picture
