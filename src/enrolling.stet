@@ -22,8 +22,7 @@ pub fn enroll(collection: io.Folder, name: Name, block_size: BlockSize?) -> Outc
 
   _lock = turns.lock(collection)
   if collection.exists(names.record(name)) {
-    // An earlier run may have been stopped between the record's rename and its sync.
-    collection.sync(names.parent(names.record(name)))
+    records.sync(collection, name)
     wanted = block_size else return :fine
     return change_block_size(collection, name, wanted)
   }

@@ -85,6 +85,15 @@ fn make_folders(top: io.Folder, name: Name, permissions_from: [read io.Folder]) 
   top.make_folders(names.parent(names.record(name)))
 }
 
+// A run that was stopped between a rename and its sync has left a change that a power cut could
+// take back. So a command that finds its work already done calls one of these before it succeeds.
+pub fn sync(top: io.Folder, name: Name) { top.sync(names.parent(names.record(name))) }
+
+pub fn sync_with_master(top: io.Folder, name: Name) {
+  top.sync(names.parent(name))
+  sync(top, name)
+}
+
 // The record stays gone after a power cut, even if it was an earlier run that removed it.
 pub fn remove(top: io.Folder, name: Name) {
   claim before io.Folder.remove(_, path, _) { path == names.record(name) }
@@ -92,5 +101,5 @@ pub fn remove(top: io.Folder, name: Name) {
 
   path = names.record(name)
   if top.exists(path) { top.remove(path, durable: false) }
-  top.sync(names.parent(path))
+  sync(top, name)
 }

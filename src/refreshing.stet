@@ -219,9 +219,7 @@ fn update(
       leave(name, "not copied: the spare's may be another picture, so move it away first")
     :other_caption(caption) => leave(name, "not copied: the spare has the caption {quote(caption)}")
     :up_to_date => {
-      // An earlier run may have been stopped between a rename and its sync.
-      spare.sync(names.parent(name))
-      spare.sync(names.parent(names.record(name)))
+      records.sync_with_master(spare, name)
       totals.up_to_date += 1
       :fine
     }

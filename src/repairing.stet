@@ -47,9 +47,7 @@ pub fn repair(collection: io.Folder, spare_folders: [io.Folder], chosen: [Name])
 
     checked += 1
     if is_sound {
-      // An earlier run may have been stopped between a rename and its sync.
-      collection.sync(names.parent(name))
-      collection.sync(names.parent(names.record(name)))
+      records.sync_with_master(collection, name)
       sound += 1
       return :fine
     }

@@ -89,7 +89,7 @@ pub fn copy_master(target: Target, take source: io.File, original: Record, inter
     match interim {
       :valid(saved) => records.save(spare, name, saved, draft)
       :absent => records.remove(spare, name)
-      :decayed => spare.sync(names.parent(names.record(name)))
+      :decayed => records.sync(spare, name)
     }
   })
 
