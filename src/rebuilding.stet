@@ -3,53 +3,51 @@ import io
 import ./container { Caption, Header }
 import ./evidence
 import ./master
+import ./obstacles { Obstacle }
 import ./record { Checksums, Record }
 import ./spares { Copies }
-
-// Only the user can say which of them is the master's.
-pub data DifferentPictures {}
 
 spec fn can_trust(picture: Checksums, copies: Copies) -> Bool {
   record.is_genuine(picture) or any saved in copies.records { saved.picture == picture }
 }
 
-// `file` is the master, unless that's missing too. Returns none if nothing vouches for a picture,
-// or no valid caption is left for it.
-pub fn rebuild(file: read io.File?, copies: Copies) -> Record? {
-  claim if succeeds and result is some(rebuilt) { can_trust(rebuilt.picture, copies) }
+// `file` is the master, unless that's missing too. Fails if the copies are of different pictures,
+// if nothing vouches for a picture, or if no valid caption is left for it.
+pub fn rebuild(file: read io.File?, copies: Copies) -> Record {
+  claim if succeeds { can_trust(result.picture, copies) }
 
   // Whatever the order of the spares, none has a record of another picture. If it takes a spare's
   // checksums, none has smaller blocks.
-  claim if succeeds and result is some(rebuilt) {
+  claim if succeeds {
     every saved in copies.records {
-      saved.picture.header == rebuilt.picture.header
-        and (rebuilt.picture.block_size <= saved.picture.block_size
-          or master.take_checksums returned some(rebuilt.picture))
+      saved.picture.header == result.picture.header
+        and (result.picture.block_size <= saved.picture.block_size
+          or master.take_checksums returned some(result.picture))
     }
   }
 
   // It looked at the master's file and at every spare's, and found no other picture.
-  claim if succeeds and result is some(rebuilt) {
+  claim if succeeds {
     master.identify.calls.size == copies.files.size + (if file is none { 0 } else { 1 })
       and (file is none or any master.identify(source) returned _ { source.name == file?.name })
       and every master.identify(_) returned found {
-        found is none or found == rebuilt.picture.header
+        found is none or found == result.picture.header
       }
   }
 
   // The new record has no intention that a repair could complete.
-  claim if succeeds and result is some(rebuilt) { rebuilt.intended is none }
+  claim if succeeds { result.intended is none }
 
   // Its caption is the file's, or else the newest in the spares, all of which could be read.
-  claim if succeeds and result is some(rebuilt) {
+  claim if succeeds {
     (any master.read_caption(source, header) returned found {
-      source.name == file?.name and header == rebuilt.picture.header and found == rebuilt.caption
+      source.name == file?.name and header == result.picture.header and found == result.caption
     })
       or any Copies.captions(_, header, may_skip) returned in_spares {
-        header == rebuilt.picture.header
+        header == result.picture.header
           and not may_skip
-          and in_spares.has(rebuilt.caption)
-          and every other in in_spares { rebuilt.caption.revision >= other.revision }
+          and in_spares.has(result.caption)
+          and every other in in_spares { result.caption.revision >= other.revision }
       }
   }
 
@@ -58,20 +56,17 @@ pub fn rebuild(file: read io.File?, copies: Copies) -> Record? {
   // The file's own caption is the record's, so no spare's replaces it, and it won't be taken for an
   // outside change.
   claim every contents: List<u8>, own: Caption {
-    if succeeds
-        and result is some(rebuilt)
-        and file is some(present)
-        and io.holds(present.name, contents) {
-      header = rebuilt.picture.header
+    if succeeds and file is some(present) and io.holds(present.name, contents) {
+      header = result.picture.header
       if master.has_at(contents, header.caption_offset(), header.encode_caption(own)) {
-        rebuilt.caption == own
+        result.caption == own
       }
     }
   }
 
   some(picture) = find_checksums(file, copies) else {
     check_one_picture(none, file, copies, may_skip: true)
-    return none
+    fail Obstacle.no_evidence
   }
 
   own_caption = if file is some(present) {
@@ -85,7 +80,8 @@ pub fn rebuild(file: read io.File?, copies: Copies) -> Record? {
 
   // The collection has no caption left, and the newest may be in any spare.
   in_spares = copies.captions(picture.header, may_skip: false)
-  Record { picture, caption: try evidence.highest_revision(in_spares) }
+  newest = evidence.highest_revision(in_spares) else fail Obstacle.no_evidence
+  Record { picture, caption: newest }
 }
 
 // `chosen` counts too, since its file may be readable one moment and not the next.
@@ -93,7 +89,7 @@ fn check_one_picture(chosen: Header?, file: read io.File?, copies: Copies, may_s
   var pictures = copies.pictures(may_skip)
   if file is some(present) and master.identify(present) is some(own) { pictures.push(own) }
   first = chosen else pictures.first() else return
-  if pictures.any(other => other != first) { fail DifferentPictures {} }
+  if pictures.any(other => other != first) { fail Obstacle.different_pictures }
 }
 
 fn find_checksums(file: read io.File?, copies: Copies) -> Checksums? {

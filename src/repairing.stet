@@ -9,7 +9,8 @@ import ./findings { quote }
 import ./listing
 import ./master
 import ./names { Name }
-import ./rebuilding { DifferentPictures }
+import ./obstacles { Obstacle }
+import ./rebuilding
 import ./record { Record }
 import ./records
 import ./replacing { NoGoodCopy, Target }
@@ -17,13 +18,6 @@ import ./report { Outcome }
 import ./spares { Copies }
 import ./stamps { Stamp }
 import ./turns
-
-// Why a master wasn't repaired.
-table Obstacle  | message: Str {
-  other_picture | "it may be the only copy of that picture, so move it away first"
-  unrecognized  | "it may be another picture, so move it away first"
-  no_evidence   | "there's no intact picture and valid caption to make a record from"
-}
 
 // A master as it was found under the lock. `sources` has its file, unless that's missing.
 type Examined { was: Stamp?, sources: List<io.File>, seen: Observation }
@@ -53,15 +47,8 @@ pub fn repair(collection: io.Folder, spare_folders: [io.Folder], chosen: [Name])
     }
 
     copies = spares.find(spare_folders, name)
-    is_repaired = repair_master(collection, name, is_named, copies) catch failure {
-      reason = match failure {
-        io.Error(error) => fail error
-        Obstacle(obstacle) => "{obstacle.message}"
-        DifferentPictures(_) => "its copies are of different pictures, so leave out the wrong ones"
-        NoGoodCopy(lost) => "there's no good copy of picture block {lost.block}"
-      }
-
-      report.line(name, "not repaired: {reason}")
+    is_repaired = repair_master(collection, name, is_named, copies) catch Obstacle(obstacle) {
+      report.line(name, "not repaired: {obstacle.message()}")
       return :needs_attention
     }
 
@@ -156,12 +143,12 @@ fn repair_master(collection: io.Folder, name: Name, is_named: Bool, take copies:
 }
 
 fn rebuild_record(collection: io.Folder, name: Name, copies: Copies, finding: Str) -> Record {
-  claim before records.save(_, _, next) { rebuilding.rebuild returned some(next) }
+  claim before records.save(_, _, next) { rebuilding.rebuild returned next }
   claim if succeeds { records.save(name: name, next: result) returned _ }
 
   report.line(name, finding)
   file = master.open_if_present(collection, name)
-  rebuilt = rebuilding.rebuild(file, copies) else fail Obstacle.no_evidence
+  rebuilt = rebuilding.rebuild(file, copies)
   records.save(collection, name, rebuilt, permissions_from: copies.folders)
   report.line(name, "repaired: made a new record with the caption {quote(rebuilt.caption)}")
   rebuilt
@@ -235,7 +222,10 @@ fn mend(
     var sources = own_file
     sources.append(take copies.files)
     target = Target { top: collection, name, was, permissions_from: copies.folders }
-    replacing.replace_master(target, sources, next, kept)
+    replacing.replace_master(target, sources, next, kept) catch NoGoodCopy(lost) {
+      fail Obstacle.no_good_copy(lost.block)
+    }
+
     report.line(name, "repaired: restored with the caption {quote(kept)}")
   }
 
@@ -272,7 +262,10 @@ fn complete_edit(collection: io.Folder, name: Name, expected: Record, found: Exa
   match evidence.judge(expected, found.seen).interrupted_edit {
     some(:before) => {
       target = Target { top: collection, name, was: found.was }
-      editing.carry_out(target, found.sources, expected, expected.caption, intended)
+      current = expected.caption
+      editing.carry_out(target, found.sources, expected, current, intended) catch NoGoodCopy(lost) {
+        fail Obstacle.no_good_copy(lost.block)
+      }
     }
     some(:after) =>
       records.save(collection, name, Record { picture: expected.picture, caption: intended })
