@@ -22,42 +22,55 @@ import ./turns
 // A master as it was found under the lock. `sources` has its file, unless that's missing.
 type Examined { was: Stamp?, sources: List<io.File>, seen: Observation }
 
+// `listed` also counts the masters that couldn't be checked.
+type Totals { listed: Int = 0, checked: Int = 0, sound: Int = 0, repaired: Int = 0 }
+
 pub fn repair(collection: io.Folder, spare_folders: [io.Folder], chosen: [Name]) -> Outcome {
   // It doesn't pass without looking at a master.
   claim if succeeds and result == :fine { auditing.mismatches called }
 
-  is_named = not chosen.is_empty()
-  var has_masters = false, checked = 0, sound = 0, repaired = 0
+  var totals = Totals {}
   outcome = listing.for_each_master(collection, chosen, name => {
-    has_masters = true
-    drafts.remove_abandoned(collection, name)
-
-    // Most masters are sound, and this first look doesn't keep edits waiting.
-    is_sound = auditing.mismatches(collection, name).is_empty() catch e {
-      // With neither a file nor a record it may have been retired, so it has to be asked for.
-      if not (e.reason is :missing and is_named and spares.may_have(spare_folders, name)) { fail e }
-      false
-    }
-
-    checked += 1
-    if is_sound {
-      records.sync_with_master(collection, name)
-      sound += 1
-      return :fine
-    }
-
-    copies = spares.find(spare_folders, name)
-    is_repaired = repair_master(collection, name, is_named, copies) catch Obstacle(obstacle) {
-      report.line(name, "not repaired: {obstacle.message()}")
-      return :needs_attention
-    }
-
-    if is_repaired { repaired += 1 } else { sound += 1 }
-    :fine
+    check_and_repair(collection, spare_folders, name, is_named: not chosen.is_empty(), edit totals)
   })
 
-  turns.print("{report.totals(checked, sound)}, {repaired.with_commas()} repaired")
-  if has_masters { outcome } else { report.no_masters() }
+  repaired = totals.repaired.with_commas()
+  turns.print("{report.totals(totals.checked, totals.sound)}, {repaired} repaired")
+  if totals.listed > 0 { outcome } else { report.no_masters() }
+}
+
+fn check_and_repair(
+  collection: io.Folder,
+  spare_folders: [io.Folder],
+  name: Name,
+  is_named: Bool,
+  edit totals: Totals,
+) -> Outcome {
+  totals.listed += 1
+  drafts.remove_abandoned(collection, name)
+
+  // Most masters are sound, and this first look doesn't keep edits waiting.
+  is_sound = auditing.mismatches(collection, name).is_empty() catch e {
+    // With neither a file nor a record it may have been retired, so it has to be asked for.
+    if not (e.reason is :missing and is_named and spares.may_have(spare_folders, name)) { fail e }
+    false
+  }
+
+  totals.checked += 1
+  if is_sound {
+    records.sync_with_master(collection, name)
+    totals.sound += 1
+    return :fine
+  }
+
+  copies = spares.find(spare_folders, name)
+  is_repaired = repair_master(collection, name, is_named, copies) catch Obstacle(obstacle) {
+    report.line(name, "not repaired: {obstacle.message()}")
+    return :needs_attention
+  }
+
+  if is_repaired { totals.repaired += 1 } else { totals.sound += 1 }
+  :fine
 }
 
 spec fn has_just_seen(seen: Observation, expected: Record) -> Bool {
@@ -82,7 +95,7 @@ fn repair_master(collection: io.Folder, name: Name, is_named: Bool, take copies:
   claim records.load.calls.size <= 1
 
   // A valid record is never rebuilt, so no spare's caption takes the place of its own.
-  claim before rebuild_record(_, _, _, _) {
+  claim before rebuild_record(_, _, _) {
     any records.load(_, asked) returned stored { asked == name and stored is not :valid(_) }
   }
 
@@ -95,58 +108,55 @@ fn repair_master(collection: io.Folder, name: Name, is_named: Bool, take copies:
   claim never uses editing.carry_out except [complete_edit]
 
   _lock = turns.lock(collection)
-  stored = records.load(collection, name)
-  expected = match stored {
-    :valid(saved) => saved
-    // It has been retired since it was listed.
-    :absent if not is_named and not collection.exists(name) => fail collection.error(name, :missing)
-    :absent => rebuild_record(collection, name, copies, findings.no_record)
-    :decayed => rebuild_record(collection, name, copies, findings.decayed_record)
-  }
-
+  (expected, is_rebuilt) = load_or_rebuild(collection, name, is_named, copies)
   found = examine(collection, name, expected)
   report.lines(name, findings.describe(expected, found.seen))
 
   verdict = evidence.judge(expected, found.seen)
-  if verdict.is_sound() and stored is :valid(_) { return false }
+  if verdict.is_sound() and not is_rebuilt { return false }
 
   // An edit that was only interrupted is completed without a look at the spares.
   needs_mending = verdict.is_damaged or verdict.outside_caption is not none
-  in_spares = if needs_mending or stored is not :valid(_) {
+  in_spares = if needs_mending or is_rebuilt {
     copies.captions(expected.picture.header, may_skip: true)
   } else {
     []
   }
 
   settled = if needs_mending {
-    mended = mend(collection, name, expected, found, copies)
-    if mended.intended is not none {
-      complete_edit(collection, name, mended, examine(collection, name, mended))
-    }
-
-    mended
+    mend_and_complete(collection, name, expected, found, copies)
   } else {
     complete_edit(collection, name, expected, found)
     expected
   }
 
-  if settled.intended is some(intended) {
-    report.line(name, "repaired: completed the edit to {quote(intended)}")
-  }
-
-  kept = settled.intended else settled.caption
-  if evidence.highest_revision(in_spares) is some(highest) and highest.revision > kept.revision {
-    report.line(name, "kept its own caption, though a spare has {quote(highest)}")
-  }
-
+  report_final_caption(name, settled, in_spares)
   true
 }
 
-fn rebuild_record(collection: io.Folder, name: Name, copies: Copies, finding: Str) -> Record {
+// Returns the master's record, and whether it had to be made again.
+fn load_or_rebuild(
+  collection: io.Folder,
+  name: Name,
+  is_named: Bool,
+  copies: Copies,
+) -> (Record, Bool) {
+  finding = match take records.load(collection, name) {
+    :valid(saved) => return (saved, false)
+    // It has been retired since it was listed.
+    :absent if not is_named and not collection.exists(name) => fail collection.error(name, :missing)
+    :absent => findings.no_record
+    :decayed => findings.decayed_record
+  }
+
+  report.line(name, finding)
+  (rebuild_record(collection, name, copies), true)
+}
+
+fn rebuild_record(collection: io.Folder, name: Name, copies: Copies) -> Record {
   claim before records.save(_, _, next) { rebuilding.rebuild returned next }
   claim if succeeds { records.save(name: name, next: result) returned _ }
 
-  report.line(name, finding)
   file = master.open_if_present(collection, name)
   rebuilt = rebuilding.rebuild(file, copies)
   records.save(collection, name, rebuilt, permissions_from: copies.folders)
@@ -159,6 +169,35 @@ fn examine(collection: io.Folder, name: Name, expected: Record) -> Examined {
   file = master.open_if_present(collection, name)
   seen = master.observe(file, expected.picture)
   Examined { was, sources: if take file is some(present) { [present] } else { [] }, seen }
+}
+
+// `settled` is the record that the repair ended with, before it completed any edit in that.
+fn report_final_caption(name: Name, settled: Record, in_spares: [Caption]) {
+  if settled.intended is some(intended) {
+    report.line(name, "repaired: completed the edit to {quote(intended)}")
+  }
+
+  kept = settled.intended else settled.caption
+  if evidence.highest_revision(in_spares) is some(highest) and highest.revision > kept.revision {
+    report.line(name, "kept its own caption, though a spare has {quote(highest)}")
+  }
+}
+
+// An edit that outlasts the mending is completed only after a new look at the file. Returns the
+// record that `mend` saved.
+fn mend_and_complete(
+  collection: io.Folder,
+  name: Name,
+  expected: Record,
+  take found: Examined,
+  take copies: Copies,
+) -> Record {
+  mended = mend(collection, name, expected, found, copies)
+  if mended.intended is not none {
+    complete_edit(collection, name, mended, examine(collection, name, mended))
+  }
+
+  mended
 }
 
 // Whether this is the file's caption or the record's, and the other isn't newer. An intention
