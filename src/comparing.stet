@@ -68,9 +68,12 @@ pub fn decide(original: Record, stored: Stored, seen: Observation, overrule: Boo
   }
 
   saved = stored.record()
-  if seen.faults.has(:other_picture) { return :other_picture }
   if saved is some(own) and own.picture.header != original.picture.header { return :other_picture }
-  if not evidence.may_overwrite(recorded_picture(original, stored), seen) { return :unrecognized }
+  match evidence.recognize(recorded_picture(original, stored), seen) {
+    :other_picture => return :other_picture
+    :unrecognized => return :unrecognized
+    :nothing | :recorded_picture => {}
+  }
 
   rival = rival_caption(original.caption, seen.caption, saved?.caption)
   if rival is some(caption) and not overrule { return :other_caption(caption) }

@@ -5,9 +5,9 @@ import ./record { Checksums, Record }
 // What can be wrong with a master, apart from its caption.
 pub type Fault =
   | missing
-  | other_picture  // a well-formed master, but not of the recorded picture
-  | header
-  | stub                // too short to have a header
+  | other_picture       // a well-formed master, but not of the recorded picture
+  | header              // it isn't the recorded one
+  | too_short           // in place of `header`, if the file has fewer than a header's 48 bytes
   | blocks(List<Size>)  // these fail their checksums or can't be read, in order
   | extra_bytes         // the file goes on after its caption
 
@@ -68,13 +68,28 @@ pub fn judge(expected: Record, seen: Observation) -> Verdict {
   }
 }
 
-// Whether the file shows itself to be a copy of the recorded picture, or has nothing to lose. Any
-// other may be the only copy of a new scan.
-pub fn may_overwrite(picture: Checksums, seen: Observation) -> Bool {
-  if seen.faults.has(:other_picture) { return false }
-  if not seen.faults.has(:header) or seen.caption is not none { return true }
+// Which picture a file holds, as far as its faults show.
+pub type Holds =
+  | nothing           // it's missing, or has under 48 bytes, which is too few even for a header
+  | recorded_picture  // it shows itself to be a copy of that, however damaged
+  | other_picture     // it's a master of another
+  | unrecognized      // there's no telling, so it may be the only copy of a new scan
+
+pub spec fn may_overwrite(picture: Checksums, seen: Observation) -> Bool {
+  recognize(picture, seen) is :nothing | :recorded_picture
+}
+
+pub fn recognize(picture: Checksums, seen: Observation) -> Holds {
+  claim (result is :other_picture) == seen.faults.has(:other_picture)
+
+  if seen.faults.has(:other_picture) { return :other_picture }
+  if seen.faults.has(:missing) or seen.faults.has(:too_short) { return :nothing }
+
+  has_header = not seen.faults.has(:header)
+  has_caption = seen.caption is not none
   damaged = seen.faults.sum(fault => if fault is :blocks(indexes) { indexes.size } else { 0 })
-  2 * damaged < picture.blocks.size
+  has_most_blocks = 2 * damaged < picture.blocks.size
+  if has_header or has_caption or has_most_blocks { :recorded_picture } else { :unrecognized }
 }
 
 // Returns the newer of the collection's valid captions. At a tie the file's wins, so that a program

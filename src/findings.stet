@@ -44,7 +44,7 @@ fn describe_fault(fault: Fault) -> Text {
   match fault {
     :missing => "the file is missing"
     :other_picture => "the file holds a different picture"
-    :header | :stub => "the header has changed"
+    :header | :too_short => "the header has changed"
     :blocks([only]) => "picture block {only}"
     :blocks(indexes) => "picture blocks {as_ranges(indexes)}"
     :extra_bytes => "there are bytes after the caption"

@@ -259,7 +259,7 @@ pub fn observe_around_picture(file: io.File, recorded: Header) -> Observation {
   caption = read_caption(file, recorded)
   var faults = List<Fault>()
   if header != recorded {
-    faults.push(if file.size() < container.header_size { :stub } else { :header })
+    faults.push(if file.size() < container.header_size { :too_short } else { :header })
   }
 
   if caption is some(valid) and file.size() > recorded.file_size(valid) {

@@ -243,14 +243,16 @@ fn mend(
   claim if succeeds { records.save(name: name, next: result) returned _ }
 
   // A file that may be another picture is left alone, and so is its record.
-  claim if (old found).seen.faults.has(:other_picture)
-      or not evidence.may_overwrite(expected.picture, (old found).seen) {
+  claim if not evidence.may_overwrite(expected.picture, (old found).seen) {
     fails and records.save never called and replacing.replace_master never called
   }
 
   Examined { was, sources: own_file, seen } = take found
-  if seen.faults.has(:other_picture) { fail Obstacle.other_picture }
-  if not evidence.may_overwrite(expected.picture, seen) { fail Obstacle.unrecognized }
+  match evidence.recognize(expected.picture, seen) {
+    :other_picture => fail Obstacle.other_picture
+    :unrecognized => fail Obstacle.unrecognized
+    :nothing | :recorded_picture => {}
+  }
 
   kept = evidence.newest_caption(seen.caption, expected.caption)
   next = evidence.mended_record(expected, seen, kept)
