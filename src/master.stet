@@ -252,7 +252,7 @@ pub fn observe_around_picture(file: io.File, recorded: Header) -> Observation {
   }
 
   header = read_header(file)
-  if header is some(own) and own != recorded and bears_out(file, own) {
+  if header is some(own) and own != recorded and is_header_confirmed(file, own) {
     return Observation { faults: [:other_picture], caption: none }
   }
 
@@ -269,7 +269,8 @@ pub fn observe_around_picture(file: io.File, recorded: Header) -> Observation {
   Observation { faults, caption }
 }
 
-// Returns the file's header, if its pixels or its caption match that.
+// Returns the picture that the file is certainly of. That takes two parts which agree: its own
+// header, and its caption or its pixels. It needs no record, unlike `evidence.recognize`.
 pub fn identify(file: io.File) -> Header? {
   claim every contents: List<u8>, header: Header, caption: Caption {
     if succeeds
@@ -280,11 +281,12 @@ pub fn identify(file: io.File) -> Header? {
   }
 
   header = try read_header(file)
-  if bears_out(file, header) { header } else { none }
+  if is_header_confirmed(file, header) { header } else { none }
 }
 
-// Whether the file's caption or its picture shows that this header hasn't decayed.
-fn bears_out(file: io.File, header: Header) -> Bool {
+// The second half of `identify`, for a caller that has read the file's own header already. Returns
+// whether the caption or the pixels show that it hasn't decayed, and may read the whole picture.
+fn is_header_confirmed(file: io.File, header: Header) -> Bool {
   claim every contents: List<u8> {
     if succeeds and io.holds(file.name, contents) and has_at(contents, 0, header.encode()) {
       is_master = any caption: Caption {
@@ -297,6 +299,14 @@ fn bears_out(file: io.File, header: Header) -> Bool {
 
   read_caption(file, header) is not none
     or take_checksums(file, header, record.default_block_size) is not none
+}
+
+// Whether the file may be a damaged copy of a picture that's known from elsewhere. That asks less
+// than `identify`: one part is enough, the header or the caption, and no pixels are read. A missing
+// file may have held any picture.
+pub fn may_hold(file: read io.File?, header: Header) -> Bool {
+  some(present) = file else return true
+  read_header(present) == header or read_caption(present, header) is not none
 }
 
 // The only source of new checksums. Returns none unless the very bytes that they were taken from

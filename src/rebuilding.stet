@@ -92,6 +92,8 @@ fn check_one_picture(chosen: Header?, file: read io.File?, copies: Copies, may_s
   if pictures.any(other => other != first) { fail Obstacle.different_pictures }
 }
 
+// With no record, only the master can say which picture it held. A spare that merely has the same
+// name mustn't overwrite it, so its checksums count only if the file may hold that picture.
 fn find_checksums(file: read io.File?, copies: Copies) -> Checksums? {
   claim if succeeds and result is some(picture) { can_trust(picture, copies) }
 
@@ -99,7 +101,7 @@ fn find_checksums(file: read io.File?, copies: Copies) -> Checksums? {
 
   // Smaller blocks let a repair mend more.
   if copies.records.min_by(saved => saved.picture.block_size) is some(finest)
-      and is_same_scan(file, finest.picture.header) {
+      and master.may_hold(file, finest.picture.header) {
     return finest.picture
   }
 
@@ -114,13 +116,6 @@ fn checksums_if_intact(source: io.File, file: read io.File?) -> Checksums? {
   claim if succeeds and result is some(picture) { record.is_genuine(picture) }
 
   header = try master.read_header(source)
-  if not is_same_scan(file, header) { return none }
+  if not master.may_hold(file, header) { return none }
   master.take_checksums(source, header, record.default_block_size)
-}
-
-// With no record, only the master can say which picture it held. A spare that merely has the same
-// name mustn't overwrite it.
-fn is_same_scan(file: read io.File?, header: Header) -> Bool {
-  some(present) = file else return true
-  master.read_header(present) == header or master.read_caption(present, header) is not none
 }
