@@ -18,7 +18,6 @@ import ./refreshing
 import ./repairing
 import ./replacing
 import ./report { Outcome, Refusal }
-import ./spares { Overlap }
 import ./turns { Turns }
 
 // Every checksum that's ever saved was taken from an undamaged picture, or was in a record already.
@@ -88,6 +87,16 @@ Refresh is cli.Cli { masters as "MASTERS", from as "--from COLLECTION" }
 Command is cli.Cli { change as "edit" }
 Options is cli.Cli { folder as "FOLDER", command as "COMMAND" }
 
+// One of a spare and the collection is inside the other, or they're the same folder.
+data Overlap {}
+
+// Opens a folder that's only read: a repair's spare, or a refresh's collection. It's refused if it
+// overlaps the one that's written, since its files could be replaced as masters of that one.
+fn open_source(source: Path, written: Path) -> io.Folder {
+  if io.is_within(source, written) or io.is_within(written, source) { fail Overlap {} }
+  io.Folder.open_to_read(source)
+}
+
 fn show(collection: io.Folder, name: Name) -> Outcome {
   file = collection.open(name)
   header = master.read_header(file) else return report.refusal(name, :damaged)
@@ -135,14 +144,14 @@ fn run(options: Options) -> Outcome {
     }
     :audit(chosen) => auditing.audit(io.Folder.open_to_read(folder), chosen)
     :repair(chosen, repair) => {
-      opened = repair.spares.map(spare => spares.open(spare.path(), folder)) catch Overlap(_) {
+      opened = repair.spares.map(spare => open_source(spare.path(), folder)) catch Overlap(_) {
         return report.overlap()
       }
 
       repairing.repair(io.Folder.open_to_edit(folder), opened, chosen)
     }
     :refresh(refresh) => {
-      collection = spares.open(refresh.from.path(), folder) catch Overlap(_) {
+      collection = open_source(refresh.from.path(), folder) catch Overlap(_) {
         return report.overlap()
       }
 

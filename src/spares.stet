@@ -16,16 +16,6 @@ pub data Copies {
   failure: io.Error? = none,
 }
 
-// One of a spare and the collection is inside the other, or they're the same folder.
-pub data Overlap {}
-
-// Opens the folder that a repair or a refresh only reads. It's refused if it overlaps the one
-// that's written, since its files could be replaced as masters of that one.
-pub fn open(source: Path, written: Path) -> io.Folder {
-  if io.is_within(source, written) or io.is_within(written, source) { fail Overlap {} }
-  io.Folder.open_to_read(source)
-}
-
 // Whether a spare has a file or a record of this master, in any state. One that can't be read may.
 pub fn may_have(spares: [io.Folder], name: Name) -> Bool {
   spares.any(spare => has(spare, name) catch _ { true })
@@ -63,32 +53,36 @@ pub fn find(spares: [io.Folder], name: Name) -> Copies {
 
   var copies = Copies { files: [], records: [], folders: [] }
   for spare in spares {
-    var is_missing = true
     file = master.open_if_present(spare, name) catch e {
-      skip(e)
-      (copies.failure, is_missing) = (e, false)
-      none
-    }
-
-    if take file is some(present) {
-      copies.files.push(present)
-      copies.folders.push(spare)
-      is_missing = false
-    }
-
-    stored = records.load(spare, name) catch e {
-      skip(e)
-      copies.failure = e
+      // Its record still counts. Its folder doesn't, since the file's permissions can't be read.
+      copies.note_failure(e)
+      _ = copies.add_record(spare, name)
       continue
     }
 
-    if stored is :valid(saved) {
-      copies.records.push(saved)
-      if is_missing { copies.folders.push(spare) }
-    }
+    has_record = copies.add_record(spare, name)
+    if file is not none or has_record { copies.folders.push(spare) }
+    if take file is some(present) { copies.files.push(present) }
   }
 
   copies
+}
+
+// Returns whether the spare has a valid record of this master.
+fn Copies.add_record(edit self, spare: io.Folder, name: Name) -> Bool {
+  stored = records.load(spare, name) catch e {
+    @note_failure(e)
+    return false
+  }
+
+  :valid(saved) = take stored else return false
+  @records.push(saved)
+  true
+}
+
+fn Copies.note_failure(edit self, failure: io.Error) {
+  skip(failure)
+  @failure = failure
 }
 
 // Returns the captions that are valid for this picture. An unfinished intention in a spare's record
@@ -124,17 +118,7 @@ pub fn Copies.captions(self, header: Header, may_skip: Bool) -> List<Caption> {
 
   if not may_skip and @failure is some(failure) { fail failure }
 
-  var captions = List<Caption>()
-  for file in @files {
-    found = master.read_caption(file, header) catch e {
-      if not may_skip { fail e }
-      skip(e)
-      continue
-    }
-
-    if found is some(caption) { captions.push(caption) }
-  }
-
+  var captions = @ask_each_file(may_skip, file => master.read_caption(file, header))
   for saved in @records {
     if saved.picture.header == header { captions.push(saved.caption) }
   }
@@ -155,18 +139,24 @@ pub fn Copies.pictures(self, may_skip: Bool) -> List<Header> {
 
   claim before master.identify(file) { @files.get(master.identify.calls.size)?.name == file.name }
 
-  var pictures = @records.map(saved => saved.picture.header)
+  @records.map(saved => saved.picture.header) + @ask_each_file(may_skip, master.identify)
+}
+
+// Returns the answers of the files that have one. A file that can't be read is reported and left
+// out if it `may_skip`, and otherwise that's a failure.
+fn Copies.ask_each_file<T>(self, may_skip: Bool, ask: fn(io.File) -> T? fails io.Error) -> List<T> {
+  var answers = List<T>()
   for file in @files {
-    found = master.identify(file) catch e {
+    found = ask(file) catch e {
       if not may_skip { fail e }
       skip(e)
       continue
     }
 
-    if found is some(header) { pictures.push(header) }
+    if take found is some(answer) { answers.push(answer) }
   }
 
-  pictures
+  answers
 }
 
 fn skip(failure: io.Error) { Log.line("recaption: skipping a spare: {failure}") }
