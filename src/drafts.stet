@@ -9,7 +9,12 @@ import io
 import ./access { Access }
 import ./names { Name }
 import ./permissions
+import ./privacy
 import ./turns { Turn }
+
+// What's new starts with these modes, so that nobody can open it before it has its permissions.
+const private_file = 0o600
+const private_folder = 0o700
 
 // Whether this is the draft of the master, or of a folder that's made on the way to it.
 pub spec fn is_for_master(path: Str, name: Name) -> Bool {
@@ -33,7 +38,7 @@ pub fn with_draft<E>(
 ) {
   for above in reverse names.folders_above(name) {
     if above.is_empty() or top.exists(above) { continue }
-    wanted = permissions.for_folder(top, above, permissions_from) else break
+    wanted = privacy.for_folder(top, above, permissions_from) else break
     make_folder(top, above, wanted)
   }
 
@@ -54,7 +59,7 @@ fn create_draft(
   permissions_from: [read io.Folder],
 ) -> io.File {
   if top.exists(name) { return top.create_new(draft_name, replacing: name) }
-  some(wanted) = permissions.for_master(top, name, permissions_from) else {
+  some(wanted) = privacy.for_master(top, name, permissions_from) else {
     if not permissions_from.is_empty() { fail top.error(name, :changed) }
     return top.create_new(draft_name, replacing: none)
   }
@@ -65,7 +70,7 @@ fn create_draft(
   // That one shows what the umask leaves, but people of the wrong group could have opened it.
   made = file_details.metadata_of(trial)
   top.remove(draft_name, durable: false)
-  draft = top.create_new(draft_name, replacing: none, mode: permissions.private_file)
+  draft = top.create_new(draft_name, replacing: none, mode: private_file)
   permissions.give(draft, Access { ..wanted.masked(made.mode), owner: made.user })
   draft
 }
@@ -98,7 +103,7 @@ pub fn save_record(top: io.Folder, path: Str, bytes: [u8], wanted: Access?) {
   ]
 
   with_free_name(top, path, draft_name => {
-    draft = top.create_new(draft_name, replacing: none, mode: permissions.private_file)
+    draft = top.create_new(draft_name, replacing: none, mode: private_file)
     if wanted is some(known) { permissions.give(draft, known) }
     draft.add(bytes)
     top.rename(draft_name, path)
@@ -127,7 +132,7 @@ pub fn make_folder(top: io.Folder, path: Str, wanted: Access) {
   _lock = lock_subfolder(top, names.parent(path))
   if top.exists(path) { return }
   with_free_name(top, path, draft_name => {
-    top.make_folders(draft_name, mode: permissions.private_folder, durable: false)
+    top.make_folders(draft_name, mode: private_folder, durable: false)
     draft = top.subfolder(draft_name)
     permissions.give(io.File.of(draft.into_handle(), top.name_of(draft_name)), wanted)
     top.sync(draft_name)

@@ -1,29 +1,26 @@
-// Decides who may use the records and folders that are written, and sets that on the disk.
+// Reads and sets permissions on the disk. privacy.stet decides which ones to set.
 import file_details
 import io
 import system { FsError, OpenFile }
 import unix { FileControl, FileInfo }
-import ./access { Access, Person, Right, allows }
-import ./names { Name }
+import ./access { Access }
 
 const acl_attribute = "system.posix_acl_access"
 
-// What's new starts with these modes, so that nobody can open it before it has its permissions.
-pub const private_file = 0o600
-pub const private_folder = 0o700
-
+const owner_may_do_all = 0o700
 const set_group_id = 0o2000
 
 pub fn of_file(file: io.File) -> Access {
   of_handle(file.handle) catch FsError(reason) { fail file.error(reason) }
 }
 
-fn find_file(top: io.Folder, path: Str) -> Access? {
+// This and `find_folder` return none for what's missing.
+pub fn find_file(top: io.Folder, path: Str) -> Access? {
   file = top.open(path) catch io.Error { reason: :missing, .. } { return none }
   of_file(file)
 }
 
-fn find_folder(top: io.Folder, path: Str) -> Access? {
+pub fn find_folder(top: io.Folder, path: Str) -> Access? {
   if path.is_empty() { return of_folder(top) }
   folder = top.subfolder(path) catch failure {
     if failure.reason is :missing { return none }
@@ -54,94 +51,6 @@ fn read_acl(handle: OpenFile) -> List<u8> {
   }
 }
 
-// Returns a folder's permissions, or if it has vanished, what all that stand for it have in common.
-pub fn for_folder(top: io.Folder, folder: Str, permissions_from: [read io.Folder]) -> Access? {
-  if find_folder(top, folder) is some(own) { return own }
-  found = stand_ins(top, folder, permissions_from, find_folder)
-  var wanted = try found.first()
-  for other in found[1..] { wanted = wanted.limited_by(other) }
-  wanted
-}
-
-// Returns a master's permissions. One that has vanished gets its first copy's, less anyone who
-// can't get at one of the others, since its caption may come from any of them.
-pub fn for_master(top: io.Folder, name: Name, permissions_from: [read io.Folder]) -> Access? {
-  if find_file(top, name) is some(own) { return own }
-  found = stand_ins(top, name, permissions_from, find_file)
-  var wanted = try found.first()
-  for other in found[1..] { wanted = wanted.limited_by(other.gate(:reading)) }
-  for folder in subfolders_above(name) {
-    for source in permissions_from {
-      wanted =
-        keep_out(wanted, find_folder(source, folder), for_folder(top, folder, permissions_from))
-    }
-  }
-
-  wanted
-}
-
-// Returns the permissions for a record whose master has these.
-pub fn for_record(
-  top: io.Folder,
-  name: Name,
-  master: Access,
-  permissions_from: [read io.Folder],
-) -> Access {
-  var wanted = master
-  for folder in subfolders_above(name) {
-    own = find_folder(top, names.in_records(folder))
-    wanted = keep_out(wanted, for_folder(top, folder, permissions_from), own)
-  }
-
-  Access { ..wanted.masked(0o666), owner_mode: private_file }
-}
-
-// Returns the permissions of what's left of a master or a folder. That's its copies in
-// `permissions_from`, the records of those that have no copy, and its own records.
-fn stand_ins(
-  top: io.Folder,
-  path: Str,
-  permissions_from: [read io.Folder],
-  find: fn(io.Folder, Str) -> Access? fails io.Error,
-) -> List<Access> {
-  var copies = List<Access>(), recorded = List<Access>()
-  for source in permissions_from {
-    if find(source, path) is some(found) {
-      copies.push(found)
-    } else if find(source, names.in_records(path)) is some(found) {
-      recorded.push(found)
-    }
-  }
-
-  if find(top, names.in_records(path)) is some(found) { recorded.push(found) }
-  copies + recorded
-}
-
-// The top folders are the user's own choice, and the records are inside theirs.
-fn subfolders_above(name: Name) -> List<Text> {
-  names.folders_above(name).filter(folder => not folder.is_empty())
-}
-
-// A file's folder is made like the `original` that it stands for, but may be older than a chmod.
-// The file itself then has to keep out those whom the original does.
-fn keep_out(file: Access, original: Access?, folder: Access?) -> Access {
-  claim every person: Person, right: Right {
-    if allows(result.grants, person, right) { allows(file.grants, person, right) }
-  }
-
-  claim every person: Person {
-    if original is some(guard)
-        and allows(result.grants, person, :reading)
-        and (if folder is some(own) { allows(own.grants, person, :entering) } else { true }) {
-      allows(guard.grants, person, :entering)
-    }
-  }
-
-  some(guard) = original else return file
-  if folder is some(own) and own.is_within(guard, :entering) { return file }
-  file.limited_by(guard.gate(:entering))
-}
-
 // Gives a new, private file or folder these permissions. Where the user or the disk can't set a
 // part of them, it lets in fewer people and not more.
 pub fn give(made: io.File, wanted: Access) {
@@ -166,7 +75,7 @@ pub fn give(made: io.File, wanted: Access) {
   }
 
   // A folder's owner has to be able to fill it.
-  extra = if before.kind == :folder { private_folder | (before.mode & set_group_id) } else { 0 }
+  extra = if before.kind == :folder { owner_may_do_all | (before.mode & set_group_id) } else { 0 }
   if_possible(() => file_details.set_metadata(made, mode: given.mode() | extra))
   if before.user != wanted.owner {
     if_possible(() => file_details.set_metadata(made, user: wanted.owner))

@@ -3,6 +3,7 @@ import io
 import ./drafts
 import ./names { Name }
 import ./permissions
+import ./privacy
 import ./record { DecodeError, Record }
 
 pub type Stored = valid(Record) | absent | decayed
@@ -59,11 +60,11 @@ pub fn save(
   master = if draft is some(file) {
     permissions.of_file(file)
   } else {
-    permissions.for_master(top, name, permissions_from)
+    privacy.for_master(top, name, permissions_from)
   }
 
   wanted = if master is some(found) {
-    permissions.for_record(top, name, found, permissions_from)
+    privacy.for_record(top, name, found, permissions_from)
   } else {
     none
   }
@@ -75,8 +76,7 @@ pub fn save(
 fn make_folders(top: io.Folder, name: Name, permissions_from: [read io.Folder]) {
   for folder in reverse names.folders_above(name) {
     path = names.in_records(folder)
-    if not top.exists(path)
-        and permissions.for_folder(top, folder, permissions_from) is some(wanted) {
+    if not top.exists(path) and privacy.for_folder(top, folder, permissions_from) is some(wanted) {
       drafts.make_folder(top, path, wanted)
     }
   }
