@@ -65,6 +65,14 @@ pub fn decode(owner: Id, group: Id, mode: Int, acl: [u8]) -> Access? {
   Access { owner, group, owner_mode: mode & ~0o77, grants }
 }
 
+// For a file whose ACL can't be read. If it has one, the group's bits in its mode are only that
+// ACL's mask, and the group itself may have less. So the group is taken to have just those of its
+// rights that the others have too.
+pub fn decode_with_unknown_acl(owner: Id, group: Id, mode: Int) -> Access? {
+  (group_bits, others_bits) = ((mode >> 3) & 7, mode & 7)
+  decode(owner, group, (mode & ~0o70) | ((group_bits & others_bits) << 3), [])
+}
+
 fn rights_in(bits: Int) -> List<Right> { Right.all.filter(right => (bits & right.bit) != 0) }
 
 fn bits_of(grants: [Grant]) -> Int {
@@ -125,7 +133,13 @@ pub fn Access.gives_all(self, right: Right) -> Bool {
   @grants.all(grant => grant.rights.has(right))
 }
 
-// Whether everyone who belongs to `class`, of the choice of `classes`, has this right.
+// Whether it's safe for another set of permissions, whose grants are for `classes`, to give this
+// right to `class`. It is if everyone who would get the right that way has it here too. That's
+// those who fit `class` and none of `classes` that Linux tries before it.
+//
+// Nothing else is known about them, so they may be in any other group. For example, a mode of 0o604
+// doesn't assure reading to a new group, since some of its members may be in the one that's
+// refused.
 fn Access.assures(self, class: Class, classes: [Class], right: Right) -> Bool {
   claim every person: Person {
     if result and fits(class, person) and every other in classes {
@@ -135,15 +149,17 @@ fn Access.assures(self, class: Class, classes: [Class], right: Right) -> Bool {
     }
   }
 
-  is_listed = @classes().has(class)
-  @grants.all(
-    grant => grant.rights.has(right)
-      or if grant.class.rank() < class.rank() {
-        classes.has(grant.class)
-      } else {
-        is_listed and grant.class != class
-      }
-  )
+  // A grant that withholds the right is harmless only if it can't have the last word on them.
+  has_own_grant = @classes().has(class)
+  @grants.all(grant => {
+    if grant.rights.has(right) { return true }
+
+    // Linux tries this one first, so they mustn't fit it. They don't, if it's one of `classes`.
+    if grant.class.rank() < class.rank() { return classes.has(grant.class) }
+
+    // Their own grant wins over a later one, and over another group's, since any group will do.
+    has_own_grant and grant.class != class
+  })
 }
 
 // Returns the most that can be granted to `classes` without going beyond this or `limit`.

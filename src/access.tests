@@ -56,3 +56,16 @@ test "a limit keeps in those whom both let in" {
   expect plain(0o660).limited_by(plain(0o770, 20).gate(:entering)) == plain(0o600)
   expect named(6, 4, 6, 0).limited_by(named(4, 4, 4, 0).gate(:reading)) == named(6, 4, 6, 0)
 }
+
+test "with an unknown ACL, the group has only the rights that the others have too" {
+  expect decode_with_unknown_acl(1, 10, 0o2771) == plain(0o2711)
+  expect decode_with_unknown_acl(1, 10, 0o750) == plain(0o700)
+  expect decode_with_unknown_acl(1, 10, 0o705) == plain(0o705)
+}
+
+test "a right isn't assured to a group whose members may be in one that's refused" {
+  classes: List<Class> = [:group(20), :others]
+  expect plain(0o644).assures(:group(20), classes, :reading)
+  expect not plain(0o604).assures(:group(20), classes, :reading)
+  expect plain(0o604, 20).assures(:others, classes, :reading)
+}

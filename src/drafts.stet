@@ -64,10 +64,19 @@ fn create_draft(
     return top.create_new(draft_name, replacing: none)
   }
 
+  create_less_umask(top, draft_name, wanted)
+}
+
+// Creates a file that has the `wanted` permissions, less those that the umask takes.
+fn create_less_umask(top: io.Folder, draft_name: Str, wanted: Access) -> io.File {
+  // The way to learn what the umask leaves is to make a file and look at its mode. If everyone may
+  // read the master anyway, that file will do.
   trial = top.create_new(draft_name, replacing: none, mode: wanted.mode() & 0o777)
   if wanted.gives_all(:reading) { return trial }
 
-  // That one shows what the umask leaves, but people of the wrong group could have opened it.
+  // Otherwise it can't be used. It has our group and not the wanted one, so the wrong people may
+  // have opened it already, and could read all that's written later, whatever its mode is by then.
+  // So it's made again, private at first, and is shared only once it has its group.
   made = file_details.metadata_of(trial)
   top.remove(draft_name, durable: false)
   draft = top.create_new(draft_name, replacing: none, mode: private_file)

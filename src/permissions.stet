@@ -26,9 +26,9 @@ pub fn find_folder(top: io.Folder, path: Str) -> Access? {
     if failure.reason is :missing { return none }
     if failure.reason is not :denied { fail failure }
 
-    // A spare's folder may let us in, but not read its ACL. Its group's bits may then be a mask.
+    // A spare's folder may let us in, but not let us open it to read its ACL.
     found = try file_details.metadata_in(top, path)
-    return access.decode(found.user, found.group, found.mode & (~0o70 | (found.mode << 3)), [])
+    return access.decode_with_unknown_acl(found.user, found.group, found.mode)
   }
 
   of_folder(folder)
