@@ -58,9 +58,8 @@ Do this before there's decay. Damaged pixels get no new checksums, so such a mas
 size, and is refused until it's repaired. So is one whose record has decayed. Any other mismatch
 doesn't stand in the way, and is still there for `audit` and `repair`.
 
-A record takes 34 bytes for each block, and is held in memory. With blocks of 4096 bytes, a 2 GiB
-scan has a record of 17 MiB. A record that `repair` has to make again from a picture has blocks of
-1 MiB, and so does a master that's enrolled later without the option.
+A record that `repair` has to make again from a picture has blocks of 1 MiB, and so does a master
+that's enrolled later without the option.
 
 ## Refreshing a spare
 `recaption SPARE refresh --from COLLECTION [--new] [--overrule] [MASTERS...]` copies sound masters
@@ -91,7 +90,7 @@ again to finish.
 A record holds its master's caption, so it gets that master's group, mode and POSIX ACL each time
 it's written. A folder that's made for records, in a spare or by a repair is like the one that it
 stands for. So colleagues who share a master and its folder can audit and edit it, and nobody else
-can read it. You make the top folder of a spare yourself, so make it as private as the collection's.
+can read it.
 
 A later `chmod` isn't followed. A record catches up only when it's next written, and a folder or a
 spare's copy never does. Nor are those changed that an earlier version of this program wrote. To
@@ -103,24 +102,75 @@ chmod go= {scans,spare}/{,.recaption/}loans/delft.scan  # a master
 ```
 
 ## Limits
-- Only revisions guard against swapping a refresh's two folders by mistake. A swapped refresh
-  replaces the collection's caption if the spare's revision is higher, even if the collection's was
-  written later. It also brings back masters that were retired.
-- A refresh takes each master as it is when its turn comes. An edit after that isn't kept waiting,
-  and is left for the next refresh.
-- Revisions only count edits, so between spares the highest may not be the latest. That matters
-  when a master has no valid caption left, in its file or its record, and gets the spares' highest.
-- An audit reads through the system's cache, so it can miss decay under a file that's cached. To
-  make it read the disk, first run `dd if=MASTER iflag=nocache count=0` for each master.
-- The system only says that a file is open for writing to its owner or root, on a local disk. So
-  anyone else can pack a picture whose writer has paused, or replace a master that's being written.
-  `pack` can't ask at all about a file that's given as `/dev/stdin` or `/dev/fd/N`.
+
+### A caption can be lost
+- A swapped refresh, with its two folders the wrong way round, replaces the collection's caption if
+  the spare's revision is higher. It also drops an interrupted edit without a word, and brings back
+  retired masters. Check that the spare is named first.
+- Revisions only count edits, so the highest may not be the latest. A master that has no valid
+  caption left gets the spares' highest, so read the caption that the repair prints.
+- A repair takes a spare that isn't mounted for one that has nothing, and may then use an older
+  spare's caption. Audit each spare first, which fails if it's empty.
+- A caption that has moved within its file isn't found, so a repair may put an older one in its
+  place. When you rescue a file from a bad disk, have the bad sectors filled in and not skipped.
+- A folder and its subfolder can each have a record of one master, and a repair through one can then
+  undo an edit through the other. Always name the same top folder.
+- Another program's write is lost if it comes in the instant of a rename. So is its later work on a
+  master that it has open, unless you're that file's owner or root, on a local disk. Run such a
+  program under `flock FOLDER`, so that it takes turns with this one.
+
+### A report can be incomplete
+- A command that's killed may not print what it did to its last master. Run `audit` and `show` to
+  see how that master stands.
+- A repair goes on when its report can't be written, so a caption that it replaces may be printed
+  nowhere. Run `audit` first, and keep what it prints.
+- An `--overrule` that's stopped can drop a caption that's never printed. Refresh without that
+  option first, which prints the caption.
+
+### An audit can miss something, or blame decay wrongly
+- It reads through the system's cache, so it can miss decay under a file that's cached. To make it
+  read the disk, first run `dd if=MASTER iflag=nocache count=0` for each master.
+- It silently passes over a folder that's a symbolic link, and a name such as `B.SCAN`. Use real
+  folders and a lowercase `.scan`, and check the number of masters that it prints.
+- It calls a failed read of a picture damage, even if a network disk only dropped out. Audit again
+  before you repair.
+- A picture whose writer has only paused can be packed unfinished. `pack` can tell only if you own
+  the file or are root, on a local disk, and never if it's given as `/dev/stdin` or `/dev/fd/N`. No
+  audit notices afterward, so wait until the scan is finished.
+
+### A repair can fail
+- A spare whose picture can't be read may fail the master, even after `skipping a spare`, or may
+  silently count as damaged. Try again, and then without that spare.
+- A repair that fails can leave a new record with a spare's large blocks. To use another spare's
+  smaller ones, delete that record and give all the spares.
+- A master whose file and record were both emptied isn't repaired, even from a sound spare. Move the
+  file away, and repair again.
+- A master whose first 8 bytes have decayed isn't repaired if it has no record and no spare. Put
+  them back with `printf 'MASTER1\n' | dd of=MASTER conv=notrunc`, and repair again.
+- A spare of hard links, as from `cp -al`, is called up to date, but decays with the collection.
+  Start a spare with `refresh --new` or `cp -a`, on another disk.
+
+### Permissions and attributes can change
+- A collection that's private only by its top folder is open in a spare whose top folder isn't. You
+  make that folder yourself, so make it as private as the collection's.
+- A restored master or a new copy loses the rights that the umask takes, which can lock colleagues
+  out. Set `umask 002` before a repair or a refresh, or use `chmod` afterward.
+- An edit gives a master to whoever edits it, unless that's root. Share masters through a group, so
+  that the former owner keeps their rights.
 - Someone outside a master's group can't give that group to what they write. The group is then
-  locked out of the record, and after an edit out of the master too. The warning for that, `A saved
-  file has fewer permissions`, is the one line that's written during a lock. So it can keep other
-  commands waiting, if standard error is a pipe that's full.
-- An owner who isn't in their own master's group can't read a record that a colleague wrote.
-- REVIEWS.md has the other limits that are known.
+  locked out of the record, and after an edit out of the master too. An owner outside the group
+  can't read a record that a colleague wrote. Put all who work on a master in its group.
+- A refresh doesn't copy extended attributes other than the ACL, so a master that has vanished
+  doesn't get them back. If you use them, back them up separately.
+
+### Time and memory
+- `enroll` can keep other commands waiting for its whole run, which may take hours. Enroll a few
+  named masters at a time, or when nobody else is working.
+- Very small blocks on a large master can use up the memory. A record takes 34 bytes for each block,
+  so with blocks of 4096 bytes a 2 GiB scan has one of 17 MiB. Choose a size that leaves room.
+- The warning `A saved file has fewer permissions` is written while other commands wait. If you
+  send standard error to a pipe, keep reading it.
+- A refresh takes each master as it is when its turn comes. Refresh again to copy a later edit.
 
 ## The container
 A master's name ends in `.scan`. Numbers are big-endian.
