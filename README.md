@@ -1,36 +1,83 @@
 # recaption
 
-Edits the captions inside a museum's master scans, and keeps their checksum records in step, so
-that an interrupted edit is never confused with damage.
+A museum keeps each caption inside its master scan, and keeps checksums to notice when a scan
+decays. Changing a caption changes the file, so an edit that's cut off can look just like decay.
+`recaption` edits the captions and keeps the checksums in step, so that it can tell the two apart.
+It also checks the scans, and repairs them from spare copies. It runs on Linux.
 
-Build it with `stet build`, which writes tmp/main, and install that as `recaption`. It's for Linux.
+A *master* is a file that holds one picture and its caption, and a *collection* is a folder of
+masters. Each master has a *record* in the collection's `.recaption` folder, with its caption and a
+checksum for each block of its picture. A *spare* is a copy of the collection, of any age. Each edit
+raises a caption's *revision*, which starts at 1.
 
-```sh
-mkdir scans spare && head -c 3000000 /dev/urandom > picture.raw
-recaption scans pack delft.scan picture.raw 'Untitled'   # make a master
-recaption scans enroll                                   # record its block checksums
-recaption spare refresh --from scans --new               # start a spare
-recaption scans edit delft.scan 'Gezicht op Delft'
+## An example
+Run `stet build`, which writes the program to `tmp/main`. Copy that to a folder on your PATH, under
+the name `recaption`. Then try this in an empty folder, where a file of zeros stands in for a scan.
 
-printf decay | dd of=scans/delft.scan bs=1 seek=2000000 conv=notrunc status=none
-recaption scans audit                   # delft.scan: damage: picture block 1
-recaption scans repair --spare spare    # takes that block from the older copy
-recaption scans show delft.scan         # Gezicht op Delft
-recaption spare refresh --from scans    # delft.scan: copied: the spare's was out of date
+```console
+$ mkdir scans spare
+$ head -c 3000000 /dev/zero > picture.raw
+$ recaption scans pack delft.scan picture.raw 'Untitled'
+$ recaption scans enroll
+delft.scan: enrolled
+$ recaption spare refresh --from scans --new
+delft.scan: copied: it's new
+1 master checked, 0 up to date, 1 copied
+$ recaption scans edit delft.scan 'Gezicht op Delft'
+$ recaption scans audit
+1 master checked, 1 sound
 ```
 
-`enroll`, `audit` and `repair` cover the folder and those below it, or just the masters that you
-name. `--spare` can be repeated. The exit code is 0 if all is well, 1 if a mismatch remains or a
-master was refused, and 2 for a wrong command or a file that couldn't be read or written. It's also
-2 if `audit` or `repair` finds no masters at all, as when the disk isn't mounted. It's 101 if a
-report couldn't be printed, and 141 if its pipe was closed.
+That made a master, recorded it, copied it to a spare, and edited its caption. Now damage the
+picture. The repair takes the damaged block from the older spare, and keeps the newer caption.
 
-| The audit says | When | Repair |
+```console
+$ printf decay | dd of=scans/delft.scan bs=1 seek=2000000 conv=notrunc status=none
+$ recaption scans audit
+delft.scan: damage: picture block 1
+1 master checked, 0 sound
+$ recaption scans repair --spare spare
+delft.scan: damage: picture block 1
+delft.scan: repaired: restored with the caption "Gezicht op Delft" (revision 2)
+1 master checked, 0 sound, 1 repaired
+$ recaption scans show delft.scan
+Gezicht op Delft
+```
+
+## The commands
+Each command begins with `recaption FOLDER`, and writes in no other folder.
+
+| Command | What it does |
+|-|-|
+| `pack NAME PICTURE CAPTION` | It makes a new master from a picture. |
+| `enroll [--block-size N] [MASTERS...]` | It makes a record for each master that has none. |
+| `show NAME` | It prints a master's caption. |
+| `edit NAME CAPTION` | It replaces a master's caption. |
+| `audit [MASTERS...]` | It compares masters with their records, and changes nothing. |
+| `repair [--spare SPARE]... [MASTERS...]` | It audits masters, and repairs what the evidence supports. |
+| `refresh --from COLLECTION [MASTERS...]` | It brings FOLDER, which is a spare, up to date. |
+
+If you name no masters, a command covers the folder and those below it. A spare and its collection
+have to be apart, with neither inside the other.
+
+The exit code is 0 if all is well, 1 if a mismatch remains or a master was refused, and 2 for a
+wrong command or a file that couldn't be read or written. It's also 2 if `audit` or `repair` finds
+no masters at all, as when the disk isn't mounted. It's 101 if a report couldn't be printed, and 141
+if its pipe was closed.
+
+## Edits, audits and repairs
+An edit copies the master to a draft, and checks each block against the record as it goes. It then
+records the caption that it intends, renames the draft over the master, and marks the edit as done.
+Each step is on the disk before the next begins, so the record explains whatever a crash leaves.
+
+| The audit says | When | What a repair does |
 |-|-|-|
-| interrupted edit | the record holds an edit that didn't finish | completes it, if the file matches its before or after state |
-| outside caption change | the caption is valid, but isn't one that the record knows | accepts it, or puts the newer one back if it's an older revision |
-| damage | a block, the header, the caption or the record fails its check, or the file is missing | takes good blocks from the file and the spares, and keeps the collection's newest valid caption, or a spare's if it has none |
-| unrecorded | the master has no record | makes one, from a picture that matches its own digest or from a spare |
+| interrupted edit | The record holds an edit that didn't finish. | It completes the edit, if the file matches its before or after state. |
+| outside caption change | The caption is valid, but the record doesn't know it. | It accepts the caption, or puts the recorded one back if that has a higher revision. |
+| damage | A block, the header, the caption or the record fails its check, or the file is missing. | It takes good blocks from the file and the spares. It keeps the collection's newest valid caption, or takes a spare's if there's none. |
+| unrecorded | The master has no record. | It makes one, from a picture that matches its own digest or from a spare. |
+
+A master is restored whole or not at all, so give all your spares in one run.
 
 No spare replaces a caption that the collection still has. If a spare's revision is higher, a repair
 that looked at it says `kept its own caption, though a spare has "TEXT" (revision N)`. To take that
@@ -38,21 +85,19 @@ text, `edit` it in.
 
 A file is overwritten only if it has the recorded header, a valid caption for that picture, more
 than half of the recorded blocks intact, or under 48 bytes. Any other may be a new scan, so `repair`
-leaves it until you move it away.
+leaves it and its record alone until you move it away. To accept a new scan, or to retire a master,
+delete its record in `.recaption`.
 
 A master that has lost both its file and its record may have been retired, so it comes back only if
 you name it, as in `recaption scans repair --spare spare delft.scan`. No record is made again while
 a master and its spares have different pictures, so leave out the spares that have the wrong one.
 
-An edit copies the master to a draft, checking each block against the record. It then records the
-caption that it intends, renames the draft over the master, and marks the edit as done. Each step
-is on the disk before the next begins. Records are kept in the folder's `.recaption`.
-
 ## Changing the block size
-A repair needs one good copy of each block, so smaller blocks let it mend more. They're 1 MiB at
-first. `recaption scans enroll --block-size 4096` changes that for all masters, or for those that
-you name, with a line such as `delft.scan: block size changed from 1048576 to 4096`. It writes only
-records, and if it's stopped, you can run it again to finish. Spares can have any block size.
+A repair needs one good copy of each block, so smaller blocks let it mend more. Blocks are counted
+from 0. They're 1 MiB at first, and can be up to 64 MiB. `recaption scans enroll --block-size 4096`
+changes their size for all masters, or for those that you name, and prints a line for each. It
+writes only records, and if it's stopped, you can run it again to finish. Spares can have any block
+size.
 
 Do this before there's decay. Damaged pixels get no new checksums, so such a master keeps its old
 size, and is refused until it's repaired. So is one whose record has decayed. Any other mismatch
@@ -113,8 +158,9 @@ chmod go= {scans,spare}/{,.recaption/}loans/delft.scan  # a master
   spare's caption. Audit each spare first, which fails if it's empty.
 - A caption that has moved within its file isn't found, so a repair may put an older one in its
   place. When you rescue a file from a bad disk, have the bad sectors filled in and not skipped.
-- A folder and its subfolder can each have a record of one master, and a repair through one can then
-  undo an edit through the other. Always name the same top folder.
+- A folder and its subfolder can each have a record of one master, and an edit through one is then
+  an outside change to the other. That one's repair can put an older caption in a damaged file.
+  Always name the same top folder.
 - Another program's write is lost if it comes in the instant of a rename. So is its later work on a
   master that it has open, unless you're that file's owner or root, on a local disk. Run such a
   program under `flock FOLDER`, so that it takes turns with this one.
@@ -153,8 +199,8 @@ chmod go= {scans,spare}/{,.recaption/}loans/delft.scan  # a master
 ### Permissions and attributes can change
 - A collection that's private only by its top folder is open in a spare whose top folder isn't. You
   make that folder yourself, so make it as private as the collection's.
-- A restored master or a new copy loses the rights that the umask takes, which can lock colleagues
-  out. Set `umask 002` before a repair or a refresh, or use `chmod` afterward.
+- A restored master that had vanished, or a new copy in a spare, loses the rights that the umask
+  takes, which can lock colleagues out. Set `umask 002` first, or use `chmod` afterward.
 - An edit gives a master to whoever edits it, unless that's root. Share masters through a group, so
   that the former owner keeps their rights.
 - Someone outside a master's group can't give that group to what they write. The group is then
@@ -173,7 +219,9 @@ chmod go= {scans,spare}/{,.recaption/}loans/delft.scan  # a master
 - A refresh takes each master as it is when its turn comes. Refresh again to copy a later edit.
 
 ## The container
-A master's name ends in `.scan`. Numbers are big-endian.
+A master's name ends in `.scan`, and its numbers are big-endian. The caption's checksum is what
+tells an outside change from decay. The picture's digest lets a lost record be made again without
+trusting the pixels.
 
 | Part | Bytes | Contents |
 |-|-|-|
@@ -187,94 +235,64 @@ A master's name ends in `.scan`. Numbers are big-endian.
 | | 32 | the SHA-256 of the header followed by the three fields above |
 
 ## What's proved and what's tested
-The proofs take it that different bytes have different SHA-256 digests, and that the system's file
-calls do what they say. Those about what a file holds also take it that the file doesn't change
-while it's read.
+A proof covers every input, and a test covers only the cases that it tries. `stet prove` checks the
+proofs, and `stet test --scripts` runs the tests.
 
-Each proof covers the code that decides or writes. That a command hands that code the right files
-and options is mostly only tested.
+The proofs assume that different bytes have different SHA-256 digests, that the system's file calls
+do what they say, and that a file doesn't change while it's being examined. They cover the code that
+decides and the code that writes. That a command hands that code the right files and options is
+mostly only tested.
 
-Proved:
-- **Pictures.** The file that an edit, a repair or a refresh writes is the recorded header, then
-  blocks that each match their recorded checksum, in order, and then the caption. No other code
-  replaces a master, and `pack` only takes a name that's free.
-- **Checksums.** Every checksum that any command saves was either taken from pixels that match their
-  header's digest, or read from an existing record, which may be a spare's. An edit saves none but
-  those that it loaded.
-- **Block sizes.** `enroll` never writes to a master. It saves each record once at most, and
-  replaces one only with a record of the size that was asked for. A change of size takes its
-  checksums from the same picture, undamaged, and keeps the caption and any interrupted edit.
-- **Order.** A master is replaced only after its draft was synced. An edit or a repair also saves
-  its record first, and an edit is marked as done only after that. A record is saved only after its
-  master and the folders above it were synced.
-- **Reading.** A master is seen as undamaged just if it is, byte for byte, the recorded header and
-  blocks and then a valid caption, though a failed read can count as damage too. Damage elsewhere
-  doesn't hide a valid caption, unless the file is a master of another picture.
-- **Other pictures.** No command replaces a master unless the file that it last looked at was
-  missing, or had the recorded header, a valid caption for that picture, more than half of the
-  recorded blocks intact, or under 48 bytes. That holds even if reads fail. Nor does `repair`
-  overwrite a master of another picture, if its pixels or its caption match its header, and no read
-  fails.
-- **Lost records.** `repair` makes no record if a spare's valid record is of another picture, or if
-  the master's file or a spare's shows that it is, by its header and either its pixels or its
-  caption. A file whose read fails may not count. If it takes a spare's checksums, no spare's record
-  has smaller blocks.
-- **Permissions.** When one set of permissions is narrowed by another, or to another group, or to a
-  disk without ACLs, nobody but an owner gains a right. A record and a folder that's modeled on
-  another start out private. They're given the permissions that were chosen for them before the
-  record has any bytes, or the folder its name.
-- **Classes.** The file from before or after an interrupted edit is never called damage or an
-  outside change, and an unfinished edit never hides damage. The audit's lines name just the classes
-  that apply. But if the record is lost or decayed, it says only that, and doesn't check the file.
-- **The audit** only reads files and takes the lock. It checks each master that it listed or was
-  given, and exits with 0 only if there was at least one, and all could be read and were sound.
-- **Interrupted edits.** `repair` completes an edit only if it has just seen the file in its before
-  or after state, and a new edit also starts only from one of those. If the file needs mending, the
-  edit is kept just if the file has its old or its new caption. `repair` never starts an edit, or
-  takes one from a spare's record, and never turns the file's caption into an outside change.
-- **Captions.** After damage or an outside change, `repair` keeps the file's caption or the
-  record's, whichever has the higher revision. It makes a new record only if the old one is lost or
-  decayed, and gives it the file's caption if that's valid. Otherwise it takes the highest revision
-  that the spares have for that picture.
-- **A refresh** writes only in the spare, and copies only a master that it has seen to be sound. It
-  leaves the spare's copy alone if that is, or may be, another picture. Unless it's overruled, it
-  also leaves a different caption with the same or a higher revision. It exits with 0 only if it saw
-  each master that it listed in either folder to be sound, and either copied it or saw the spare's
-  to be sound and the same.
-- **A stopped refresh** leaves the spare with the old file or the whole new one. Until the new file
-  is in place, the spare keeps its own checksums, or has no valid record. Neither file is then
-  called an outside change, unless its caption already was one.
+### The promises of SPEC.md
+**A caption edit never changes a picture byte.** This is proved. An edit writes only blocks that
+match their recorded checksums, and writes them all, in order. So do a repair and a refresh, and no
+other code replaces a master.
 
-Only tested:
-- That the formats' bytes are as laid out above, that a record reads back, and that a damaged one is
-  noticed. The proofs about reading a master compare it with what this program would write.
-- Finding and opening the masters in a folder, and naming their records, drafts and folders.
-- The wording of each line after its class, and printing it.
-- That all that's found in the spares is passed on to the choice of a caption, that no spare is
-  skipped when only the spares have one, which of them wins a tie, and that a caption which gives
-  way, or a spare's higher revision, is printed.
-- That a sound master is enrolled and edited, that an intact picture gets a new block size, that
-  `repair` mends all that it can, and that a record is rebuilt only from a spare of the same
-  picture.
-- That `pack` notices a picture that's being written, at each of its file operations.
-- Which permissions are chosen for a record, a folder or a new copy, and reading and setting modes
-  and ACLs. Random modes, groups and umasks are checked against a model of who can read what, and
-  that colleagues still can. No test runs as a second real user.
-- That nothing is written to the output or the log during a lock, by tracing the built program. The
-  compiler checks that each lock and each printed line goes through the code that sees to that.
-- That `enroll` and `repair` exit with 0 only if they did their job.
-- That a refresh is overruled only by `--overrule`, and covers the masters that you name.
-- That a master with no file and no record comes back just if it's named.
-- That a repair never changes a spare. It's opened only for reading, and each run checks that it
-  doesn't overlap the collection. The limits in package.stet also refuse, as the program runs, any
+**Damaged pixels never get a fresh checksum.** This is proved. Every checksum that's saved either
+comes from an existing record, or was taken from a picture that matches its own digest.
+
+**An interrupted edit is never confused with damage.** It's proved that the file from before or
+after the edit is never called damage or an outside change, and that the edit never hides damage.
+It's also proved that an edit takes its steps in the order above. That those steps survive a kill or
+a power cut is only tested. If the record is lost or decayed, the audit says only that.
+
+**An interrupted edit is completed only when the file matches its recorded before or after state.**
+This is proved. A repair also never starts an edit, or takes one from a spare.
+
+**Repair from an older spare keeps the newest valid caption.** It's proved that a repair keeps the
+file's caption or the record's, whichever has the higher revision. Only if neither is valid does it
+take the highest that it found in the spares. It's only tested that every spare's caption reaches
+that choice, and which of them wins a tie.
+
+### Also proved
+- An audit changes nothing. It passes only if it checked at least one master, and each one that it
+  listed was, byte for byte, as recorded.
+- No master is overwritten unless it had one of the four signs above when it was examined, even if
+  reads fail. If none fails, a repair never overwrites a master of another picture.
+- A lost record isn't made again if the copies show different pictures. A file may not count if it's
+  too damaged to show which it has, or can't be read.
+- `pack` takes only a name that's free, and `enroll` never writes to a master. A new block size
+  keeps the record's picture, its caption and any interrupted edit.
+- A refresh copies only a master that it has seen to be sound, and only into the spare. It leaves a
+  copy that may be another picture. Unless it's overruled, it also leaves a caption that may be
+  newer. It passes only if each master that it listed was copied or was up to date.
+- A refresh replaces a file whole, under a record that calls neither version a new outside change.
+- A record starts out private, and is given the permissions that were chosen for it before it has
+  any bytes. When permissions are narrowed, nobody but an owner gains a right.
+
+### Only tested
+- The commands do their jobs. For example, a sound master can be edited, and a repair mends all
+  that it can. The tests damage each byte of a master in turn, and compare random histories of
+  edits, losses, repairs and refreshes with a simple model.
+- The commands survive kills, power cuts, failing disks and other commands at the same time. They're
+  stopped at each file operation on a simulated machine. The built program is also killed at each
+  write, sync and rename of an edit, a repair, a refresh and a change of block size.
+- The masters in a folder are all found, the files have the format above, and a damaged record is
+  noticed.
+- The messages are right, a caption that gives way is printed, and printing doesn't keep other
+  commands waiting. The exit codes of `enroll` and `repair` are right.
+- A repair never changes a spare. As the program runs, the limits in package.stet also refuse any
   write outside the folder that's named first.
-- That a refresh reads each file from the right folder, notices a master that changed while it
-  waited, copies all that it should, names the file's caption at a tie, and refuses an empty folder.
-- Whole commands, by damaging each byte of a master in turn, and by comparing random histories with
-  a model. Those have two spares, lost and damaged files and records, and stopped edits, repairs,
-  refreshes and changes of block size.
-- Locks, kills, power cuts, failing disks and commands at the same time, on a simulated machine.
-  That includes commands on a folder and on its subfolder, and a power cut after a kill and a second
-  run. Fourteen kinds of repair and thirteen of refresh are stopped at each file operation. The
-  built program is also killed at each write, sync and rename of an edit, a change of block size,
-  three repairs and four refreshes.
+- `pack` notices a picture that's being written.
+- The permissions that are chosen keep a private master private, and still let colleagues in. No
+  test runs as a second real user.
